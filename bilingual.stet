@@ -1,0 +1,3 @@
+// Scores a bilingual child's speech sample: utterance length, switches of language and vocabulary.
+
+must only panic explicitly
