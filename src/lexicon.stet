@@ -1,0 +1,116 @@
+// What the lab knows about its two languages: which words each has, and which mean the same.
+
+import ./spelling
+
+// The words of one language, with every form that should be recognized.
+pub data WordList {
+  // What the transcripts call this language, such as "spa".
+  code: Text,
+  words: List<Text>,
+}
+
+// One row of the table: the words for one concept in each language. They needn't be in the word
+// lists too, and either side may be empty.
+pub data SameMeaning { first: List<Text>, second: List<Text> }
+
+// One of the two languages, in the order that the lexicon was given them.
+pub type Language = first | second
+
+// Which language a word belongs to.
+pub type Membership =
+  | only(Language)
+  // It could belong to either, as "no" does in English and Spanish.
+  | either
+  // It's in no list, or it's tagged as a third language.
+  | neither
+
+// What tells one concept from another.
+pub type Meaning =
+  // The index of a row of the table.
+  | row(Size)
+  // A word that the table doesn't have, which stands for itself.
+  | word(Text)
+
+// Why word lists and a table were refused.
+pub type BadLexicon =
+  // A transcript's tags couldn't name this language code.
+  | bad_code(Text)
+  | same_code(Text)
+  // A word is in two rows for one language. The rows are indexes into the table.
+  | two_meanings(word: Text, earlier_row: Size, later_row: Size)
+
+pub BadLexicon is Shown {
+  fn text(self) -> Text {
+    match self {
+      :bad_code(code) => "\"{code}\" isn't a language code, which has letters, digits and hyphens"
+      :same_code(code) => "both languages have the code \"{code}\""
+      :two_meanings(word, earlier, later) =>
+        "\"{word}\" is in rows {earlier + 1} and {later + 1} of the table, so choose one for it"
+    }
+  }
+}
+
+// Word lists and a table that are ready to score any number of transcripts.
+pub type Lexicon { first: Dictionary, second: Dictionary }
+
+// One language's words and their rows in the table, by `spelling.key`.
+type Dictionary { code: Text, words: Set<Text>, rows: Map<Text, Size> }
+
+// Checks and indexes the word lists of two languages, and the table of words with the same meaning.
+export fn Lexicon.new(first: WordList, second: WordList, meanings: [SameMeaning]) -> Lexicon
+    fails BadLexicon {
+  var lexicon = Lexicon { first: Dictionary(first), second: Dictionary(second) }
+  if lexicon.first.code == lexicon.second.code { fail :same_code(first.code) }
+  for row, same in meanings {
+    lexicon.first.add_row(row, same.first)
+    lexicon.second.add_row(row, same.second)
+  }
+
+  lexicon
+}
+
+// Returns a language's code, in lower case.
+pub fn Lexicon.code(self, language: Language) -> Str { @dictionary(language).code }
+
+pub fn Lexicon.membership(self, key: Str) -> Membership {
+  match (@first.words.has(key), @second.words.has(key)) {
+    (true, true) => :either
+    (true, false) => :only(:first)
+    (false, true) => :only(:second)
+    (false, false) => :neither
+  }
+}
+
+pub fn Lexicon.meaning(self, key: Str, language: Language) -> Meaning {
+  if @dictionary(language).rows.get(key) is some(row) { :row(row) } else { :word(key) }
+}
+
+fn Lexicon.dictionary(self, language: Language) -> read Dictionary {
+  match language {
+    :first => @first
+    :second => @second
+  }
+}
+
+fn Dictionary.new(list: WordList) -> Dictionary {
+  if not is_code(list.code) { fail BadLexicon.bad_code(list.code) }
+  words = Set.of(list.words.map(word => spelling.key(word)))
+  Dictionary { code: list.code.lower_ascii(), words, rows: Map() }
+}
+
+fn is_code(code: Str) -> Bool {
+  not code.is_empty() and code.bytes.all(c => c.is_letter() or c.is_digit() or c == '-')
+}
+
+fn Dictionary.add_row(edit self, row: Size, words: [Text]) {
+  for word in words {
+    key = spelling.key(word)
+    if key.is_empty() { continue }  // A spreadsheet's blank cells aren't a word that rows share.
+    if @rows.get(key) is some(earlier) and earlier != row {
+      fail BadLexicon.two_meanings(word, earlier, row)
+    }
+
+    @words.add(key)
+    @rows[key] = row
+  }
+}

@@ -1,0 +1,30 @@
+// Decides when two written forms are the same word.
+
+import unicode
+
+// Returns the form by which a word is looked up, which is empty if there's only punctuation.
+// Accents and apostrophes count, since "si" isn't "sí" and "were" isn't "we're". Case doesn't, nor
+// do a transcriber's marks, as in "(be)cau:se", nor how the parts of a compound are joined.
+pub fn key(written: Str) -> Text {
+  parts = unicode.split_where(written, is_joiner).map(part => without_marks(part))
+  joined = parts.filter(part => not part.trim_chars("'").is_empty()).join("_")
+
+  // `unicode.name_key` folds further, and would make "Maße" and "Masse" one word.
+  unicode.nfc(unicode.fold_simple(unicode.nfd(joined)))
+}
+
+fn is_joiner(c: Char) -> Bool { c.is_space() or c is '_' | '+' | '-' }
+
+fn without_marks(part: Str) -> Text {
+  var kept = ""
+  for c in part.chars {
+    if c is '\'' | '’' { kept.push('\'') } else if not is_mark(c) { kept.push_char(c) }
+  }
+
+  kept
+}
+
+// Unicode classes the two stress marks as letters.
+fn is_mark(c: Char) -> Bool {
+  unicode.is_punctuation_or_symbol(c) or unicode.is_default_ignorable(c) or c is 'ˈ' | 'ˌ'
+}

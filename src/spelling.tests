@@ -1,0 +1,25 @@
+test "case, and how an accent was typed, don't matter" {
+  expect key(each("niño", "NIÑO", "nin\u{303}o")) == "niño"
+}
+
+test "accents and apostrophes tell words apart" {
+  expect key("sí") != key("si")
+  expect key("Maße") != key("Masse")
+  expect key(each("we're", "we’re")) == "we're"
+}
+
+test "a transcriber's marks aren't part of a word" {
+  expect key(each("(be)cause", "becau:se", "be^cause↑", "beˈcause", "“because”")) == "because"
+}
+
+test "a compound is the same however it's joined" {
+  expect key(each("ice cream", "ice+cream", "ice_cream", " ice-cream ")) == "ice_cream"
+}
+
+test "other scripts keep their letters and vowel signs" {
+  expect key("狗。") == "狗"
+  expect key("कुत्ता") == "कुत्ता"
+  expect key("\u{200f}كلب؟") == "كلب"
+}
+
+test "punctuation alone is no word" { expect key(each("", " ", "+...", "¿", "'", "„")) == "" }
