@@ -1,0 +1,53 @@
+fn turns_of(text: Str) -> List<(Int, Text)> {
+  parse(text, "CHI").turns.map(turn => (Int(turn.line), turn.text))
+}
+
+test "only the child's lines are kept" {
+  text = """
+    @Begin
+    @Participants: CHI Ana Target_Child, MOT Mother
+    *MOT: more milk ?
+    *CHI: no .
+    %com: shakes her head
+    *CHI2: me !
+
+    *chi: agua .
+    *CHI:
+    @End
+    """
+  expect turns_of(text) == [(4, "no ."), (8, "agua ."), (9, "")]
+}
+
+test "a continuation belongs to the tier above it" {
+  expect turns_of("*CHI:\tI want\n\tmilk .\n%com:\tpoints\n\tat it") == [(1, "I want milk .")]
+}
+
+test "an indented tier isn't a continuation" {
+  expect turns_of("*MOT: look .\n  *CHI: dog .\n\t@ID: Ana") == [(2, "dog .")]
+}
+
+test "any line ending will do, with or without a byte order mark" {
+  start = each("", "\u{feff}")
+  ending = each("\n", "\r\n", "\r")
+  expect turns_of("{start}*CHI: a{ending}*CHI: b{ending}") == [(1, "a"), (2, "b")]
+}
+
+test "links to the recording are left out" {
+  expect turns_of("*CHI: big\u{15}%snd:\"ana\"_10_20\u{15}dog . \u{15}20_90\u{15}")
+    == [(1, "big dog .")]
+  expect turns_of("*CHI: big \u{15}10_20 dog .") fails :unclosed_media_link(1)
+}
+
+test "a line that might be the child's is never skipped" {
+  line = each("CHI: dog .", "dog .", "*CHI dog .", "\t*CHI do:g .", "*: dog .")
+  expect turns_of("*CHI: a .\n{line}") fails :unknown_line(2)
+  expect turns_of("\tdog .") fails :unknown_line(1)
+}
+
+test "a transcript without the child is refused" {
+  expect turns_of(each("", "*ANA: dog .")) fails :no_child_speech
+}
+
+test "the header names the languages" {
+  expect parse("@Languages:\tSPA,eng , fra\n*CHI: a", "CHI").languages == ["spa", "eng", "fra"]
+}
