@@ -1,0 +1,204 @@
+// Reads the CHAT markup within one of the child's lines.
+
+import unicode
+import ./spelling
+
+// Why a piece of a line isn't counted as a word.
+pub type Aside =
+  // It was retraced or left unfinished.
+  | false_start
+  // It's xxx, yyy or www.
+  | unclear
+  // It's a sound such as "um", or babbling.
+  | filler
+  // It's an action, an omitted word or another speaker's interjection.
+  | unspoken
+  // The transcriber tagged it with [e].
+  | struck_out
+
+// What's wrong with a line's markup. To guess could count words that were meant to be set aside.
+pub type BadMarkup =
+  | unmatched(Char)
+  | unknown_code(Text)
+  // A code such as [/] has no word before it.
+  | misplaced_code(Text)
+
+pub BadMarkup is Shown {
+  fn text(self) -> Text {
+    match self {
+      :unmatched(bracket) => "a {bracket} has no partner"
+      :unknown_code(code) => "[{code}] isn't a known code"
+      :misplaced_code(code) => "[{code}] has no word before it"
+    }
+  }
+}
+
+// A bare @s means the other language. A tag such as @s:eng&spa names more than one.
+pub type LanguageTag = other | named(List<Text>)
+
+pub data Token { written: Text, key: Text, tag: LanguageTag?, aside: Aside? }
+
+pub data Markup {
+  tokens: List<Token> = [],
+  // The "spa" of [- spa].
+  precode: Text? = none,
+  // The "imit" of [+ imit].
+  postcodes: List<Text> = [],
+  // The child broke off, which is written +//.
+  is_abandoned: Bool = false,
+}
+
+pub fn parse(line: Str) -> Markup {
+  var reader = Reader {}, rest = line
+  while not rest.is_empty() {
+    (word, after) = unicode.split_prefix_where(rest, c => not is_gap(c) and not is_bracket(c))
+    reader.add_word(word)
+    if after.strip_prefix("[") is some(inside) {
+      (code, after_code) = inside.cut(']')
+      if code.has('[') { fail BadMarkup.unmatched('[') }
+      rest = after_code else fail BadMarkup.unmatched('[')
+      reader.apply(code.trim())
+    } else if after.strip_prefix("<") is some(inside) {
+      // +< marks an overlap with the last speaker, and opens no group.
+      if word != "+" { reader.open_groups.push(reader.markup.tokens.size) }
+      rest = inside
+    } else if after.strip_prefix(">") is some(outside) {
+      reader.scope = some(reader.open_groups.pop() else fail BadMarkup.unmatched('>'))
+      rest = outside
+    } else if after.starts_with("]") {
+      fail BadMarkup.unmatched(']')
+    } else {
+      rest = unicode.split_prefix_where(after, is_gap).1
+    }
+  }
+
+  if not reader.open_groups.is_empty() { fail BadMarkup.unmatched('<') }
+  reader.markup
+}
+
+fn is_gap(c: Char) -> Bool { c.is_space() or c is ',' | ';' | '，' | '、' | '،' }
+fn is_bracket(c: Char) -> Bool { c is '<' | '>' | '[' | ']' }
+
+type Reader {
+  markup: Markup = Markup {},
+  // The index of the first token of each <group> that's still open.
+  open_groups: List<Size> = [],
+  // A code applies to the tokens from this index on, which are the last word or the last group.
+  scope: Size? = none,
+}
+
+fn Reader.add_word(edit self, written: Str) {
+  if written.ends_with("+//.") or written.ends_with("+//?") { @markup.is_abandoned = true }
+  token = read_token(written) else return
+  @scope = @markup.tokens.size
+  @markup.tokens.push(token)
+}
+
+// Applies what stood between square brackets.
+fn Reader.apply(edit self, code: Str) {
+  if code is "/" | "//" | "///" | "/-" | "/?" {
+    @set_aside(code, :false_start)
+  } else if code == "e" {
+    @set_aside(code, :struck_out)
+  } else if code.starts_with(":") {
+    @substitute(code)
+  } else if code.strip_prefix("+") is some(postcode) {
+    @markup.postcodes.push(postcode.trim())
+  } else if code.strip_prefix("-") is some(precode) {
+    @markup.precode = precode.trim().lower_ascii()
+  } else if not is_remark(code) {
+    fail BadMarkup.unknown_code(code)
+  }
+}
+
+// Explanations, comments, errors, stress, best guesses, overlaps, events, durations and the [x 3]
+// of a repeated word leave the count as it is.
+fn is_remark(code: Str) -> Bool {
+  if code.strip_prefix("x") is some(times) { return times.trim().to_u64() is not none }
+  code.get(0) is some('=' | '%' | '*' | '!' | '?' | '<' | '>' | '^' | '#')
+}
+
+fn Reader.set_aside(edit self, code: Str, aside: Aside) {
+  for token in take @take_scope(code) { @markup.tokens.push(Token { ..token, aside }) }
+}
+
+// Reads "gonna [: going to]" as "going to". A language tag on what was said carries over.
+fn Reader.substitute(edit self, code: Str) {
+  var meant = unicode.split_where(code.trim_chars(":"), is_gap).filter_map(read_token)
+  if meant.is_empty() { fail BadMarkup.unknown_code(code) }
+  said = @take_scope(code)
+  if said.all(token => token.aside is not none) {
+    @markup.tokens.append(said)
+    return
+  }
+
+  if said.first_where(token => token.tag is not none) is some(tagged) {
+    for edit token in meant {
+      if token.tag is none { token.tag = tagged.tag }
+    }
+  }
+
+  @markup.tokens.append(meant)
+}
+
+// Removes and returns the tokens that a code applies to.
+fn Reader.take_scope(edit self, code: Str) -> List<Token> {
+  start = @scope else fail BadMarkup.misplaced_code(code)
+  if start > @markup.tokens.size { panic("a scope begins within the tokens") }
+  @markup.tokens.split_off(start)
+}
+
+// Returns none for punctuation and pauses.
+fn read_token(written: Str) -> Token? {
+  if is_timed_pause(written) { return none }
+  (stem, after_stem) = written.cut('@')
+  key = spelling.key(without_stutter(stem))
+  if key.is_empty() { return none }
+  suffixes = (after_stem else "").split('@').map(plain_suffix)
+  Token { written, key, tag: language_tag(suffixes), aside: aside_of(stem, key, suffixes) }
+}
+
+fn is_timed_pause(written: Str) -> Bool {
+  written.starts_with("(") and written.bytes.all(c => c is '0'..='9' | '(' | ')' | '.' | ':')
+}
+
+// Turns "↫b-b↫boy" into "boy".
+fn without_stutter(stem: Str) -> Text {
+  var kept = "", is_outside = false
+  for part in stem.split_text("↫") {
+    is_outside = not is_outside
+    if is_outside { kept.add(part) }
+  }
+
+  if not is_outside { fail BadMarkup.unmatched('↫') }
+  kept
+}
+
+// Drops the part of speech from "s:spa$n", and the punctuation from "s:spa?".
+fn plain_suffix(suffix: Str) -> Text {
+  unicode.trim_where(suffix.cut('$').0, unicode.is_punctuation_or_symbol).lower_ascii()
+}
+
+fn language_tag(suffixes: [Text]) -> LanguageTag? {
+  for suffix in suffixes {
+    if suffix == "s" { return :other }
+    if suffix.strip_prefix("s:") is some(codes) {
+      return :named(unicode.split_where(codes, c => c is '&' | '+').map(code => copy code))
+    }
+  }
+
+  none
+}
+
+fn aside_of(stem: Str, key: Str, suffixes: [Text]) -> Aside? {
+  // An opening quote or a ¿ may come before the mark.
+  marked = unicode.split_prefix_where(stem, c => c != '&' and unicode.is_punctuation_or_symbol(c)).1
+  match marked.bytes {
+    ['&', '+', ..] => :false_start
+    ['&', '=' | '*' | '{' | '}', ..] | ['0', ..] => :unspoken
+    ['&', ..] => :filler
+    _ if key is "xxx" | "yyy" | "www" | "xx" | "yy" => :unclear
+    _ if suffixes.has("b") or suffixes.has("fp") => :filler
+    else => none
+  }
+}
