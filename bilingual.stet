@@ -1,3 +1,39 @@
 // Scores a bilingual child's speech sample: utterance length, switches of language and vocabulary.
 
 must only panic explicitly
+
+import ./src/lexicon { Lexicon }
+import ./src/tagging { Tagger }
+import ./src/transcript { BadTranscript }
+import ./src/utterance { Utterance }
+
+// The tags that differ from one lab to another.
+pub data Conventions {
+  // The child's speaker code.
+  child: Text = "CHI",
+  // The postcodes that mark an imitation, such as the "imit" of [+ imit].
+  imitation_codes: List<Text> = ["imit", "imi", "i"],
+}
+
+// The measures of one sample. A count is the size of the list of what was counted.
+pub data Report {
+  // All of the child's utterances, in order, whether they're counted or excluded.
+  utterances: List<Utterance>,
+}
+
+// Scores the child's speech in the text of a CHAT transcript.
+export fn score(text: Str, lexicon: Lexicon, conventions: Conventions) -> Report
+    fails BadTranscript {
+  sample = transcript.parse(text, conventions.child)
+  tagger = Tagger { lexicon, declared: sample.languages }
+  var utterances = List<Utterance>()
+  for index, turn in sample.turns {
+    judged = utterance.judge(turn, index, tagger, conventions.imitation_codes) catch problem {
+      fail :bad_markup(turn.line, problem)
+    }
+
+    utterances.push(judged)
+  }
+
+  Report { utterances }
+}

@@ -24,6 +24,13 @@ pub type Membership =
   // It's in no list, or it's tagged as a third language.
   | neither
 
+pub table membership_of(in_first: Bool, in_second: Bool) -> Membership {
+  true  | true  => :either
+  true  | false => :only(:first)
+  false | true  => :only(:second)
+  false | false => :neither
+}
+
 // What tells one concept from another.
 pub type Meaning =
   // The index of a row of the table.
@@ -73,12 +80,7 @@ export fn Lexicon.new(first: WordList, second: WordList, meanings: [SameMeaning]
 pub fn Lexicon.code(self, language: Language) -> Str { @dictionary(language).code }
 
 pub fn Lexicon.membership(self, key: Str) -> Membership {
-  match (@first.words.has(key), @second.words.has(key)) {
-    (true, true) => :either
-    (true, false) => :only(:first)
-    (false, true) => :only(:second)
-    (false, false) => :neither
-  }
+  membership_of(@first.words.has(key), @second.words.has(key))
 }
 
 pub fn Lexicon.meaning(self, key: Str, language: Language) -> Meaning {

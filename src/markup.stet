@@ -22,6 +22,10 @@ pub type BadMarkup =
   | unknown_code(Text)
   // A code such as [/] has no word before it.
   | misplaced_code(Text)
+  // A tag names a language that's neither in the lexicon nor declared as a third.
+  | unknown_language(Text)
+  // A bare @s means the other language, but nothing says which the line is in.
+  | no_main_language
 
 pub BadMarkup is Shown {
   fn text(self) -> Text {
@@ -29,6 +33,9 @@ pub BadMarkup is Shown {
       :unmatched(bracket) => "a {bracket} has no partner"
       :unknown_code(code) => "[{code}] isn't a known code"
       :misplaced_code(code) => "[{code}] has no word before it"
+      :unknown_language(code) =>
+        "\"{code}\" isn't one of the lexicon's languages, or listed beside both in @Languages"
+      :no_main_language => "a bare @s needs a precode or a @Languages header"
     }
   }
 }

@@ -1,12 +1,14 @@
 // Finds the child's lines in a CHAT transcript. The rest of the file goes no further than here.
 
 import unicode
+import ./markup { BadMarkup }
 
 // Why a transcript couldn't be scored. Lines count from 1.
 pub type BadTranscript =
   // The line isn't a header, a speaker's line, a dependent tier or the continuation of one.
   | unknown_line(line: Size)
   | unclosed_media_link(line: Size)
+  | bad_markup(line: Size, problem: BadMarkup)
   // No line has the child's speaker code.
   | no_child_speech
 
@@ -16,6 +18,7 @@ pub BadTranscript is Shown {
       :unknown_line(line) =>
         "line {line} should begin with @, % or *SPEAKER:, or be indented below one that does"
       :unclosed_media_link(line) => "line {line} has a link to a recording that isn't closed"
+      :bad_markup(line, problem) => "line {line}: {problem}"
       :no_child_speech => "no line has the child's speaker code"
     }
   }

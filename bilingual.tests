@@ -1,0 +1,84 @@
+import ./src/lexicon { Membership }
+import ./src/samples { english_spanish }
+import ./src/utterance { SetAside, Speech, Verdict, Word }
+
+// Scores a transcript in which the child says these lines.
+fn report_of(lines: [Str], languages: Str = "eng, spa") -> Report {
+  text = "@Languages: {languages}\n" + lines.map(line => "*CHI: {line}\n").join("")
+  score(text, english_spanish(), Conventions {})
+}
+
+fn verdict_of(line: Str) -> Verdict { report_of([line]).utterances[0].verdict }
+
+fn speech_of(line: Str, languages: Str = "eng, spa") -> Speech {
+  :counted(speech) = report_of([line], languages).utterances[0].verdict else panic("it's excluded")
+  speech
+}
+
+fn membership(line: Str, languages: Str = "eng, spa") -> Membership {
+  speech_of(line, languages).words[0].membership
+}
+
+test verdict_of {
+  "big dog . [+ imit]"   => :excluded(:imitation)
+  "xxx dog . [+ I]"      => :excluded(:imitation)
+  "I want xxx ."         => :excluded(:unclear)
+  "yyy +//."             => :excluded(:unclear)
+  "I want +//?"          => :excluded(:false_start)
+  "<I want> [/-] &-um ." => :excluded(:false_start)
+  "&+pe ."               => :excluded(:false_start)
+  "0 [=! cries] ."       => :excluded(:no_words)
+  "&-um ."               => :excluded(:no_words)
+  ""                     => :excluded(:no_words)
+}
+
+test "a false start is listed, and the rest of its utterance counts" {
+  expect speech_of("<yo xxx> [//] big Dog .") == Speech {
+    language: :only(:first),
+    words: [
+      Word { utterance: 0, position: 0, spelling: "big", membership: :only(:first) },
+      Word { utterance: 0, position: 1, spelling: "dog", membership: :only(:first) },
+    ],
+    set_aside: [
+      SetAside { written: "yo", reason: :false_start },
+      SetAside { written: "xxx", reason: :false_start },
+    ],
+  }
+}
+
+test "a lab chooses its own speaker code and imitation codes" {
+  text = "*ANA: dog . [+ echo]\n*CHI: milk .\n*ANA: dog . [+ i]"
+  report = score(text, english_spanish(), Conventions { child: "ANA", imitation_codes: ["echo"] })
+  expect report.utterances.map(said => (said.line, said.words().size)) == [(1, 0), (3, 1)]
+}
+
+test "an utterance's language is that of its unambiguous words, or else its precode" {
+  expect speech_of(each("no dog Elmo", "[- spa] dog", "[- eng] no")).language == :only(:first)
+  expect speech_of(each("no quiero", "[- spa] no")).language == :only(:second)
+  expect speech_of("quiero milk").language == :mixed
+  expect speech_of("no Elmo").language == :undetermined
+}
+
+test "a word's own tag overrides the lists, and a precode doesn't" {
+  expect membership(each("no@s:spa", "dog@s:spa", "gato@s:spa")) == :only(:second)
+  expect membership("dog@s:eng&spa") == :either
+  expect membership("[- spa] no") == :either
+}
+
+test "a bare @s is the language that the line isn't in" {
+  expect membership("no@s", each("eng, spa", "eng")) == :only(:second)
+  expect membership("no@s", each("spa, eng", "spa")) == :only(:first)
+  expect membership("[- spa] no@s", each("eng, spa", "")) == :only(:first)
+  expect membership("no@s", "") fails :bad_markup(2, :no_main_language)
+}
+
+test "a third language has to be declared beside the other two" {
+  expect membership("no@s:ita", "eng, spa, ita") == :neither
+  expect membership("no@s:esp") fails :bad_markup(2, :unknown_language("esp"))
+  expect membership("no@s:es", "en, es") fails :bad_markup(2, :unknown_language("es"))
+}
+
+test "broken markup is refused with its line, but only if it's the child's" {
+  expect report_of(["dog .", "<big dog ."]) fails :bad_markup(3, :unmatched('<'))
+  expect score("*MOT: <big\n*CHI: dog", english_spanish(), Conventions {}).utterances.size == 1
+}
