@@ -1,0 +1,7 @@
+I
+a
+big
+is
+more
+the
+want

@@ -1,0 +1,7 @@
+a
+duele
+el
+grande
+más
+me
+quiero

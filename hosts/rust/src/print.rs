@@ -1,0 +1,23 @@
+//! Prints each part of a report, with the words behind its counts.
+
+use std::io::{Result, Write};
+use stet_bilingual::{Exclusion, Utterance, Verdict};
+
+pub fn utterances(out: &mut impl Write, utterances: &[Utterance]) -> Result<()> {
+    writeln!(out, "Utterances: {}", utterances.len())?;
+    for utterance in utterances {
+        let verdict = match &utterance.verdict {
+            Verdict::Counted(speech) => &format!("length {}", speech.words.len()),
+            Verdict::Excluded(Exclusion::Imitation) => "excluded: imitation",
+            Verdict::Excluded(Exclusion::Unclear) => "excluded: unclear",
+            Verdict::Excluded(Exclusion::FalseStart) => "excluded: false start",
+            Verdict::Excluded(Exclusion::NoWords) => "excluded: no words",
+        };
+        writeln!(
+            out,
+            "  line {:<4} {verdict:<22} {}",
+            utterance.line, utterance.passage
+        )?;
+    }
+    Ok(())
+}

@@ -1,0 +1,93 @@
+//! Calls the library as a lab's own job would.
+
+use stet_bilingual::*;
+
+fn strings(words: &str) -> Vec<String> {
+    words.split_whitespace().map(String::from).collect()
+}
+
+fn list(code: &str, words: &str) -> WordList {
+    WordList {
+        code: code.into(),
+        words: strings(words),
+    }
+}
+
+fn row(first: &str, second: &str) -> SameMeaning {
+    SameMeaning {
+        first: strings(first),
+        second: strings(second),
+    }
+}
+
+fn lexicon() -> Lexicon {
+    Lexicon::new(
+        &list("eng", "big no"),
+        &list("spa", "el no"),
+        &[row("dog", "perro")],
+    )
+    .unwrap()
+}
+
+fn scored(transcript: &str) -> Result<Report, stet::Error<BadTranscript>> {
+    score(transcript, &lexicon(), &Conventions::with_defaults())
+}
+
+#[test]
+fn each_child_utterance_is_counted_or_excluded() {
+    let report = scored("*MOT: dog .\n*CHI: dog . [+ imit]\n*CHI: el perro .").unwrap();
+    let [imitation, own] = report.utterances.as_slice() else {
+        panic!("{report:?}")
+    };
+    assert_eq!(imitation.verdict, Verdict::Excluded(Exclusion::Imitation));
+    assert_eq!((own.line, own.passage.as_str()), (3, "el perro ."));
+    assert!(matches!(&own.verdict, Verdict::Counted(speech) if speech.words.len() == 2));
+}
+
+#[test]
+fn a_bad_transcript_is_refused_with_its_line() {
+    let error = scored("*CHI: dog .\n*CHI: <big dog .").unwrap_err();
+    assert!(matches!(
+        error,
+        stet::Error::Failed(BadTranscript::BadMarkup { line: 2, .. })
+    ));
+    assert_eq!(error.to_string(), "line 2: a < has no partner");
+}
+
+#[test]
+fn a_bad_table_is_refused_with_its_rows() {
+    let rows = [row("finger", "dedo"), row("toe", "dedo")];
+    let error = Lexicon::new(&list("eng", ""), &list("spa", ""), &rows).unwrap_err();
+    assert_eq!(
+        error.to_string(),
+        "\"dedo\" is in rows 1 and 2 of the table, so choose one for it"
+    );
+}
+
+#[test]
+fn participant_details_stay_with_the_caller() {
+    let transcript =
+        "@ID:\tsecret\n*MOT:\tsecret .\n*CHI:\tdog . \u{15}secret\u{15}\n%com:\ta\n\tsecret";
+    let report = scored(transcript).unwrap();
+    let error = scored(&format!("{transcript}\nsecret")).unwrap_err();
+    assert!(!format!("{report:?} {error:?} {error}").contains("secret"));
+}
+
+#[test]
+fn threads_share_one_lexicon() {
+    let lexicon = &lexicon();
+    std::thread::scope(|scope| {
+        for copies in 1..=8 {
+            scope.spawn(move || {
+                let transcript = "*CHI: el big dog .\n".repeat(copies);
+                let alone = scored(&transcript).unwrap();
+                for _ in 0..100 {
+                    assert_eq!(
+                        score(&transcript, lexicon, &Conventions::with_defaults()).unwrap(),
+                        alone
+                    );
+                }
+            });
+        }
+    });
+}
