@@ -2,6 +2,7 @@
 
 must only panic explicitly
 
+import ./src/length { Lengths }
 import ./src/lexicon { Lexicon }
 import ./src/tagging { Tagger }
 import ./src/transcript { BadTranscript }
@@ -19,6 +20,7 @@ pub data Conventions {
 pub data Report {
   // All of the child's utterances, in order, whether they're counted or excluded.
   utterances: List<Utterance>,
+  lengths: Lengths,
 }
 
 // Scores the child's speech in the text of a CHAT transcript.
@@ -35,5 +37,6 @@ export fn score(text: Str, lexicon: Lexicon, conventions: Conventions) -> Report
     utterances.push(judged)
   }
 
-  Report { utterances }
+  lengths = length.measure(utterances)
+  Report { utterances, lengths }
 }

@@ -1,3 +1,4 @@
+import ./src/length { Length }
 import ./src/lexicon { Membership }
 import ./src/samples { english_spanish }
 import ./src/utterance { SetAside, Speech, Verdict, Word }
@@ -81,4 +82,24 @@ test "a third language has to be declared beside the other two" {
 test "broken markup is refused with its line, but only if it's the child's" {
   expect report_of(["dog .", "<big dog ."]) fails :bad_markup(3, :unmatched('<'))
   expect score("*MOT: <big\n*CHI: dog", english_spanish(), Conventions {}).utterances.size == 1
+}
+
+test "length is measured over all counted utterances, and by their language" {
+  lengths = report_of([
+    "I want the [/] the dog .",
+    "yo quiero xxx .",
+    "milk .",
+    "el perro .",
+    "quiero big milk +...",
+    "no [x 3] .",
+  ]).lengths
+  expect lengths.overall == Length { utterances: [0, 2, 3, 4, 5], words: 11, mean: 2.2 }
+  expect lengths.first == Length { utterances: [0, 2], words: 5, mean: 2.5 }
+  expect lengths.second == Length { utterances: [3], words: 2, mean: 2.0 }
+  expect lengths.mixed == Length { utterances: [4], words: 3, mean: 3.0 }
+  expect lengths.undetermined == Length { utterances: [5], words: 1, mean: 1.0 }
+}
+
+test "there's no mean of no utterances" {
+  expect report_of(["xxx ."]).lengths.overall == Length { utterances: [], words: 0, mean: none }
 }

@@ -8,3 +8,10 @@ Utterances: 9
   line 15   length 4               [- spa] me duele el pie .
   line 16   excluded: false start  the +//.
   line 17   length 3               more milk , Elmo .
+
+Mean length of utterance, in words
+  overall: 2.83 (17 in 6)
+  eng: 3.00 (6 in 2)
+  spa: 3.50 (7 in 2)
+  mixed: 3.00 (3 in 1)
+  undetermined: 1.00 (1 in 1)

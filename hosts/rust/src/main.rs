@@ -29,7 +29,9 @@ fn run(first: &Path, second: &Path, table: &Path, transcript: &Path) -> Result<(
     let report = score(&read(transcript)?, &lexicon, &Conventions::with_defaults())?;
 
     let out = &mut io::stdout().lock();
+    let codes = [first.code.as_str(), second.code.as_str()];
     print::utterances(out, &report.utterances)?;
+    print::lengths(out, &report.lengths, codes)?;
     Ok(())
 }
 

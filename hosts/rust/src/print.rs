@@ -1,7 +1,7 @@
 //! Prints each part of a report, with the words behind its counts.
 
 use std::io::{Result, Write};
-use stet_bilingual::{Exclusion, Utterance, Verdict};
+use stet_bilingual::{Exclusion, Lengths, Utterance, Verdict};
 
 pub fn utterances(out: &mut impl Write, utterances: &[Utterance]) -> Result<()> {
     writeln!(out, "Utterances: {}", utterances.len())?;
@@ -18,6 +18,24 @@ pub fn utterances(out: &mut impl Write, utterances: &[Utterance]) -> Result<()> 
             "  line {:<4} {verdict:<22} {}",
             utterance.line, utterance.passage
         )?;
+    }
+    Ok(())
+}
+
+pub fn lengths(out: &mut impl Write, lengths: &Lengths, [first, second]: [&str; 2]) -> Result<()> {
+    writeln!(out, "\nMean length of utterance, in words")?;
+    for (name, length) in [
+        ("overall", &lengths.overall),
+        (first, &lengths.first),
+        (second, &lengths.second),
+        ("mixed", &lengths.mixed),
+        ("undetermined", &lengths.undetermined),
+    ] {
+        let (words, utterances) = (length.words, length.utterances.len());
+        match length.mean {
+            Some(mean) => writeln!(out, "  {name}: {mean:.2} ({words} in {utterances})")?,
+            None => writeln!(out, "  {name}: no utterances")?,
+        }
     }
     Ok(())
 }
