@@ -4,6 +4,7 @@ must only panic explicitly
 
 import ./src/length { Lengths }
 import ./src/lexicon { Lexicon }
+import ./src/switching { Switches }
 import ./src/tagging { Tagger }
 import ./src/transcript { BadTranscript }
 import ./src/utterance { Utterance }
@@ -21,6 +22,7 @@ pub data Report {
   // All of the child's utterances, in order, whether they're counted or excluded.
   utterances: List<Utterance>,
   lengths: Lengths,
+  switches: Switches,
 }
 
 // Scores the child's speech in the text of a CHAT transcript.
@@ -38,5 +40,6 @@ export fn score(text: Str, lexicon: Lexicon, conventions: Conventions) -> Report
   }
 
   lengths = length.measure(utterances)
-  Report { utterances, lengths }
+  words = utterances.flat_map(said => copy said.words())
+  Report { utterances, lengths, switches: switching.measure(words) }
 }

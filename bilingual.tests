@@ -1,6 +1,7 @@
 import ./src/length { Length }
 import ./src/lexicon { Membership }
 import ./src/samples { english_spanish }
+import ./src/switching { Switch }
 import ./src/utterance { SetAside, Speech, Verdict, Word }
 
 // Scores a transcript in which the child says these lines.
@@ -102,4 +103,33 @@ test "length is measured over all counted utterances, and by their language" {
 
 test "there's no mean of no utterances" {
   expect report_of(["xxx ."]).lengths.overall == Length { utterances: [], words: 0, mean: none }
+}
+
+// Returns the switches within utterances, and those between them.
+fn switches_of(lines: [Str]) -> (Text, Text) {
+  switches = report_of(lines).switches
+  (show_switches(switches.within), show_switches(switches.between))
+}
+
+fn show_switches(switches: [Switch]) -> Text {
+  switches.map(switch => "{switch.before.spelling}>{switch.after.spelling}").join(" ")
+}
+
+test "switches within utterances are told from those between them" {
+  expect switches_of(["I want leche big", "el perro", "yo"]) == ("want>leche leche>big", "big>el")
+}
+
+test "a word of either language, or of neither, makes no switch and hides none" {
+  word = each("no", "pie", "Elmo", "perro@s:eng&spa")
+  expect switches_of(["I {word} want", "[- spa] {word}", "{word} dog"]) == ("", "")
+  expect switches_of(["I {word} quiero", word, "dog"]) == ("i>quiero", "quiero>dog")
+}
+
+test "a transcriber's tag on a shared word does make a switch" {
+  expect switches_of(["big pie@s:spa"]) == ("big>pie", "")
+}
+
+test "what's set aside makes no switch" {
+  expect switches_of(["I quiero [//] want", "perro [+ imit]", "el xxx", "yo +//.", "dog"])
+    == ("", "")
 }

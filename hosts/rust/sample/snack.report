@@ -15,3 +15,11 @@ Mean length of utterance, in words
   spa: 3.50 (7 in 2)
   mixed: 3.00 (3 in 1)
   undetermined: 1.00 (1 in 1)
+
+Switches within utterances: 1
+  más (line 13) -> ice_cream (line 13)
+
+Switches between utterances: 3
+  dog (line 7) -> el (line 10)
+  ice_cream (line 13) -> me (line 15)
+  el (line 15) -> more (line 17)

@@ -32,6 +32,7 @@ fn run(first: &Path, second: &Path, table: &Path, transcript: &Path) -> Result<(
     let codes = [first.code.as_str(), second.code.as_str()];
     print::utterances(out, &report.utterances)?;
     print::lengths(out, &report.lengths, codes)?;
+    print::switches(out, &report)?;
     Ok(())
 }
 

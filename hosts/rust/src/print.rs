@@ -1,7 +1,7 @@
 //! Prints each part of a report, with the words behind its counts.
 
 use std::io::{Result, Write};
-use stet_bilingual::{Exclusion, Lengths, Utterance, Verdict};
+use stet_bilingual::{Exclusion, Lengths, Report, Switch, Switches, Utterance, Verdict, Word};
 
 pub fn utterances(out: &mut impl Write, utterances: &[Utterance]) -> Result<()> {
     writeln!(out, "Utterances: {}", utterances.len())?;
@@ -38,4 +38,23 @@ pub fn lengths(out: &mut impl Write, lengths: &Lengths, [first, second]: [&str; 
         }
     }
     Ok(())
+}
+
+pub fn switches(out: &mut impl Write, report: &Report) -> Result<()> {
+    let Switches { within, between } = &report.switches;
+    for (place, switches) in [("within", within), ("between", between)] {
+        writeln!(out, "\nSwitches {place} utterances: {}", switches.len())?;
+        for Switch { before, after } in switches {
+            writeln!(out, "  {} -> {}", cite(before, report), cite(after, report))?;
+        }
+    }
+    Ok(())
+}
+
+/// Shows a word with the line of its passage.
+fn cite(word: &Word, report: &Report) -> String {
+    format!(
+        "{} (line {})",
+        word.spelling, report.utterances[word.utterance].line
+    )
 }
