@@ -8,6 +8,7 @@ import ./src/switching { Switches }
 import ./src/tagging { Tagger }
 import ./src/transcript { BadTranscript }
 import ./src/utterance { Utterance }
+import ./src/vocabulary { Vocabulary }
 
 // The tags that differ from one lab to another.
 pub data Conventions {
@@ -23,6 +24,7 @@ pub data Report {
   utterances: List<Utterance>,
   lengths: Lengths,
   switches: Switches,
+  vocabulary: Vocabulary,
 }
 
 // Scores the child's speech in the text of a CHAT transcript.
@@ -39,7 +41,11 @@ export fn score(text: Str, lexicon: Lexicon, conventions: Conventions) -> Report
     utterances.push(judged)
   }
 
-  lengths = length.measure(utterances)
   words = utterances.flat_map(said => copy said.words())
-  Report { utterances, lengths, switches: switching.measure(words) }
+  Report {
+    lengths: length.measure(utterances),
+    switches: switching.measure(words),
+    vocabulary: vocabulary.measure(utterances, lexicon),
+    utterances,
+  }
 }

@@ -3,6 +3,7 @@ import ./src/lexicon { Membership }
 import ./src/samples { english_spanish }
 import ./src/switching { Switch }
 import ./src/utterance { SetAside, Speech, Verdict, Word }
+import ./src/vocabulary { Concept }
 
 // Scores a transcript in which the child says these lines.
 fn report_of(lines: [Str], languages: Str = "eng, spa") -> Report {
@@ -132,4 +133,51 @@ test "a transcriber's tag on a shared word does make a switch" {
 test "what's set aside makes no switch" {
   expect switches_of(["I quiero [//] want", "perro [+ imit]", "el xxx", "yo +//.", "dog"])
     == ("", "")
+}
+
+// Returns the combined, English and Spanish vocabularies.
+fn vocabulary_of(lines: [Str]) -> (Text, Text, Text) {
+  found = report_of(lines).vocabulary
+  (show_concepts(found.combined), show_concepts(found.first), show_concepts(found.second))
+}
+
+fn show_concepts(concepts: [Concept]) -> Text {
+  concepts.map(concept => concept.words.map(word => word.spelling).join("=")).join(" ")
+}
+
+test "a concept named in both languages counts once in all, and once in each" {
+  expect vocabulary_of(["big dog", "perro leche", "Dogs"])
+    == ("big dog=perro=dogs leche", "big dog=dogs", "perro leche")
+}
+
+test "what's set aside names nothing" {
+  expect vocabulary_of(["milk [//] dog", "leche [+ imit]", "el xxx", "yo +//."])
+    == ("dog", "dog", "")
+}
+
+test "a shared word counts in the language of its utterance, if that has just one" {
+  expect vocabulary_of(["the taxi", "el taxi"]) == ("the taxi=taxi el", "the taxi", "el taxi")
+  expect vocabulary_of(["no", "yo no want"]) == ("no=no yo want", "want", "yo")
+  expect vocabulary_of(["[- spa] no"]) == ("no", "", "no")
+}
+
+test "one spelling with a meaning in each language is two concepts" {
+  expect vocabulary_of(["the pie", "el pie", "foot"]).0 == "the pie el pie=foot"
+}
+
+test "a word of uncertain meaning counts only if it has to be a new concept" {
+  expect vocabulary_of(["pie", "pie"]) == ("pie=pie", "", "")
+  expect report_of(["pie"]).vocabulary.combined[0].meaning == :uncertain("pie")
+  expect vocabulary_of(["pie", "foot"]).0 == "foot"
+  expect vocabulary_of(["pie", "the pie"]).0 == "the pie"
+
+  // Both could mean the pastry.
+  expect vocabulary_of(each(["pie", "pastel"], ["pastel", "pie"])).0 == "pastel"
+}
+
+test "words that count in neither language are listed" {
+  found = report_of(["Elmo no", "foot", "pie", "no dog"]).vocabulary
+  expect found.unlisted.map(word => (word.utterance, word.position)) == [(0, 0)]
+  expect found.unsettled.map(word => (word.utterance, word.position)) == [(0, 1), (2, 0)]
+  expect show_concepts(found.combined) == "no=no foot dog"
 }

@@ -37,6 +37,8 @@ pub type Meaning =
   | row(Size)
   // A word that the table doesn't have, which stands for itself.
   | word(Text)
+  // One of the two meanings of this word, whose language couldn't be told.
+  | uncertain(Text)
 
 // Why word lists and a table were refused.
 pub type BadLexicon =

@@ -23,3 +23,41 @@ Switches between utterances: 3
   dog (line 7) -> el (line 10)
   ice_cream (line 13) -> me (line 15)
   el (line 15) -> more (line 17)
+
+Concepts, combined: 12
+  a (line 7)
+  big (line 7), grande (line 10)
+  dog (line 7), perro (line 10)
+  el (line 10), el (line 15)
+  no (line 12)
+  quiero (line 13)
+  más (line 13), more (line 17)
+  ice_cream (line 13)
+  me (line 15)
+  duele (line 15)
+  pie (line 15)
+  milk (line 17)
+
+Concepts, eng: 6
+  a (line 7)
+  big (line 7)
+  dog (line 7)
+  ice_cream (line 13)
+  more (line 17)
+  milk (line 17)
+
+Concepts, spa: 8
+  el (line 10), el (line 15)
+  perro (line 10)
+  grande (line 10)
+  quiero (line 13)
+  más (line 13)
+  me (line 15)
+  duele (line 15)
+  pie (line 15)
+
+Unsettled words: 1
+  no (line 12)
+
+Unlisted words: 1
+  elmo (line 17)

@@ -33,6 +33,7 @@ fn run(first: &Path, second: &Path, table: &Path, transcript: &Path) -> Result<(
     print::utterances(out, &report.utterances)?;
     print::lengths(out, &report.lengths, codes)?;
     print::switches(out, &report)?;
+    print::vocabulary(out, &report, codes)?;
     Ok(())
 }
 

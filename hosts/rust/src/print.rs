@@ -51,6 +51,35 @@ pub fn switches(out: &mut impl Write, report: &Report) -> Result<()> {
     Ok(())
 }
 
+pub fn vocabulary(out: &mut impl Write, report: &Report, [first, second]: [&str; 2]) -> Result<()> {
+    let found = &report.vocabulary;
+    for (name, concepts) in [
+        ("combined", &found.combined),
+        (first, &found.first),
+        (second, &found.second),
+    ] {
+        writeln!(out, "\nConcepts, {name}: {}", concepts.len())?;
+        for concept in concepts {
+            let words: Vec<_> = concept
+                .words
+                .iter()
+                .map(|word| cite(word, report))
+                .collect();
+            writeln!(out, "  {}", words.join(", "))?;
+        }
+    }
+    for (name, words) in [
+        ("Unsettled", &found.unsettled),
+        ("Unlisted", &found.unlisted),
+    ] {
+        writeln!(out, "\n{name} words: {}", words.len())?;
+        for word in words {
+            writeln!(out, "  {}", cite(word, report))?;
+        }
+    }
+    Ok(())
+}
+
 /// Shows a word with the line of its passage.
 fn cite(word: &Word, report: &Report) -> String {
     format!(
