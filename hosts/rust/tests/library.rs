@@ -91,3 +91,23 @@ fn threads_share_one_lexicon() {
         }
     });
 }
+
+#[test]
+fn scores_a_corpus_in_which_every_concept_is_named_in_both_languages() {
+    const SIZE: usize = 100_000;
+    let rows: Vec<_> = (0..SIZE)
+        .map(|n| row(&format!("e{n}"), &format!("ñ{n}")))
+        .collect();
+    let lexicon = Lexicon::new(&list("eng", "no"), &list("spa", "no"), &rows).unwrap();
+    let transcript: String = (0..SIZE)
+        .map(|n| format!("*CHI: e{n} no ñ{n} .\n"))
+        .collect();
+    let report = score(&transcript, &lexicon, &Conventions::with_defaults()).unwrap();
+
+    assert_eq!(report.lengths.mixed.mean, Some(3.0));
+    assert_eq!(report.switches.within.len(), SIZE);
+    assert_eq!(report.switches.between.len(), SIZE - 1);
+    assert_eq!(report.vocabulary.first.len(), SIZE);
+    assert_eq!(report.vocabulary.second.len(), SIZE);
+    assert_eq!(report.vocabulary.combined.len(), SIZE + 1); // "No" is in neither language's.
+}
