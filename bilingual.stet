@@ -7,7 +7,7 @@ import ./src/lexicon { Lexicon }
 import ./src/switching { Switches }
 import ./src/tagging { Tagger }
 import ./src/transcript { BadTranscript }
-import ./src/utterance { Utterance }
+import ./src/utterance { Utterance, Word }
 import ./src/vocabulary { Vocabulary }
 
 // The tags that differ from one lab to another.
@@ -30,6 +30,30 @@ pub data Report {
 // Scores the child's speech in the text of a CHAT transcript.
 export fn score(text: Str, lexicon: Lexicon, conventions: Conventions) -> Report
     fails BadTranscript {
+  // Each of the child's lines gets one verdict, in order.
+  claim if succeeds {
+    result.utterances.map(said => said.line)
+      == transcript.parse(text, conventions.child).turns.map(turn => turn.line)
+  }
+
+  claim if succeeds {
+    every index, said in result.utterances { utterance.is_traceable(said, index) }
+  }
+
+  claim if succeeds { length.accounts_for(result.lengths, result.utterances) }
+  claim if succeeds {
+    every switch in result.switches.within + result.switches.between { switching.is_real(switch) }
+  }
+
+  claim if succeeds {
+    result.switches == switching.measure(counted_words(result.utterances))
+  }
+
+  claim if succeeds { vocabulary.counts_once(result.vocabulary) }
+  claim if succeeds {
+    vocabulary.misses_nothing(result.vocabulary, result.utterances, lexicon)
+  }
+
   sample = transcript.parse(text, conventions.child)
   tagger = Tagger { lexicon, declared: sample.languages }
   var utterances = List<Utterance>()
@@ -41,11 +65,14 @@ export fn score(text: Str, lexicon: Lexicon, conventions: Conventions) -> Report
     utterances.push(judged)
   }
 
-  words = utterances.flat_map(said => copy said.words())
   Report {
     lengths: length.measure(utterances),
-    switches: switching.measure(words),
+    switches: switching.measure(counted_words(utterances)),
     vocabulary: vocabulary.measure(utterances, lexicon),
     utterances,
   }
+}
+
+fn counted_words(utterances: [Utterance]) -> List<Word> {
+  utterances.flat_map(said => copy said.words())
 }

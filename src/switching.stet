@@ -14,15 +14,25 @@ pub data Switches {
 
 // `words` has all of the sample's counted words, in order.
 pub fn measure(words: [Word]) -> Switches {
+  claim every switch in result.within { is_real(switch) }
+  claim every switch in result.between { is_real(switch) }
+  claim result.within.size + result.between.size == change_count(unambiguous(words))
+
   // A word of either language or of neither can't make a switch, and doesn't hide one.
   all = changes(words.filter(word => word.membership is :only(_)))
-  Switches {
-    within: all.filter(switch => switch.before.utterance == switch.after.utterance),
-    between: all.filter(switch => switch.before.utterance != switch.after.utterance),
-  }
+  within = all.filter(switch => switch.is_within())
+  between = all.filter(switch => not switch.is_within())
+  prove within.size + between.size == all.size
+  Switches { within, between }
 }
 
+fn Switch.is_within(self) -> Bool { @before.utterance == @after.utterance }
+
 fn changes(words: [Word]) -> List<Switch> {
+  proved require every word in words { word.membership is :only(_) }
+  claim every switch in result { is_real(switch) }
+  claim result.size == change_count(words)
+
   var found = List<Switch>()
   for at, word in words {
     if at > 0 and words[at - 1].membership != word.membership {
@@ -31,4 +41,27 @@ fn changes(words: [Word]) -> List<Switch> {
   }
 
   found
+}
+
+// Each of its words belongs to just one language, and the two differ.
+pub spec fn is_real(switch: Switch) -> Bool {
+  switch.before.membership is :only(left)
+    and switch.after.membership is :only(entered)
+    and left != entered
+}
+
+spec fn unambiguous(words: [Word]) -> [Word] { words.filter(word => word.membership is :only(_)) }
+
+spec fn change_count(words: [Word]) -> Int {
+  if words.size < 2 { return 0 }
+  last = words.size - 1
+  change_count(words[..last])
+    + if words[last - 1].membership != words[last].membership { 1 } else { 0 }
+}
+
+// Wherever a word of either language, or of neither, is put in, the switches stay the same.
+pub proof fn ambiguous_word_changes_nothing(shorter: [Word], longer: [Word], at: Size, word: Word) {
+  require at <= shorter.size and longer == shorter[..at] + [word] + shorter[at..]
+  require word.membership is :either | :neither
+  claim measure(longer) == measure(shorter)
 }

@@ -60,13 +60,43 @@ pub fn Utterance.words(self) -> [Word] {
 
 // `index` is the utterance's place among the child's.
 pub fn judge(turn: Turn, index: Size, tagger: Tagger, imitation_codes: [Text]) -> Utterance {
-  marked = markup.parse(turn.text)
-  verdict: Verdict = match exclusion(marked, imitation_codes) {
+  claim if succeeds { result.line == turn.line and result.passage == turn.text }
+  claim if succeeds { is_traceable(result, index) }
+
+  verdict = verdict_of(markup.parse(turn.text), index, tagger, imitation_codes)
+  Utterance { line: turn.line, passage: turn.text, verdict }
+}
+
+// A counted utterance has words, and each of them says where it is.
+pub spec fn is_traceable(said: Utterance, index: Int) -> Bool {
+  :counted(found) = said.verdict else return true
+  found.words.size > 0 and every position, word in found.words {
+    word.utterance == index and word.position == position
+  }
+}
+
+fn verdict_of(marked: Markup, index: Size, tagger: Tagger, imitation_codes: [Text]) -> Verdict {
+  spec is_imitated = any code in marked.postcodes {
+    any known in imitation_codes { known.equals_no_case_ascii(code) }
+  }
+
+  spec is_clear = every token in marked.tokens { token.aside != :unclear }
+  spec kept = marked.tokens.filter(token => token.aside is none)
+
+  claim if succeeds {
+    (result is :counted(_))
+      == (not is_imitated and is_clear and not marked.is_abandoned and kept.size > 0)
+  }
+
+  claim if succeeds and result is :counted(found) {
+    found.words.map(word => word.spelling) == kept.map(token => token.key)
+      and found.words.size + found.set_aside.size == marked.tokens.size
+  }
+
+  match exclusion(marked, imitation_codes) {
     some(reason) => :excluded(reason)
     none => :counted(speech(marked, index, tagger))
   }
-
-  Utterance { line: turn.line, passage: turn.text, verdict }
 }
 
 fn exclusion(marked: Markup, imitation_codes: [Text]) -> Exclusion? {
