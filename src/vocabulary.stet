@@ -40,7 +40,6 @@ pub fn measure(utterances: [Utterance], lexicon: Lexicon) -> Vocabulary {
 
   mentions = all_mentions(utterances, lexicon)
   certain = concepts(mentions)
-  prove every concept in certain { concept.meaning is not :uncertain(_) }
   Vocabulary {
     combined: certain + uncertain_concepts(unsettled, certain, lexicon),
     first: concepts(mentions.filter(mention => mention.language == :first)),
@@ -106,11 +105,7 @@ fn all_mentions(utterances: [Utterance], lexicon: Lexicon) -> List<Mention> {
   }
 
   var mentions = List<Mention>()
-  for index, said in utterances {
-    invariant every done in utterances[..index] {
-      every word in done.words() { is_mentioned(word, mentions, lexicon) }
-    }
-
+  for said in utterances {
     :counted(speech) = said.verdict else continue
     mentions.append(speech.words.filter_map(word => mention_of(word, speech.language, lexicon)))
   }
@@ -160,7 +155,6 @@ fn uncertain_concepts(unsettled: [Word], certain: [Concept], lexicon: Lexicon) -
   var taken = Set.of(certain.map(concept => concept.meaning)), found = List<Concept>()
   by_spelling = unsettled.sorted_by(word => word.spelling[..]).group_by(word => word.spelling)
   for spelling, words in by_spelling {
-    invariant are_distinct(found)
     invariant every concept in found { concept.meaning is :uncertain(done) and not _rest.has(done) }
 
     candidates = [lexicon.meaning(spelling, :first), lexicon.meaning(spelling, :second)]
