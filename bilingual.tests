@@ -81,6 +81,11 @@ test "a third language has to be declared beside the other two" {
   expect membership("no@s:es", "en, es") fails :bad_markup(2, :unknown_language("es"))
 }
 
+test "a line in a third language isn't looked up in the lists of the other two" {
+  expect membership("[- ita] grande", "eng, spa, ita") == :neither
+  expect membership("[- ita] grande@s:spa", "eng, spa, ita") == :only(:second)
+}
+
 test "broken markup is refused with its line, but only if it's the child's" {
   expect report_of(["dog .", "<big dog ."]) fails :bad_markup(3, :unmatched('<'))
   expect score("*MOT: <big\n*CHI: dog", english_spanish(), Conventions {}).utterances.size == 1

@@ -6,10 +6,11 @@ import ./markup { BadMarkup, Token }
 // `declared` has the codes of the transcript's @Languages header.
 pub data Tagger { lexicon: read Lexicon, declared: [Text] }
 
-// A line's precode only says what a bare @s means there. If it settled words too, an untagged "no"
-// could create a switch.
+// A line's precode doesn't settle which of the two languages a word is in. If it did, an untagged
+// "no" could create a switch.
 pub fn Tagger.membership(self, token: Token, precode: Text?) -> Membership {
   match token.tag {
+    none if precode is some(code) and @language(code) is none => :neither
     none => @lexicon.membership(token.key)
     some(:other) => @membership_of_codes([@other_code(precode)])
     some(:named(codes)) => @membership_of_codes(codes)
