@@ -14,4 +14,18 @@
 4. The combined vocabulary is never smaller than that of either language.
 5. A word that could belong to either language never creates a switch by itself.
 6. Every count lists the words behind it, and each leads back to its passage.
-7. Participant details, links to recordings and other people's speech never appear in a report or an error.
+7. Participant details in headers, links to recordings and other speakers' lines never appear in a report or an error.
+
+## Other rules
+- If several reasons exclude an utterance, the first of these is given: imitation, unclear, false start, no words.
+- An utterance with no words but false starts is excluded as a false start. One that trails off (`+...`) or that someone else interrupts (`+/.`) is counted.
+- A best guess (`[?]`) counts, a word with `[x 3]` counts once, and a postcode that isn't an imitation code does nothing.
+- Words match whatever their case, but accents and apostrophes count. A list's "ice cream" doesn't match two separate words.
+- A word in the table belongs to its column's language, even if the word list lacks it.
+- An untagged word in neither list adds to length, but to no vocabulary and no switch. So does speech that's tagged as a third language, which `@Languages` has to name beside the other two. Any other language code in counted speech is refused, as is a bare `@s` with no precode or header.
+- A word's own tag overrides the lists, so a tagged shared word can make a switch. A precode never makes one.
+- An utterance's language is that of its words that belong to just one. Its precode decides only if it has no such word.
+- A switch is found across shared words, excluded utterances and other speakers' turns.
+- A shared word adds to the vocabulary of its utterance's language. In a mixed or undetermined utterance it's listed as unsettled, and can add only to the combined vocabulary.
+- A shared word that isn't in the table is one concept. If the table gives it different rows, or a row in only one language, it has two meanings, as "pie" does. Unsettled, it then adds a concept only if neither meaning may have been counted already.
+- A transcript with no line of the child's is refused, since the speaker code is probably wrong.
