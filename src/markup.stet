@@ -67,10 +67,10 @@ pub fn parse(line: Str) -> Markup {
       reader.apply(code.trim())
     } else if after.strip_prefix("<") is some(inside) {
       // +< marks an overlap with the last speaker, and opens no group.
-      if word != "+" { reader.open_groups.push(reader.markup.tokens.size) }
+      if word != "+" { reader.open_group() }
       rest = inside
     } else if after.strip_prefix(">") is some(outside) {
-      reader.scope = some(reader.open_groups.pop() else fail BadMarkup.unmatched('>'))
+      reader.close_group()
       rest = outside
     } else if after.starts_with("]") {
       fail BadMarkup.unmatched(']')
@@ -92,6 +92,21 @@ type Reader {
   open_groups: List<Size> = [],
   // A code applies to the tokens from this index on, which are the last word or the last group.
   scope: Size? = none,
+}
+  // A code never reaches outside the group that it's in, or past the last token.
+  claim every start in @open_groups { start <= (@scope else @markup.tokens.size) }
+  claim if @scope is some(start) { start <= @markup.tokens.size }
+  claim every later in 0..@open_groups.size {
+    every earlier in 0..later { @open_groups[earlier] <= @open_groups[later] }
+  }
+
+fn Reader.open_group(edit self) {
+  @open_groups.push(@markup.tokens.size)
+  @scope = none
+}
+
+fn Reader.close_group(edit self) {
+  @scope = some(@open_groups.pop() else fail BadMarkup.unmatched('>'))
 }
 
 fn Reader.add_word(edit self, written: Str) {
@@ -151,7 +166,6 @@ fn Reader.substitute(edit self, code: Str) {
 // Removes and returns the tokens that a code applies to.
 fn Reader.take_scope(edit self, code: Str) -> List<Token> {
   start = @scope else fail BadMarkup.misplaced_code(code)
-  if start > @markup.tokens.size { panic("a scope begins within the tokens") }
   @markup.tokens.split_off(start)
 }
 

@@ -72,3 +72,7 @@ test "broken markup is refused" {
   expect parse(each("a [imit]", "a []", "a [:]", "a [xxx]")) fails :unknown_code(_)
   expect parse(each("[/] a", "[: b] a")) fails :misplaced_code(_)
 }
+
+test "a code can't reach out of its group" {
+  expect parse(each("<a b> <[: c]> [/]", "a <[/] b>")) fails :misplaced_code(_)
+}
