@@ -149,12 +149,12 @@ fn Reader.substitute(edit self, code: Str) {
   var meant = unicode.split_where(code.trim_chars(":"), is_gap).filter_map(read_token)
   if meant.is_empty() { fail BadMarkup.unknown_code(code) }
   said = @take_scope(code)
-  if said.all(token => token.aside is not none) {
-    @markup.tokens.append(said)
-    return
-  }
 
-  if said.first_where(token => token.tag is not none) is some(tagged) {
+  // What was set aside stays so, or "<xxx dog> [: big dog]" would count as clear speech.
+  @markup.tokens.append(said.filter(token => token.aside is not none))
+  replaced = said.filter(token => token.aside is none)
+  if replaced.is_empty() { return }
+  if replaced.first_where(token => token.tag is not none) is some(tagged) {
     for edit token in meant {
       if token.tag is none { token.tag = tagged.tag }
     }

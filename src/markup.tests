@@ -49,6 +49,12 @@ test "a replacement stands for what was said" {
 test "a replacement doesn't bring back what was set aside" {
   expect shown("yyy [: dog]") == "yyy/unclear"
   expect shown("goed [/] [: went] go") == "goed/false_start go"
+  expect shown("<xxx dog> [: big dog]") == "xxx/unclear big dog"
+  expect shown("<a [/] a doggy> [: a dog]") == "a/false_start a dog"
+}
+
+test "a false start doesn't lend its tag to a replacement" {
+  expect parse("<perro@s [/] nah> [: no]").tokens.map(token => token.tag) == [some(:other), none]
 }
 
 test "a word may have a language tag" {
