@@ -11,6 +11,8 @@ pub type BadTranscript =
   | bad_markup(line: Size, problem: BadMarkup)
   // No line has the child's speaker code.
   | no_child_speech
+  // A second tier begins partway through the line.
+  | joined_lines(line: Size)
 
 pub BadTranscript is Shown {
   fn text(self) -> Text {
@@ -20,6 +22,7 @@ pub BadTranscript is Shown {
       :unclosed_media_link(line) => "line {line} has a link to a recording that isn't closed"
       :bad_markup(line, problem) => "line {line}: {problem}"
       :no_child_speech => "no line has the child's speaker code"
+      :joined_lines(line) => "line {line} runs into the next, so it needs a line break"
     }
   }
 }
@@ -60,11 +63,12 @@ fn tiers(text: Str) -> List<Tier> {
   for index, written in plain.lines() {
     content = unicode.trim(written)
     if content.is_empty() { continue }
+    if runs_into_tier(content) { fail BadTranscript.joined_lines(index + 1) }
 
     // A stray indent mustn't hide a tier inside the one above it.
     if content.starts_with("@") or content.starts_with("%") or speaker(content) is not none {
       found.push(Tier { line: index + 1, text: content })
-    } else if written.starts_with(content) or content.starts_with("*") or found.is_empty() {
+    } else if written.starts_with(content) or is_starred(content) or found.is_empty() {
       // This may be the child's speech, so skipping it could lose an utterance.
       fail BadTranscript.unknown_line(index + 1)
     } else {
@@ -78,8 +82,30 @@ fn tiers(text: Str) -> List<Tier> {
 // Returns the CHI of "*CHI: more milk".
 fn speaker(tier: Str) -> Str? {
   (label, rest) = (try tier.strip_prefix("*")).cut(':')
-  if rest is none or unicode.words(label).size != 1 { return none }
-  unicode.trim(label)
+  code = unicode.trim(label)
+  if rest is none or code.is_empty() { return none }
+
+  // Taking "**CHI:" for another speaker would lose an utterance.
+  if unicode.split_prefix_where(code, is_in_code).1.is_empty() { code } else { none }
+}
+
+fn is_in_code(c: Char) -> Bool {
+  c is '_' | '-' | '+' | '\'' | '.'
+    or not (c.is_space() or unicode.is_punctuation_or_symbol(c) or unicode.is_default_ignorable(c))
+}
+
+// An editor for a right-to-left script may put an invisible mark before the star.
+fn is_starred(content: Str) -> Bool {
+  unicode.split_prefix_where(content, unicode.is_default_ignorable).1.starts_with("*")
+}
+
+// A lost line break would hide an utterance, or put another tier's text in the child's passage.
+// Only a label with CHAT's tab after it is looked for, since a comment may mention "*CHI: more".
+fn runs_into_tier(content: Str) -> Bool {
+  pieces = unicode.split_prefix_where(content, c => c is '*' | '%' | '@').1.split_text(":\t")
+  pieces[..pieces.size - 1].any(piece => {
+    unicode.split_suffix_where(piece, is_in_code).0.bytes.last() is some('*' | '%' | '@')
+  })
 }
 
 // CHAT puts the place in a recording, and sometimes its file name, between two of these.

@@ -44,6 +44,28 @@ test "a line that might be the child's is never skipped" {
   expect turns_of("\tdog .") fails :unknown_line(1)
 }
 
+test "a damaged speaker code isn't taken for another speaker's" {
+  line = each("**CHI: a", "*CHI;do:g", "*CHI：do:g", "*CHI\u{200f}: a", "\t\u{200f}*CHI: a")
+  expect turns_of("*CHI: a .\n*MOT: b .\n{line}") fails :unknown_line(3)
+}
+
+test "a speaker code may be in any script, and have CHAT's joiners" {
+  code = each("NIÑO", "बच्चा", "PAR0", "A_B-C+D", "S.1", "O'B")
+  expect parse("*{code}: a\n*CHI: b", code).turns == [Turn { line: 1, text: "a" }]
+}
+
+test "lines that have run together are refused" {
+  gap = each("", " ", "\u{b}", "\u{2028}")
+  expect turns_of(
+    "*CHI:\ta .\n{each("*MOT:", "%com:", "")}\tb .{gap}*CHI:\tc ."
+  ) fails :joined_lines(2)
+  expect turns_of("*CHI:\ta .{gap}{each("*MOT", "%com", "@ID")}:\tAna") fails :joined_lines(1)
+}
+
+test "a line may mention a label, or have a tab after a colon" {
+  expect turns_of("*CHI:\tno:\t&*MOT:yes .\n%com:\twas *CHI: no") == [(1, "no: &*MOT:yes .")]
+}
+
 test "a transcript without the child is refused" {
   expect turns_of(each("", "*ANA: dog .")) fails :no_child_speech
 }
