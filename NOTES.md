@@ -24,6 +24,7 @@
 - Words match whatever their case, but accents and apostrophes count. A list's "ice cream" doesn't match two separate words.
 - A word in the table belongs to its column's language, even if the word list lacks it.
 - An untagged word in neither list adds to length, but to no vocabulary and no switch. So does speech that's tagged as a third language, which `@Languages` has to name beside the other two. Any other language code in counted speech is refused, as is a bare `@s` with no precode or header.
+- A bare `@s` is the first language in `@Languages` that the line isn't in, or the lexicon's other one if the header has none.
 - A word's own tag overrides the lists, so a tagged shared word can make a switch. A precode never makes one.
 - An utterance's language is that of its words that belong to just one. Its precode decides only if it has no such word.
 - A switch is found across shared words, excluded utterances and other speakers' turns.

@@ -24,10 +24,15 @@ fn membership(line: Str, languages: Str = "eng, spa") -> Membership {
 
 test verdict_of {
   "big dog . [+ imit]"   => :excluded(:imitation)
+  "dog . [+ bch] [+imi]" => :excluded(:imitation)
   "xxx dog . [+ I]"      => :excluded(:imitation)
   "I want xxx ."         => :excluded(:unclear)
   "yyy +//."             => :excluded(:unclear)
   "I want +//?"          => :excluded(:false_start)
+  "[- spa] yo +//."      => :excluded(:false_start)
+  "[- spa] +//."         => :excluded(:false_start)
+  "um@fp ."              => :excluded(:no_words)
+  "<xxx dog> [: a dog]"  => :excluded(:unclear)
   "<I want> [/-] &-um ." => :excluded(:false_start)
   "&+pe ."               => :excluded(:false_start)
   "0 [=! cries] ."       => :excluded(:no_words)
@@ -55,6 +60,10 @@ test "a lab chooses its own speaker code and imitation codes" {
   expect report.utterances.map(said => (said.line, said.words().size)) == [(1, 0), (3, 1)]
 }
 
+test "an utterance that trails off or is interrupted counts" {
+  expect speech_of("big dog {each("+...", "+..?", "+/.", "+/?", `+"/.`, "+.")}").words.size == 2
+}
+
 test "an utterance's language is that of its unambiguous words, or else its precode" {
   expect speech_of(each("no dog Elmo", "[- spa] dog", "[- eng] no")).language == :only(:first)
   expect speech_of(each("no quiero", "[- spa] no")).language == :only(:second)
@@ -73,6 +82,13 @@ test "a bare @s is the language that the line isn't in" {
   expect membership("no@s", each("spa, eng", "spa")) == :only(:first)
   expect membership("[- spa] no@s", each("eng, spa", "")) == :only(:first)
   expect membership("no@s", "") fails :bad_markup(2, :no_main_language)
+}
+
+test "among three languages, a bare @s is the header's first that the line isn't in" {
+  expect membership("no@s", "eng, ita, spa") == :neither
+  expect membership("no@s", "ita, spa, eng") == :only(:second)
+  expect membership("[- ita] no@s", "spa, eng, ita") == :only(:second)
+  expect membership("no@s", "eng, ita") fails :bad_markup(2, :unknown_language("ita"))
 }
 
 test "a third language has to be declared beside the other two" {

@@ -110,7 +110,7 @@ fn Reader.close_group(edit self) {
 }
 
 fn Reader.add_word(edit self, written: Str) {
-  if written.ends_with("+//.") or written.ends_with("+//?") { @markup.is_abandoned = true }
+  if written.contains("+//") { @markup.is_abandoned = true }
   token = read_token(written) else return
   @scope = @markup.tokens.size
   @markup.tokens.push(token)

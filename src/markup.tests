@@ -29,6 +29,36 @@ test "sounds, actions and unclear speech are told apart" {
   expect shown("<one two> [e] go") == "one/struck_out two/struck_out go"
 }
 
+fn aside(written: Str) -> Aside? { parse(written).tokens[0].aside }
+
+test "each mark that sets a word aside does so, whatever is written around it" {
+  before = each("", "¿", "“")
+  after = each("", "?", "@s:spa", "$n")
+  expect aside("{before}{each("um@fp", "um@FP", "ba@b", "um@s@fp", "&-um", "&~ga", "&ah")}{after}")
+    == :filler
+  expect aside("{before}&+pe{after}") == :false_start
+}
+
+test "each mark for what wasn't spoken sets a word aside" {
+  expect aside(each("&=laughs", "&*MOT:yes", `&{l=laughs`, `&}l=laughs`, "0is", "0")) == :unspoken
+}
+
+test "each spelling of unclear speech is known" {
+  expect aside(each("xxx", "yyy", "www", "xx", "yy", "¿Xxx?", "xxx@b")) == :unclear
+}
+
+test "a word that only looks like a mark counts" {
+  expect aside(each("x", "y", "ww", "xxxl", "10", "r&b", "b", "fp", "b@l", "dada@f")) is none
+}
+
+test "each of CHAT's separators ends a word" {
+  expect shown("a{each(" ", "\u{a0}", ",", ";", "，", "、", "،")}b") == "a b"
+}
+
+test "a pause in brackets is no word, but a number or a shortened word is" {
+  expect shown("(2.) (1:02.5) 2 1.5 (a) (be)cause") == "2 15 a because"
+}
+
 test "a stuttered sound isn't part of its word" {
   expect shown("↫b-b↫boy la↫a-a↫te") == "boy late"
   expect parse("↫b-boy") fails :unmatched('↫')
@@ -43,7 +73,10 @@ test "remarks change nothing" {
 test "a replacement stands for what was said" {
   expect shown("I gonna [: going to] go") == "i going to go"
   expect shown("gonna [: going to] [/] go") == "going/false_start to/false_start go"
+  expect shown(each("goed [:: went]", "goed [:went]")) == "went"
   expect parse("pelo@s [: perro]").tokens.map(token => token.tag) == [some(:other)]
+  expect parse("a@s [: b@s:spa c]").tokens.map(token => token.tag)
+    == [some(:named(["spa"])), some(:other)]
 }
 
 test "a replacement doesn't bring back what was set aside" {
@@ -70,6 +103,10 @@ test "codes for the whole line are kept" {
   expect not parse(each("yo +/.", "yo +...")).is_abandoned
 }
 
+test "a line is broken off however its +// is punctuated" {
+  expect parse(each("yo+//.", "yo +//?", "“yo +//.”", "yo +//!", "yo +// .")).is_abandoned
+}
+
 test "broken markup is refused" {
   expect parse("<a b") fails :unmatched('<')
   expect parse("a b> [/]") fails :unmatched('>')
@@ -81,4 +118,13 @@ test "broken markup is refused" {
 
 test "a code can't reach out of its group" {
   expect parse(each("<a b> <[: c]> [/]", "a <[/] b>")) fails :misplaced_code(_)
+}
+
+test "each problem has a message that names it" {
+  expect "{BadMarkup.unmatched('<')}" == "a < has no partner"
+  expect "{BadMarkup.unknown_code("imit")}" == "[imit] isn't a known code"
+  expect "{BadMarkup.misplaced_code("/")}" == "[/] has no word before it"
+  expect "{BadMarkup.unknown_language("es")}"
+    == `"es" isn't one of the lexicon's languages, or listed beside both in @Languages`
+  expect "{BadMarkup.no_main_language}" == "a bare @s needs a precode or a @Languages header"
 }

@@ -73,3 +73,13 @@ test "a transcript without the child is refused" {
 test "the header names the languages" {
   expect parse("@Languages:\tSPA,eng , fra\n*CHI: a", "CHI").languages == ["spa", "eng", "fra"]
 }
+
+test "each refusal has a message with its line" {
+  expect "{BadTranscript.unknown_line(3)}"
+    == "line 3 should begin with @, % or *SPEAKER:, or be indented below one that does"
+  expect "{BadTranscript.unclosed_media_link(3)}"
+    == "line 3 has a link to a recording that isn't closed"
+  expect "{BadTranscript.bad_markup(3, :unmatched('<'))}" == "line 3: a < has no partner"
+  expect "{BadTranscript.joined_lines(3)}" == "line 3 runs into the next, so it needs a line break"
+  expect "{BadTranscript.no_child_speech}" == "no line has the child's speaker code"
+}
