@@ -29,7 +29,7 @@
 - An utterance's language is that of its words that belong to just one. Its precode decides only if it has no such word.
 - A switch is found across shared words, excluded utterances and other speakers' turns.
 - A shared word adds to the vocabulary of its utterance's language. In a mixed or undetermined utterance it's listed as unsettled, and can add only to the combined vocabulary.
-- A shared word that isn't in the table is one concept. If the table gives it different rows, or a row in only one language, it has two meanings, as "pie" does. Unsettled, it then adds a concept only if neither meaning may have been counted already.
+- A shared word that isn't in the table is one concept. If the table gives it different rows, or a row in only one language, it has two meanings, as "pie" does. Unsettled, it then adds a concept only if neither meaning may have been counted already. Such words are taken in alphabetical order.
 - A transcript with no line of the child's is refused, since the speaker code is probably wrong.
 - A speaker code with an invisible character, or with punctuation other than `_ - + ' .`, is refused, since it may be the child's mistyped.
 - Two lines that have run together are refused if the second's label has CHAT's tab after it. With a space there they're read as one line, since a comment may quote a label.

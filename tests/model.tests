@@ -1,166 +1,271 @@
-// Compares `score` with a plain model. A sample is generated as data and written out as CHAT. The
-// model reads the data, and has its own table of the words in src/samples.tests.
+// Compares `score` with a plain model of the rules in README.md and NOTES.md. The library reads a
+// generated sample as CHAT and as word lists. The model reads the data that those were written
+// from.
 
 import ../bilingual { Conventions, Report, score }
-import ../src/samples { english_spanish }
-import ../src/utterance { Exclusion, Word }
+import ../src/length { Length }
+import ../src/lexicon { Language, Meaning, Membership }
+import ../src/markup { BadMarkup }
+import ../src/switching { Switch }
+import ../src/transcript { BadTranscript }
+import ../src/utterance { Exclusion, SetAside, Speech, Spoken, Utterance, Verdict, Word }
 import ../src/vocabulary { Concept }
+import ./drawn { Code, Entries, Header, Line, Piece, Said, Term, transcript_of }
 
-// What each word means in each language, which is "" if the language doesn't have it.
-table Term | english: Str | spanish: Str {
-  dog      | "dog"        | ""
-  dogs     | "dog"        | ""
-  perro    | ""           | "dog"
-  big      | "big"        | ""
-  yo       | ""           | "yo"
-  foot     | "foot"       | ""
-  no       | "no"         | "no"
-  taxi     | "taxi"       | "taxi"
-  pastel   | "pale color" | "pastry"
-  pie      | "pastry"     | "foot"
-  elmo     | ""           | ""
-}
+data Sample { entries: Entries, header: Header, lines: List<Line> }
 
-type Piece = said(Term) | retraced(Term, Term) | fragment(Term) | filler
-type Flaw = imitated | unclear | abandoned
-type Line = plain(List<Piece>) | single(Term) | flawed(List<Piece>, Flaw)
-
-// The index of an utterance, and of a word within it.
-type Place = (Int, Int)
-
-fn Line.pieces(self) -> List<Piece> {
-  match self {
-    :plain(pieces) | :flawed(pieces, _) => pieces
-    :single(term) => [:said(term)]
+fn counted(piece: Piece) -> List<Said> {
+  match piece {
+    :plain(term) => [Said { term, tag: none }]
+    :tagged(term, tag) => [Said { term, tag }]
+    :replaced(said, meant, also) => [
+      Said { term: meant.term, tag: meant.tag else said.tag },
+      Said { term: also, tag: said.tag },
+    ]
+    else => []
   }
 }
 
-fn Line.chat(self) -> Text {
-  written = @pieces().map(piece => match piece {
-    :said(term) => "{term}"
-    :retraced(a, b) => "<{a} {b}> [//]"
-    :fragment(term) => "&+{term}"
-    :filler => "&-um"
-  })
-
-  ending = match self {
-    :flawed(_, :imitated) => ". [+ imit]"
-    :flawed(_, :unclear) => "xxx ."
-    :flawed(_, :abandoned) => "+//."
-    else => "."
-  }
-
-  "*MOT:\tleche ?\n*CHI:\t{written.join(" ")} {ending}\n"
-}
-
-fn Line.terms(self) -> List<Term> {
-  if self is :flawed(_, _) { return [] }
-  @pieces().filter_map(piece => if piece is :said(term) { some(term) } else { none })
-}
-
-fn Line.exclusion(self) -> Exclusion? {
-  match self {
-    :flawed(_, :imitated) => :imitation
-    :flawed(_, :unclear) => :unclear
-    :flawed(_, :abandoned) => :false_start
-    _ if not @terms().is_empty() => none
-    _ if @pieces().all(piece => piece == :filler) => :no_words
-    else => :false_start
+fn set_aside(piece: Piece) -> List<SetAside> {
+  match piece {
+    :plain(_) | :tagged(_, _) | :replaced(_, _, _) => []
+    :retraced(said, term) =>
+      [said.chat(), "{term}"].map(written => SetAside { written, reason: :false_start })
+    :retraced_unclear => [SetAside { written: "xxx", reason: :false_start }]
+    :struck_out(said) => [SetAside { written: said.chat(), reason: :struck_out }]
+    :fragment(term) => [SetAside { written: "&+{term}", reason: :false_start }]
+    :filler => [SetAside { written: "&-um", reason: :filler }]
+    :tagged_filler(term) => [SetAside { written: "{term}@fp", reason: :filler }]
+    :action => [SetAside { written: "&=laughs", reason: :unspoken }]
   }
 }
 
-fn Term.is_english(self) -> Bool { @english != "" and @spanish == "" }
-fn Term.is_spanish(self) -> Bool { @spanish != "" and @english == "" }
-
-fn scored(lines: [Line]) -> Report {
-  score(lines.map(line => line.chat()).join(""), english_spanish(), Conventions {})
+fn exclusion(line: Line) -> Exclusion? {
+  if line.has(:imitated) { return :imitation }
+  if line.has(:unclear) { return :unclear }
+  if line.has(:abandoned) { return :false_start }
+  if not line.pieces().flat_map(counted).is_empty() { return none }
+  asides = line.pieces().flat_map(set_aside)
+  if asides.any(aside => aside.reason == :false_start) { :false_start } else { :no_words }
 }
 
-fn place(word: Word) -> Place { (word.utterance, word.position) }
-
-fn places(concepts: [Concept]) -> List<List<Place>> {
-  concepts.map(concept => concept.words.map(place))
+fn Sample.check_code(self, code: Code) {
+  if code == :ita and @header.codes().size < 3 { fail BadMarkup.unknown_language("ita") }
 }
 
-// A transcript without the child is refused.
-type Sample = List<Line> where it.size > 0
+// Returns the languages that a word could be in.
+fn Sample.codes_of(self, said: Said, precode: Code?) -> List<Code> {
+  match said.tag {
+    none if precode == :ita => [:ita]
+    none => [Code.eng, :spa].filter(code => {
+      @entries.of(said.term, if code == :eng { :first } else { :second }) != :absent
+    })
+    some(:one(code)) => [code]
+    some(:two(a, b)) => [a, b]
+    some(:bare) => {
+      own = (precode else @header.codes().first()) else fail BadMarkup.no_main_language
+      @check_code(own)
+      (@header.codes() + [:eng, :spa]).filter(code => code != own).first_items(1)
+    }
+  }
+}
 
-test "verdicts and lengths agree with the model" (lines: Sample) {
-  report = scored(lines)
-  expect report.utterances.size == lines.size
-  for index, line in lines {
-    said = report.utterances[index]
-    expect said.line == 2 * index + 2
-    expect said.words().map(word => word.spelling) == line.terms().map(term => "{term}")
-    if line.exclusion() is some(reason) { expect said.verdict == :excluded(reason) }
-    expect report.lengths.overall.utterances.has(index) == (line.exclusion() is none)
+fn Sample.membership(self, said: Said, precode: Code?) -> Membership {
+  codes = @codes_of(said, precode)
+  for code in codes { @check_code(code) }
+  if codes.has(:eng) and codes.has(:spa) { return :either }
+  if codes.has(:eng) { :only(:first) } else if codes.has(:spa) { :only(:second) } else { :neither }
+}
+
+fn Sample.verdict(self, line: Line, utterance: Size) -> Verdict {
+  if exclusion(line) is some(reason) { return :excluded(reason) }
+  var words = List<Word>(), languages = Set<Language>()
+  for position, said in line.pieces().flat_map(counted) {
+    membership = @membership(said, line.precode())
+    words.push(Word { utterance, position, spelling: "{said.term}", membership })
+    if membership is :only(language) { languages.add(language) }
   }
 
-  expect report.lengths.overall.words == lines.sum(line => line.terms().size)
+  if line.precode() is some(code) { @check_code(code) }
+  language: Spoken = match (languages.keys(), line.precode()) {
+    ([_, _, ..], _) => :mixed
+    ([one], _) => :only(one)
+    (_, some(:eng)) => :only(:first)
+    (_, some(:spa)) => :only(:second)
+    else => :undetermined
+  }
+
+  :counted(Speech { language, words, set_aside: line.pieces().flat_map(set_aside) })
 }
 
-test "switches agree with the model" (lines: Sample) {
-  var within = List<(Place, Place)>(), between = List<(Place, Place)>()
-  var last: (Place, Term)? = none
-  for index, line in lines {
-    for position, term in line.terms() {
-      if not term.is_english() and not term.is_spanish() { continue }
-      here: Place = (index, position)
-      if last is some((there, earlier)) and earlier.is_english() != term.is_english() {
-        if there.0 == index { within.push((there, here)) } else { between.push((there, here)) }
+fn Sample.refusal(self, line: Line) -> BadMarkup? {
+  _ = @verdict(line, 0) catch problem { return problem }
+  none
+}
+
+// Leaves out the lines that would be refused, and makes sure that there's one which isn't.
+fn Sample.mended(self) -> Sample {
+  Sample { ..self, lines: @lines.filter(line => @refusal(line) is none) + [:single(:no)] }
+}
+
+fn Sample.scored(self) -> Report {
+  score(transcript_of(@header, @lines), @entries.lexicon(), Conventions {})
+}
+
+fn Sample.speeches(self) -> List<Speech> {
+  var found = List<Speech>()
+  for index, line in @lines {
+    if @verdict(line, index) is :counted(speech) { found.push(speech) }
+  }
+
+  found
+}
+
+test "a refusal names the first line whose language the model can't tell" (sample: Sample) {
+  for index, line in sample.lines {
+    expected = sample.refusal(line) else continue
+    expect sample.scored() fails BadTranscript.bad_markup(2 * index + 3, expected)
+    return
+  }
+}
+
+test "verdicts agree with the model" (drawn: Sample) {
+  sample = drawn.mended()
+  found = sample.scored().utterances
+  expect found.size == sample.lines.size
+  for index, line in sample.lines {
+    verdict = sample.verdict(line, index)
+    expect found[index] == Utterance { line: 2 * index + 3, passage: line.chat(), verdict }
+  }
+}
+
+fn length_of(speeches: [Speech]) -> Length {
+  words = speeches.flat_map(speech => copy speech.words).size
+  mean = if speeches.is_empty() { none } else { some(F64(words) / F64(speeches.size)) }
+  Length { utterances: speeches.map(speech => speech.words[0].utterance), words, mean }
+}
+
+test "lengths agree with the model" (drawn: Sample) {
+  sample = drawn.mended()
+  all = sample.speeches()
+  found = sample.scored().lengths
+  expect found.overall == length_of(all)
+  expect found.first == length_of(all.filter(speech => speech.language == :only(:first)))
+  expect found.second == length_of(all.filter(speech => speech.language == :only(:second)))
+  expect found.mixed == length_of(all.filter(speech => speech.language == :mixed))
+  expect found.undetermined == length_of(all.filter(speech => speech.language == :undetermined))
+}
+
+test "switches agree with the model" (drawn: Sample) {
+  sample = drawn.mended()
+  var within = List<Switch>(), between = List<Switch>(), last: Word? = none
+  for speech in sample.speeches() {
+    for word in speech.words {
+      if word.membership is :either | :neither { continue }
+      if last is some(before) and before.membership != word.membership {
+        switch = Switch { before, after: word }
+        if speech.words.has(before) { within.push(switch) } else { between.push(switch) }
       }
 
-      last = (here, term)
+      last = word
     }
   }
 
-  found = scored(lines).switches
-  expect found.within.map(switch => (place(switch.before), place(switch.after))) == within
-  expect found.between.map(switch => (place(switch.before), place(switch.after))) == between
+  found = sample.scored().switches
+  expect found.within == within
+  expect found.between == between
 }
 
-type Ideas = Map<Text, List<Place>>
+fn Sample.meaning(self, spelling: Str, language: Language) -> Meaning {
+  term = Term.from_name(spelling) else panic("each word is a term")
+  if @entries.of(term, language).row() is some(row) { :row(row) } else { :word(spelling) }
+}
 
-test "vocabularies agree with the model" (lines: Sample) {
-  var english = Ideas(), spanish = Ideas(), both = Ideas(), doubtful = List<Term>()
-  for index, line in lines {
-    has_english = line.terms().any(term => term.is_english())
-    has_spanish = line.terms().any(term => term.is_spanish())
-    for position, term in line.terms() {
-      if term == :elmo { continue }
-      here: Place = (index, position)
-      if term.is_english() or (has_english and not has_spanish) {
-        english.get_or_insert(term.english, []).push(here)
-        both.get_or_insert(term.english, []).push(here)
-      } else if term.is_spanish() or (has_spanish and not has_english) {
-        spanish.get_or_insert(term.spanish, []).push(here)
-        both.get_or_insert(term.spanish, []).push(here)
-      } else if term.english == term.spanish {
-        both.get_or_insert(term.english, []).push(here)
+type Ideas = Map<Meaning, List<Word>>
+
+fn concepts(ideas: Ideas) -> List<Concept> {
+  ideas.map((meaning, words) => Concept { meaning, words })
+}
+
+test "vocabularies agree with the model" (drawn: Sample) {
+  sample = drawn.mended()
+  var english = Ideas(), spanish = Ideas(), both = Ideas()
+  var unsettled = List<Word>(), unlisted = List<Word>()
+  for speech in sample.speeches() {
+    for word in speech.words {
+      in_english = sample.meaning(word.spelling, :first)
+      in_spanish = sample.meaning(word.spelling, :second)
+      if word.membership == :neither {
+        unlisted.push(word)
+      } else if word.membership == :only(:first) or speech.language == :only(:first) {
+        english.get_or_insert(in_english, []).push(word)
+        both.get_or_insert(in_english, []).push(word)
+      } else if word.membership == :only(:second) or speech.language == :only(:second) {
+        spanish.get_or_insert(in_spanish, []).push(word)
+        both.get_or_insert(in_spanish, []).push(word)
       } else {
-        doubtful.push(term)
+        unsettled.push(word)
+        if in_english == in_spanish { both.get_or_insert(in_english, []).push(word) }
       }
     }
   }
 
-  found = scored(lines).vocabulary
-  expect places(found.first) == english.values()
-  expect places(found.second) == spanish.values()
-  expect places(found.combined.first_items(both.size)) == both.values()
-  expect found.combined.size == fewest_ideas(both.keys(), doubtful)
+  var maybe_counted = both.keys()
+  for term in Term.all {
+    words = unsettled.filter(word => word.spelling == term.name)
+    readings = Language.all.map(language => sample.meaning(term.name, language))
+    if words.is_empty() or readings.any(meaning => maybe_counted.has(meaning)) { continue }
+    maybe_counted.append(readings)
+    both[:uncertain(term.name)] = words
+  }
+
+  found = sample.scored().vocabulary
+  expect found.first == concepts(english)
+  expect found.second == concepts(spanish)
+  expect found.combined == concepts(both)
+  expect found.unsettled == unsettled
+  expect found.unlisted == unlisted
 }
 
-// Tries each reading of the two words whose meaning depends on their language.
-fn fewest_ideas(certain: [Text], doubtful: [Term]) -> Int {
+// Returns the fewest ideas that the child can have named, by trying each reading of each term that
+// was said where its language can't be told.
+fn Sample.fewest_ideas(self) -> Int {
   var fewest = Int.max_value()
-  for pie in ["pastry", "foot"] {
-    for pastel in ["pale color", "pastry"] {
-      var ideas = Set.of(certain)
-      if doubtful.has(:pie) { ideas.add(pie) }
-      if doubtful.has(:pastel) { ideas.add(pastel) }
-      fewest = min(fewest, ideas.size)
+  for choices in 0..1 << Term.all.size {
+    var ideas = Set<Meaning>()
+    for speech in @speeches() {
+      for word in speech.words {
+        term = Term.from_name(word.spelling) else panic("each word is a term")
+        language: Language = match (word.membership, speech.language) {
+          (:neither, _) => continue
+          (:only(known), _) | (_, :only(known)) => known
+          else => if ((choices >> Int(term)) & 1) == 0 { :first } else { :second }
+        }
+
+        ideas.add(@meaning(word.spelling, language))
+      }
     }
+
+    fewest = min(fewest, ideas.size)
   }
 
   fewest
+}
+
+test "a child is never credited with an idea that may not have been meant" (drawn: Sample) {
+  sample = drawn.mended()
+  expect sample.scored().vocabulary.combined.size <= sample.fewest_ideas()
+}
+
+test "with pie and pastel, a child is credited with each idea that must have been meant" (
+  header: Header,
+  lines: List<Line>,
+) {
+  entries = Entries {
+    english: [:in_row(0), :in_row(1), :listed, :absent, :in_row(2)],
+    spanish: [:absent, :in_row(1), :in_row(2), :listed, :in_row(0)],
+  }
+
+  sample = Sample { entries, header, lines }.mended()
+  expect sample.scored().vocabulary.combined.size == sample.fewest_ideas()
 }
