@@ -1,0 +1,107 @@
+// Lays out generated tiers in the ways that CHAT allows, and checks what gets into the report.
+
+import ../bilingual { Conventions, Report, score }
+import ../src/samples { english_spanish }
+import ../src/transcript { BadTranscript }
+
+// What the child may write, piece by piece.
+const pieces: List<Text> = [
+  "dog",
+  "perro",
+  "pie@s:spa",
+  "no:",
+  "xxx",
+  "&-um",
+  "<a b> [/]",
+  "[- spa]",
+  "[+ imit]",
+  "[% a note]",
+  ".",
+  "?",
+  "+...",
+  "+/.",
+  "+//.",
+  "+,",
+  "0",
+]
+
+type Piece = Int where 0 <= it < pieces.size
+
+// What comes before a piece.
+type Gap = space | tab | wrap | wrap_after_blank | link | wrapped_link
+
+table Label    | chat: Str       | is_childs: Bool {
+  child        | "*CHI"          | true
+  lower_case   | "*chi"          | true
+  spaced       | "* CHI "        | true
+  mother       | "*MOT"          | false
+  longer_code  | "*CHI2"         | false
+  shorter_code | "*CH"           | false
+  comment      | "%com"          | false
+  child_tier   | "%CHI"          | false
+  participants | "@Participants" | false
+  birth        | "@Birth of CHI" | false
+}
+
+data Tier { label: Label, is_indented: Bool, content: List<(Gap, Piece)> }
+
+table LineEnding | chat: Str {
+  lf             | "\n"
+  cr_lf          | "\r\n"
+  cr             | "\r"
+}
+
+data Layout { has_byte_order_mark: Bool, ending: LineEnding, tiers: List<Tier> }
+
+// The secret goes in each link, and after each piece of a tier that isn't the child's.
+fn Tier.chat(self, secret: Str) -> Text {
+  var text = "{if @is_indented { "  " } else { "" }}{@label.chat}:"
+  for (gap, piece) in @content {
+    text.add(match gap {
+      :space => " "
+      :tab => "\t"
+      :wrap => "\n\t"
+      :wrap_after_blank => " \n \n  "
+      :link => "\u{15}{secret}\u{15}"
+      :wrapped_link => " \u{15}%snd:{secret}\n\t10_20\u{15} "
+    })
+
+    text.add(if @label.is_childs { pieces[piece] } else { "{pieces[piece]} {secret}" })
+  }
+
+  text + "\n"
+}
+
+// The child always has a last line, with no line ending after it.
+fn Layout.chat(self, secret: Str) -> Text {
+  start = if @has_byte_order_mark { "\u{feff}" } else { "" }
+  tiers = @tiers.map(tier => tier.chat(secret)).join("")
+  "{start}{tiers}*CHI:\tmilk".replace("\n", @ending.chat)
+}
+
+test "the report has each of the child's tiers, whole, and no other" (layout: Layout) {
+  var expected = List<(Int, Text)>(), line = 1
+  for tier in layout.tiers {
+    passage = tier.content.map(((_, piece)) => pieces[piece]).join(" ")
+    if tier.label.is_childs { expected.push((line, passage)) }
+    line += tier.chat("Ana").count("\n")
+  }
+
+  expected.push((line, "milk"))
+  report = score(layout.chat("Ana"), english_spanish(), Conventions {})
+  expect report.utterances.map(said => (Int(said.line), said.passage)) == expected
+}
+
+type Outcome = scored(Report) | refused(BadTranscript)
+
+fn outcome(text: Str) -> Outcome {
+  lexicon = english_spanish()
+  :scored(score(text, lexicon, Conventions {}) catch e { return :refused(e) })
+}
+
+test "no report or error depends on a link, or on a tier that isn't the child's" (layout: Layout) {
+  secret = each("Ana García", "perro xxx +//. [+ imit]", "<[ ↫ a@s:ita")
+  fault = each("", " [imit]", " a@s:ita", " \u{15}{secret}", "\n{secret}", " *MOT:\t{secret}")
+  text = layout.chat(secret) + fault
+  expect outcome(text) == outcome(layout.chat("") + fault.replace(secret, "b"))
+}
