@@ -32,6 +32,14 @@ export fn score(text: Str, lexicon: Lexicon, conventions: Conventions) -> Report
     fails BadTranscript {
   // Each of the child's lines gets one verdict, in order.
   claim if succeeds {
+    transcript.are_child_lines(
+      result.utterances.map(said => said.line),
+      transcript.lines_of(text),
+      conventions.child,
+    )
+  }
+
+  claim if succeeds {
     result.utterances.map(said => said.line)
       == transcript.parse(text, conventions.child).turns.map(turn => turn.line)
   }

@@ -37,15 +37,29 @@ pub data Transcript {
 }
 
 pub fn parse(text: Str, child: Str) -> Transcript {
+  spec lines = lines_of(text)
+
+  claim if succeeds {
+    are_child_lines(result.turns.map(turn => turn.line), lines, child)
+  }
+
+  plain = text.trim_prefix("\u{feff}").replace("\r\n", "\n").replace("\r", "\n")
+  all = tiers(plain.lines())
   var languages = List<Text>(), turns = List<Turn>()
-  for tier in tiers(text) {
+  for at, tier in all {
+    invariant are_child_lines(
+      turns.map(turn => turn.line),
+      lines[..lines_before(all, at, lines.size)],
+      child,
+    )
+
     (label, content) = tier.text.cut(':')
-    rest = content else continue
-    if label.trim().equals_no_case_ascii("@Languages") {
-      languages = rest.replace(",", " ").words().map(code => code.lower_ascii())
-    } else if speaker(tier.text) is some(code) and unicode.equals_no_case(code, child) {
+    if tier.speaker is some(code) and unicode.equals_no_case(code, child) {
+      rest = content else panic("a speaker's code has a colon after it")
       speech = without_media_links(rest) else fail BadTranscript.unclosed_media_link(tier.line)
       turns.push(Turn { line: tier.line, text: speech })
+    } else if label.trim().equals_no_case_ascii("@Languages") and content is some(codes) {
+      languages = codes.replace(",", " ").words().map(code => code.lower_ascii())
     }
   }
 
@@ -54,20 +68,54 @@ pub fn parse(text: Str, child: Str) -> Transcript {
   Transcript { languages, turns }
 }
 
-// A header, a speaker's line or a dependent tier, joined with its continuations.
-type Tier { line: Size, text: Text }
+// A line ends at LF, CR LF or CR.
+pub spec fn lines_of(text: Str) -> [Str] {
+  text.trim_prefix("\u{feff}").replace("\r\n", "\n").replace("\r", "\n").lines()
+}
 
-fn tiers(text: Str) -> List<Tier> {
+// The numbers are those of all the lines that have the child's label, once each and in order.
+pub spec fn are_child_lines(numbers: [Size], lines: [Str], child: Str) -> Bool {
+  rise = every later in 0..numbers.size {
+    every earlier in 0..later { numbers[earlier] < numbers[later] }
+  }
+
+  rise
+    and every number in numbers {
+      1 <= number <= lines.size and is_childs(lines[number - 1], child)
+    }
+    and every index, line in lines {
+      not is_childs(line, child) or any number in numbers { number == index + 1 }
+    }
+}
+
+// The line begins with a star, the child's code and a colon, whatever comes after them.
+spec fn is_childs(line: Str, child: Str) -> Bool {
+  label_of(line) is some(code) and unicode.equals_no_case(code, child)
+}
+
+spec fn label_of(line: Str) -> Str? {
+  (label, rest) = (try unicode.trim(line).strip_prefix("*")).cut(':')
+  if rest is none { none } else { unicode.trim(label) }
+}
+
+// A header, a speaker's line or a dependent tier, joined with its continuations.
+type Tier { line: Size, speaker: Text?, text: Text }
+
+fn tiers(lines: [Str]) -> List<Tier> {
+  claim if succeeds { has_each_speaker(result, lines) }
+
   var found = List<Tier>()
-  plain = text.trim_prefix("\u{feff}").replace("\r\n", "\n").replace("\r", "\n")
-  for index, written in plain.lines() {
+  for index, written in lines {
+    invariant has_each_speaker(found, lines[..index])
+
     content = unicode.trim(written)
     if content.is_empty() { continue }
     if runs_into_tier(content) { fail BadTranscript.joined_lines(index + 1) }
 
     // A stray indent mustn't hide a tier inside the one above it.
-    if content.starts_with("@") or content.starts_with("%") or speaker(content) is not none {
-      found.push(Tier { line: index + 1, text: content })
+    code = speaker(content)
+    if content.starts_with("@") or content.starts_with("%") or code is not none {
+      found.push(Tier { line: index + 1, speaker: code, text: content })
     } else if written.starts_with(content) or is_starred(content) or found.is_empty() {
       // This may be the child's speech, so skipping it could lose an utterance.
       fail BadTranscript.unknown_line(index + 1)
@@ -77,6 +125,24 @@ fn tiers(text: Str) -> List<Tier> {
   }
 
   found
+}
+
+spec fn has_each_speaker(all: [Tier], lines: [Str]) -> Bool {
+  rise = every later in 0..all.size {
+    every earlier in 0..later { all[earlier].line < all[later].line }
+  }
+
+  rise
+    and every tier in all {
+      1 <= tier.line <= lines.size and tier.speaker == label_of(lines[tier.line - 1])
+    }
+    and every index, line in lines {
+      label_of(line) is none or any tier in all { tier.line == index + 1 }
+    }
+}
+
+spec fn lines_before(all: [Tier], at: Int, line_count: Int) -> Int {
+  if all.get(at) is some(tier) { tier.line - 1 } else { line_count }
 }
 
 // Returns the CHI of "*CHI: more milk".
@@ -96,7 +162,8 @@ fn is_in_code(c: Char) -> Bool {
 
 // An editor for a right-to-left script may put an invisible mark before the star.
 fn is_starred(content: Str) -> Bool {
-  unicode.split_prefix_where(content, unicode.is_default_ignorable).1.starts_with("*")
+  content.starts_with("*")
+    or unicode.split_prefix_where(content, unicode.is_default_ignorable).1.starts_with("*")
 }
 
 // A lost line break would hide an utterance, or put another tier's text in the child's passage.
