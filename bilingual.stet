@@ -45,6 +45,12 @@ export fn score(text: Str, lexicon: Lexicon, conventions: Conventions) -> Report
   }
 
   claim if succeeds {
+    every said in result.utterances {
+      transcript.is_passage(said.passage, said.line, transcript.lines_of(text))
+    }
+  }
+
+  claim if succeeds {
     every index, said in result.utterances { utterance.is_traceable(said, index) }
   }
 

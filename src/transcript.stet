@@ -43,6 +43,10 @@ pub fn parse(text: Str, child: Str) -> Transcript {
     are_child_lines(result.turns.map(turn => turn.line), lines, child)
   }
 
+  claim if succeeds {
+    every turn in result.turns { is_passage(turn.text, turn.line, lines) }
+  }
+
   plain = text.trim_prefix("\u{feff}").replace("\r\n", "\n").replace("\r", "\n")
   all = tiers(plain.lines())
   var languages = List<Text>(), turns = List<Turn>()
@@ -52,6 +56,7 @@ pub fn parse(text: Str, child: Str) -> Transcript {
       lines[..lines_before(all, at, lines.size)],
       child,
     )
+    invariant every turn in turns { is_passage(turn.text, turn.line, lines) }
 
     (label, content) = tier.text.cut(':')
     if tier.speaker is some(code) and unicode.equals_no_case(code, child) {
@@ -88,6 +93,37 @@ pub spec fn are_child_lines(numbers: [Size], lines: [Str], child: Str) -> Bool {
     }
 }
 
+// The passage is what follows the label on that line and its continuations, without the links.
+pub spec fn is_passage(passage: Str, line: Int, lines: [Str]) -> Bool {
+  any tier: Text {
+    tier.bytes == tier_text(lines, line, lines.size)
+      and tier.cut(':').1 is some(speech)
+      and without_media_links(speech) == passage
+  }
+}
+
+// Joins a line to its continuations, as far as line number `last`.
+spec fn tier_text(lines: [Str], line: Int, last: Int) -> [u8] {
+  decreases last
+
+  if not 1 <= line <= last <= lines.size { return [] }
+  content = unicode.trim(lines[last - 1])
+  if last == line { return content.bytes }
+  above = tier_text(lines, line, last - 1)
+  if content.size > 0 and is_unbroken(lines, line, last) {
+    above + [' '] + content.bytes
+  } else {
+    above
+  }
+}
+
+// No tier begins after `line`, as far as `last`.
+spec fn is_unbroken(lines: [Str], line: Int, last: Int) -> Bool {
+  every index, written in lines { not (line <= index < last and begins_tier(written)) }
+}
+
+spec fn begins_tier(line: Str) -> Bool { unicode.trim(line).get(0) is some('*' | '%' | '@') }
+
 // The line begins with a star, the child's code and a colon, whatever comes after them.
 spec fn is_childs(line: Str, child: Str) -> Bool {
   label_of(line) is some(code) and unicode.equals_no_case(code, child)
@@ -103,10 +139,18 @@ type Tier { line: Size, speaker: Text?, text: Text }
 
 fn tiers(lines: [Str]) -> List<Tier> {
   claim if succeeds { has_each_speaker(result, lines) }
+  claim if succeeds {
+    every tier in result { tier.text.bytes == tier_text(lines, tier.line, lines.size) }
+  }
 
   var found = List<Tier>()
   for index, written in lines {
     invariant has_each_speaker(found, lines[..index])
+    invariant every tier in found { tier.text.bytes == tier_text(lines, tier.line, index) }
+    invariant every at, tier in found {
+      begins_tier(lines[tier.line - 1])
+        and is_unbroken(lines, tier.line, index) == (at == found.size - 1)
+    }
 
     content = unicode.trim(written)
     if content.is_empty() { continue }
