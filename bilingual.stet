@@ -4,6 +4,7 @@ must only panic explicitly
 
 import ./src/length { Lengths }
 import ./src/lexicon { Lexicon }
+import ./src/markup
 import ./src/switching { Switches }
 import ./src/tagging { Tagger }
 import ./src/transcript { BadTranscript }
@@ -52,6 +53,17 @@ export fn score(text: Str, lexicon: Lexicon, conventions: Conventions) -> Report
 
   claim if succeeds {
     every index, said in result.utterances { utterance.is_traceable(said, index) }
+  }
+
+  // Each verdict follows from the markup of its own passage.
+  claim if succeeds {
+    every said in result.utterances {
+      utterance.is_fair(said.verdict, markup.parse(said.passage), conventions.imitation_codes)
+        and utterance.has_languages(said.verdict, markup.parse(said.passage), Tagger {
+          lexicon,
+          declared: transcript.parse(text, conventions.child).languages,
+        })
+    }
   }
 
   claim if succeeds { length.accounts_for(result.lengths, result.utterances) }

@@ -61,6 +61,7 @@ pub BadLexicon is Shown {
 
 // Word lists and a table that are ready to score any number of transcripts.
 pub type Lexicon { first: Dictionary, second: Dictionary }
+  claim @first.code != @second.code
 
 // One language's words and their rows in the table, by `spelling.key`.
 type Dictionary { code: Text, words: Set<Text>, rows: Map<Text, Size> }
@@ -68,14 +69,14 @@ type Dictionary { code: Text, words: Set<Text>, rows: Map<Text, Size> }
 // Checks and indexes the word lists of two languages, and the table of words with the same meaning.
 export fn Lexicon.new(first: WordList, second: WordList, meanings: [SameMeaning]) -> Lexicon
     fails BadLexicon {
-  var lexicon = Lexicon { first: Dictionary(first), second: Dictionary(second) }
-  if lexicon.first.code == lexicon.second.code { fail :same_code(first.code) }
+  var in_first = Dictionary(first), in_second = Dictionary(second)
+  if in_first.code == in_second.code { fail :same_code(first.code) }
   for row, same in meanings {
-    lexicon.first.add_row(row, same.first)
-    lexicon.second.add_row(row, same.second)
+    in_first.add_row(row, same.first)
+    in_second.add_row(row, same.second)
   }
 
-  lexicon
+  Lexicon { first: in_first, second: in_second }
 }
 
 // Returns a language's code, in lower case.

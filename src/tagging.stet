@@ -9,6 +9,13 @@ pub data Tagger { lexicon: read Lexicon, declared: [Text] }
 // A line's precode doesn't settle which of the two languages a word is in. If it did, an untagged
 // "no" could create a switch.
 pub fn Tagger.membership(self, token: Token, precode: Text?) -> Membership {
+  claim if succeeds { @gives(token, precode, result) }
+
+  // Only the transcriber's own tag can put a shared word in one language.
+  claim if succeeds and token.tag is none and @lexicon.membership(token.key) == :either {
+    result is not :only(_)
+  }
+
   match token.tag {
     none if precode is some(code) and @language(code) is none => :neither
     none => @lexicon.membership(token.key)
@@ -17,8 +24,42 @@ pub fn Tagger.membership(self, token: Token, precode: Text?) -> Membership {
   }
 }
 
+// An untagged word is in the languages whose lists have it, unless its line is in a third language.
+// A tagged word is in those that its tag stands for.
+pub spec fn Tagger.gives(self, token: Token, precode: Text?, membership: Membership) -> Bool {
+  first = @lexicon.code(:first)
+  second = @lexicon.code(:second)
+  match token.tag {
+    none => membership
+      == if precode is none or @knows(precode) { @lexicon.membership(token.key) } else { :neither }
+    some(:named(codes)) => membership == @named_by(codes)
+    some(:other) => {
+      own = (precode else @declared.first()) else return false
+      match @declared.first_where(code => code != own) {
+        some(other) => membership == membership_of(other == first, other == second)
+        none => membership == membership_of(own == second, own == first)
+      }
+    }
+  }
+}
+
+spec fn Tagger.named_by(self, codes: [Text]) -> Membership {
+  membership_of(
+    codes.any(code => code == @lexicon.code(:first)),
+    codes.any(code => code == @lexicon.code(:second)),
+  )
+}
+
+// The precode names one of the lexicon's two languages.
+pub spec fn Tagger.knows(self, precode: Text?) -> Bool {
+  precode is some(code) and (code == @lexicon.code(:first) or code == @lexicon.code(:second))
+}
+
 // Returns none for a third language.
 pub fn Tagger.language(self, code: Str) -> Language? {
+  claim if succeeds { (result == :first) == (code == @lexicon.code(:first)) }
+  claim if succeeds { (result == :second) == (code == @lexicon.code(:second)) }
+
   for language in Language.all {
     if @lexicon.code(language) == code { return language }
   }
@@ -33,8 +74,18 @@ pub fn Tagger.language(self, code: Str) -> Language? {
 fn Tagger.is_declared(self, code: Str) -> Bool { @declared.any(declared => declared == code) }
 
 fn Tagger.membership_of_codes(self, codes: [Text]) -> Membership {
-  languages = codes.filter_map(code => @language(code))
-  membership_of(languages.has(:first), languages.has(:second))
+  claim if succeeds { result == @named_by(codes) }
+
+  var in_first = false, in_second = false
+  for code in codes {
+    match @language(code) {
+      some(:first) => in_first = true
+      some(:second) => in_second = true
+      none => {}
+    }
+  }
+
+  membership_of(in_first, in_second)
 }
 
 // Returns the code that a bare @s stands for, which is the first that isn't the line's own.

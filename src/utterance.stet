@@ -1,7 +1,7 @@
 // Decides whether each of the child's utterances counts, and which of its words do.
 
 import ./lexicon { Language, Membership }
-import ./markup { Aside, Markup }
+import ./markup { Aside, Markup, Token }
 import ./tagging { Tagger }
 import ./transcript { Turn }
 
@@ -62,6 +62,13 @@ pub fn Utterance.words(self) -> [Word] {
 pub fn judge(turn: Turn, index: Size, tagger: Tagger, imitation_codes: [Text]) -> Utterance {
   claim if succeeds { result.line == turn.line and result.passage == turn.text }
   claim if succeeds { is_traceable(result, index) }
+  claim if succeeds {
+    is_fair(result.verdict, markup.parse(turn.text), imitation_codes)
+  }
+
+  claim if succeeds {
+    has_languages(result.verdict, markup.parse(turn.text), tagger)
+  }
 
   verdict = verdict_of(markup.parse(turn.text), index, tagger, imitation_codes)
   Utterance { line: turn.line, passage: turn.text, verdict }
@@ -75,23 +82,67 @@ pub spec fn is_traceable(said: Utterance, index: Int) -> Bool {
   }
 }
 
-fn verdict_of(marked: Markup, index: Size, tagger: Tagger, imitation_codes: [Text]) -> Verdict {
-  spec is_imitated = any code in marked.postcodes {
+// An exclusion gives the first reason that applies. Any other utterance counts, and each of its
+// tokens is a word or is listed as set aside.
+pub spec fn is_fair(verdict: Verdict, marked: Markup, imitation_codes: [Text]) -> Bool {
+  is_imitated = any code in marked.postcodes {
     any known in imitation_codes { known.equals_no_case_ascii(code) }
   }
 
-  spec is_clear = every token in marked.tokens { token.aside != :unclear }
-  spec kept = marked.tokens.filter(token => token.aside is none)
-
-  claim if succeeds {
-    (result is :counted(_))
-      == (not is_imitated and is_clear and not marked.is_abandoned and kept.size > 0)
+  is_clear = every token in marked.tokens { token.aside != :unclear }
+  has_false_start = any token in marked.tokens { token.aside == :false_start }
+  kept = marked.tokens.filter(token => token.aside is none)
+  match verdict {
+    :excluded(:imitation) => is_imitated
+    _ if is_imitated => false
+    :excluded(:unclear) => not is_clear
+    _ if not is_clear => false
+    :excluded(:false_start) => marked.is_abandoned or (kept.size == 0 and has_false_start)
+    _ if marked.is_abandoned => false
+    :excluded(:no_words) => kept.size == 0 and not has_false_start
+    :counted(found) =>
+      kept.size > 0 and lists_each_token(found.words, found.set_aside, marked.tokens)
   }
+}
 
-  claim if succeeds and result is :counted(found) {
-    found.words.map(word => word.spelling) == kept.map(token => token.key)
-      and found.words.size + found.set_aside.size == marked.tokens.size
+spec fn lists_each_token(words: [Word], set_aside: [SetAside], tokens: [Token]) -> Bool {
+  kept = tokens.filter(token => token.aside is none)
+  others = tokens.filter(token => token.aside is not none)
+  words.map(word => word.spelling) == kept.map(token => token.key)
+    and words.size + set_aside.size == tokens.size
+    and set_aside.map(piece => piece.written) == others.map(token => token.written)
+    and set_aside.map(piece => some(piece.reason)) == others.map(token => token.aside)
+}
+
+// Each word is in the language that the tagger gives it. The utterance is in that of its words
+// that belong to just one, or else in that of its precode.
+pub spec fn has_languages(verdict: Verdict, marked: Markup, tagger: Tagger) -> Bool {
+  :counted(found) = verdict else return true
+  are_tagged(found.words, marked.tokens, marked.precode, tagger) and match found.language {
+    :mixed => has_word_in(found, :first) and has_word_in(found, :second)
+    :only(:first) => not has_word_in(found, :second)
+      and (has_word_in(found, :first) or marked.precode == tagger.lexicon.code(:first))
+    :only(:second) => not has_word_in(found, :first)
+      and (has_word_in(found, :second) or marked.precode == tagger.lexicon.code(:second))
+    :undetermined => not has_word_in(found, :first)
+      and not has_word_in(found, :second)
+      and not tagger.knows(marked.precode)
   }
+}
+
+spec fn are_tagged(words: [Word], tokens: [Token], precode: Text?, tagger: Tagger) -> Bool {
+  kept = tokens.filter(token => token.aside is none)
+  words.size == kept.size
+    and every at, token in kept { tagger.gives(token, precode, words[at].membership) }
+}
+
+spec fn has_word_in(found: Speech, language: Language) -> Bool {
+  any word in found.words { word.membership == :only(language) }
+}
+
+fn verdict_of(marked: Markup, index: Size, tagger: Tagger, imitation_codes: [Text]) -> Verdict {
+  claim if succeeds { is_fair(result, marked, imitation_codes) }
+  claim if succeeds { has_languages(result, marked, tagger) }
 
   match exclusion(marked, imitation_codes) {
     some(reason) => :excluded(reason)
@@ -111,8 +162,25 @@ fn exclusion(marked: Markup, imitation_codes: [Text]) -> Exclusion? {
 }
 
 fn speech(marked: Markup, utterance: Size, tagger: Tagger) -> Speech {
+  claim if succeeds {
+    lists_each_token(result.words, result.set_aside, marked.tokens)
+  }
+
+  claim if succeeds { has_languages(:counted(result), marked, tagger) }
+  claim if succeeds {
+    every position, word in result.words {
+      word.utterance == utterance and word.position == position
+    }
+  }
+
   var words = List<Word>(), set_aside = List<SetAside>()
-  for token in marked.tokens {
+  for at, token in marked.tokens {
+    invariant lists_each_token(words, set_aside, marked.tokens[..at])
+    invariant are_tagged(words, marked.tokens[..at], marked.precode, tagger)
+    invariant every position, word in words {
+      word.utterance == utterance and word.position == position
+    }
+
     if token.aside is some(reason) {
       set_aside.push(SetAside { written: token.written, reason })
     } else {
