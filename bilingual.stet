@@ -68,11 +68,22 @@ export fn score(text: Str, lexicon: Lexicon, conventions: Conventions) -> Report
 
   claim if succeeds { length.accounts_for(result.lengths, result.utterances) }
   claim if succeeds {
+    length.measures_each_group(result.lengths, result.utterances)
+  }
+
+  claim if succeeds {
     every switch in result.switches.within + result.switches.between { switching.is_real(switch) }
   }
 
   claim if succeeds {
     result.switches == switching.measure(counted_words(result.utterances))
+  }
+
+  claim if succeeds {
+    switching.lists_each_change(
+      result.switches,
+      result.utterances.flat_map(said => copy said.words()),
+    )
   }
 
   claim if succeeds { vocabulary.counts_once(result.vocabulary) }

@@ -17,6 +17,7 @@ pub fn measure(words: [Word]) -> Switches {
   claim every switch in result.within { is_real(switch) }
   claim every switch in result.between { is_real(switch) }
   claim result.within.size + result.between.size == change_count(unambiguous(words))
+  claim lists_each_change(result, words)
 
   // A word of either language or of neither can't make a switch, and doesn't hide one.
   all = changes(words.filter(word => word.membership is :only(_)))
@@ -32,6 +33,7 @@ fn changes(words: [Word]) -> List<Switch> {
   proved require every word in words { word.membership is :only(_) }
   claim every switch in result { is_real(switch) }
   claim result.size == change_count(words)
+  claim result == changes_in(words)
 
   var found = List<Switch>()
   for at, word in words {
@@ -48,6 +50,22 @@ pub spec fn is_real(switch: Switch) -> Bool {
   switch.before.membership is :only(left)
     and switch.after.membership is :only(entered)
     and left != entered
+}
+
+// Once the words of either language or of neither are taken out, the switches are just the pairs of
+// neighbors that differ in language.
+pub spec fn lists_each_change(found: Switches, words: [Word]) -> Bool {
+  all = changes_in(unambiguous(words))
+  found.within == all.filter(switch => switch.before.utterance == switch.after.utterance)
+    and found.between == all.filter(switch => switch.before.utterance != switch.after.utterance)
+}
+
+spec fn changes_in(words: [Word]) -> [Switch] {
+  claim every switch in result { words.has(switch.before) and words.has(switch.after) }
+
+  [.., before, after] = words else return []
+  changes_in(words[..words.size - 1])
+    + if before.membership != after.membership { [Switch { before, after }] } else { [] }
 }
 
 spec fn unambiguous(words: [Word]) -> [Word] { words.filter(word => word.membership is :only(_)) }

@@ -52,6 +52,8 @@ pub data SetAside { written: Text, reason: Aside }
 
 // Returns the words that count, which is none of an excluded utterance's.
 pub fn Utterance.words(self) -> [Word] {
+  claim if @verdict is :counted(found) { result == found.words } else { result.size == 0 }
+
   match @verdict {
     :counted(speech) => speech.words
     :excluded(_) => []
