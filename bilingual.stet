@@ -91,6 +91,18 @@ export fn score(text: Str, lexicon: Lexicon, conventions: Conventions) -> Report
     vocabulary.misses_nothing(result.vocabulary, result.utterances, lexicon)
   }
 
+  claim if succeeds {
+    vocabulary.is_exact(result.vocabulary.first, result.utterances, :first, lexicon)
+      and vocabulary.is_exact(result.vocabulary.second, result.utterances, :second, lexicon)
+      and vocabulary.is_exact(result.vocabulary.combined, result.utterances, none, lexicon)
+  }
+
+  claim if succeeds {
+    vocabulary.lists_the_rest(result.vocabulary, result.utterances)
+  }
+
+  claim if succeeds { vocabulary.gives_no_false_credit(result.vocabulary, lexicon) }
+
   sample = transcript.parse(text, conventions.child)
   tagger = Tagger { lexicon, declared: sample.languages }
   var utterances = List<Utterance>()

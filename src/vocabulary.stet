@@ -1,5 +1,7 @@
 // Counts the distinct concepts that the child named, in each language and in both together.
 
+part vocabulary_rules, vocabulary_proofs
+
 import ./lexicon { Language, Lexicon, Meaning, Membership }
 import ./utterance { Spoken, Utterance, Word }
 
@@ -25,11 +27,26 @@ data Mention { word: Word, meaning: Meaning, language: Language? }
 pub fn measure(utterances: [Utterance], lexicon: Lexicon) -> Vocabulary {
   claim counts_once(result)
   claim misses_nothing(result, utterances, lexicon)
+  claim is_exact(result.first, utterances, :first, lexicon)
+  claim is_exact(result.second, utterances, :second, lexicon)
+  claim is_exact(result.combined, utterances, none, lexicon)
+  claim lists_the_rest(result, utterances)
+  claim gives_no_false_credit(result, lexicon)
 
   var unsettled = List<Word>(), unlisted = List<Word>()
-  for said in utterances {
+  for index, said in utterances {
+    invariant unsettled == unsettled_words(utterances[..index])
+    invariant unlisted == unlisted_words(utterances[..index])
+
     :counted(speech) = said.verdict else continue
-    for word in speech.words {
+    for at, word in speech.words {
+      invariant unsettled
+        == unsettled_words(utterances[..index])
+          + speech.words[..at].filter(each => is_unsettled(each, said))
+      invariant unlisted
+        == unlisted_words(utterances[..index])
+          + speech.words[..at].filter(each => each.membership == :neither)
+
       if word.membership == :neither {
         unlisted.push(word)
       } else if credited_language(word.membership, speech.language) is none {
@@ -40,6 +57,19 @@ pub fn measure(utterances: [Utterance], lexicon: Lexicon) -> Vocabulary {
 
   mentions = all_mentions(utterances, lexicon)
   certain = concepts(mentions)
+  prove every meaning: Meaning {
+    mentioned(meaning, mentions, none)
+      == mentions.filter(mention => mention.meaning == meaning).map(mention => mention.word)
+  }
+
+  prove is_exact(certain, utterances, none, lexicon)
+  prove every spelling: Text {
+    words_for(:uncertain(spelling), utterances, none, lexicon)
+      == unsettled.filter(word => word.spelling == spelling)
+  } by {
+    uncertain_words(spelling, utterances, lexicon)
+  }
+
   Vocabulary {
     combined: certain + uncertain_concepts(unsettled, certain, lexicon),
     first: concepts(mentions.filter(mention => mention.language == :first)),
@@ -47,48 +77,6 @@ pub fn measure(utterances: [Utterance], lexicon: Lexicon) -> Vocabulary {
     unsettled,
     unlisted,
   }
-}
-
-// No vocabulary has a concept twice, and the combined one has all that either language's has.
-pub spec fn counts_once(found: Vocabulary) -> Bool {
-  are_distinct(found.combined)
-    and are_distinct(found.first)
-    and are_distinct(found.second)
-    and every concept in found.first { includes(found.combined, concept.meaning) }
-    and every concept in found.second { includes(found.combined, concept.meaning) }
-}
-
-// The concept of each counted word of one language is in that language's vocabulary.
-pub spec fn misses_nothing(found: Vocabulary, utterances: [Utterance], lexicon: Lexicon) -> Bool {
-  every said in utterances {
-    every word in said.words() {
-      match word.membership {
-        :only(:first) => includes(found.first, lexicon.meaning(word.spelling, :first))
-        :only(:second) => includes(found.second, lexicon.meaning(word.spelling, :second))
-        :either | :neither => true
-      }
-    }
-  }
-}
-
-// Counting both languages never credits a child with less than counting one would.
-pub proof fn combined_is_never_smaller(found: Vocabulary) {
-  require counts_once(found)
-  claim found.combined.size >= max(found.first.size, found.second.size)
-
-  meanings = found.combined.map(concept => concept.meaning)
-  pigeonhole(found.first, concept => concept.meaning, meanings)
-  pigeonhole(found.second, concept => concept.meaning, meanings)
-}
-
-spec fn are_distinct(all: [Concept]) -> Bool {
-  every i in 0..all.size {
-    every j in 0..i { all[i].meaning != all[j].meaning }
-  }
-}
-
-spec fn includes(all: [Concept], meaning: Meaning) -> Bool {
-  any concept in all { concept.meaning == meaning }
 }
 
 // Returns the language whose vocabulary a word adds to. "Pie" is Spanish in "me duele el pie".
@@ -104,20 +92,26 @@ fn all_mentions(utterances: [Utterance], lexicon: Lexicon) -> List<Mention> {
     every word in said.words() { is_mentioned(word, result, lexicon) }
   }
 
+  claim has_just(result, utterances, lexicon)
+
   var mentions = List<Mention>()
-  for said in utterances {
+  for index, said in utterances {
+    invariant has_just(mentions, utterances[..index], lexicon)
+
     :counted(speech) = said.verdict else continue
-    mentions.append(speech.words.filter_map(word => mention_of(word, speech.language, lexicon)))
+    for at, word in speech.words {
+      invariant every meaning: Meaning, language: Language? {
+        meaning is :uncertain(_)
+          or mentioned(meaning, mentions, language)
+            == words_for(meaning, utterances[..index], language, lexicon)
+              + speech.words[..at].filter(each => names(each, said, meaning, language, lexicon))
+      }
+
+      if mention_of(word, speech.language, lexicon) is some(mention) { mentions.push(mention) }
+    }
   }
 
   mentions
-}
-
-spec fn is_mentioned(word: Word, mentions: [Mention], lexicon: Lexicon) -> Bool {
-  :only(language) = word.membership else return true
-  any mention in mentions {
-    mention.language == language and mention.meaning == lexicon.meaning(word.spelling, language)
-  }
 }
 
 fn mention_of(word: Word, context: Spoken, lexicon: Lexicon) -> Mention? {
@@ -141,6 +135,11 @@ fn concepts(mentions: [Mention]) -> List<Concept> {
     any mention in mentions { mention.meaning == concept.meaning }
   }
 
+  claim every concept in result {
+    concept.words
+      == mentions.filter(mention => mention.meaning == concept.meaning).map(mention => mention.word)
+  }
+
   mentions
     .group_by(mention => mention.meaning)
     .map((meaning, group) => Concept { meaning, words: group.map(mention => mention.word) })
@@ -149,17 +148,36 @@ fn concepts(mentions: [Mention]) -> List<Concept> {
 // A lone "pie" names either a pastry or a foot. It's only surely a new concept if neither has been
 // counted, or may have been. The words are sorted so that their order of speaking doesn't matter.
 fn uncertain_concepts(unsettled: [Word], certain: [Concept], lexicon: Lexicon) -> List<Concept> {
+  proved require every concept in certain { concept.meaning is not :uncertain(_) }
   claim are_distinct(result)
-  claim every concept in result { concept.meaning is :uncertain(_) }
+  claim every concept in result { lists_spelling(concept, unsettled) }
+  claim are_apart(result, certain, lexicon) and are_apart(result, result, lexicon)
+  claim every word in unsettled {
+    is_covered(word.spelling, certain, lexicon) or is_covered(word.spelling, result, lexicon)
+  }
 
   var taken = Set.of(certain.map(concept => concept.meaning)), found = List<Concept>()
-  by_spelling = unsettled.sorted_by(word => word.spelling[..]).group_by(word => word.spelling)
-  for spelling, words in by_spelling {
-    invariant every concept in found { concept.meaning is :uncertain(done) and not _rest.has(done) }
+  by_spelling = unsettled.group_by(word => word.spelling)
+  spellings = by_spelling.keys().sorted()
+  for at, spelling in spellings {
+    invariant every meaning: Meaning {
+      taken.has(meaning)
+        == (includes(certain, meaning) or any concept in found {
+          concept.meaning is :uncertain(done) and can_mean(done, meaning, lexicon)
+        })
+    }
+
+    invariant are_distinct(found)
+    invariant every concept in found { lists_spelling(concept, unsettled) }
+    invariant are_apart(found, certain, lexicon) and are_apart(found, found, lexicon)
+    invariant every done in spellings[..at] {
+      is_covered(done, certain, lexicon) or is_covered(done, found, lexicon)
+    }
 
     candidates = [lexicon.meaning(spelling, :first), lexicon.meaning(spelling, :second)]
     if candidates.any(meaning => taken.has(meaning)) { continue }
     taken.extend(candidates)
+    words = by_spelling.get(spelling) else panic("each spelling is a key")
     found.push(Concept { meaning: :uncertain(spelling), words })
   }
 

@@ -1,0 +1,54 @@
+// The terms and lemmas that only the vocabulary's own proofs use.
+
+part of vocabulary
+
+spec fn has_just(mentions: [Mention], utterances: [Utterance], lexicon: Lexicon) -> Bool {
+  every meaning: Meaning, language: Language? {
+    meaning is :uncertain(_)
+      or mentioned(meaning, mentions, language) == words_for(meaning, utterances, language, lexicon)
+  }
+}
+
+spec fn mentioned(meaning: Meaning, mentions: [Mention], language: Language?) -> [Word] {
+  chosen = if language is none {
+    mentions
+  } else {
+    mentions.filter(mention => mention.language == language)
+  }
+
+  chosen.filter(mention => mention.meaning == meaning).map(mention => mention.word)
+}
+
+spec fn is_mentioned(word: Word, mentions: [Mention], lexicon: Lexicon) -> Bool {
+  :only(language) = word.membership else return true
+  any mention in mentions {
+    mention.language == language and mention.meaning == lexicon.meaning(word.spelling, language)
+  }
+}
+
+spec fn lists_spelling(concept: Concept, unsettled: [Word]) -> Bool {
+  concept.meaning is :uncertain(spelling)
+    and concept.words.size > 0
+    and concept.words == unsettled.filter(word => word.spelling == spelling)
+}
+
+proof fn uncertain_words(spelling: Text, utterances: [Utterance], lexicon: Lexicon) {
+  claim words_for(:uncertain(spelling), utterances, none, lexicon)
+    == unsettled_words(utterances).filter(word => word.spelling == spelling)
+
+  if utterances.last() is some(said) {
+    earlier = utterances[..utterances.size - 1]
+    uncertain_words(spelling, earlier, lexicon)
+    uncertain_words_of(said, said.words(), spelling, lexicon)
+    filter_join(
+      unsettled_words(earlier),
+      said.words().filter(word => is_unsettled(word, said)),
+      word => word.spelling == spelling,
+    )
+  }
+}
+
+proof fn uncertain_words_of(said: Utterance, words: [Word], spelling: Text, lexicon: Lexicon) {
+  claim words.filter(word => names(word, said, :uncertain(spelling), none, lexicon))
+    == words.filter(word => is_unsettled(word, said)).filter(word => word.spelling == spelling)
+}
