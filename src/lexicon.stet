@@ -1,5 +1,7 @@
 // What the lab knows about its two languages: which words each has, and which mean the same.
 
+part lexicon_rules
+
 import ./spelling
 
 // The words of one language, with every form that should be recognized.
@@ -29,6 +31,15 @@ pub table membership_of(in_first: Bool, in_second: Bool) -> Membership {
   true  | false => :only(:first)
   false | true  => :only(:second)
   false | false => :neither
+}
+
+// Other claims use that table, so this one says what they take it to mean.
+claim every in_first: Bool, in_second: Bool {
+  match membership_of(in_first, in_second) {
+    :only(language) => in_first != in_second and in_first == (language == :first)
+    :either => in_first and in_second
+    :neither => not in_first and not in_second
+  }
 }
 
 // What tells one concept from another.
@@ -69,9 +80,40 @@ type Dictionary { code: Text, words: Set<Text>, rows: Map<Text, Size> }
 // Checks and indexes the word lists of two languages, and the table of words with the same meaning.
 export fn Lexicon.new(first: WordList, second: WordList, meanings: [SameMeaning]) -> Lexicon
     fails BadLexicon {
+  claim if succeeds { result.code(:first) == first.code.lower_ascii() }
+  claim if succeeds { result.code(:second) == second.code.lower_ascii() }
+
+  // A word belongs to the languages whose list or column has it.
+  claim if succeeds {
+    every key: Text {
+      key.is_empty()
+        or result.membership(key) == membership_of(
+          is_given(first.words, meanings, :first, key),
+          is_given(second.words, meanings, :second, key),
+        )
+    }
+  }
+
+  // A word means the row that has it in its language's column, or else it stands for itself.
+  claim if succeeds {
+    every key: Text, language: Language {
+      key.is_empty() or match result.meaning(key, language) {
+        :row(row) => row < meanings.size
+          and every index, same in meanings { is_in_row(same, language, key) == (index == row) }
+        :word(word) => word == key and not is_in_table(meanings, language, key)
+        :uncertain(_) => false
+      }
+    }
+  }
+
   var in_first = Dictionary(first), in_second = Dictionary(second)
   if in_first.code == in_second.code { fail :same_code(first.code) }
   for row, same in meanings {
+    invariant in_first.code == first.code.lower_ascii()
+      and in_second.code == second.code.lower_ascii()
+    invariant in_first.indexes(first.words, meanings[..row], :first)
+    invariant in_second.indexes(second.words, meanings[..row], :second)
+
     in_first.add_row(row, same.first)
     in_second.add_row(row, same.second)
   }
@@ -98,6 +140,14 @@ fn Lexicon.dictionary(self, language: Language) -> read Dictionary {
 }
 
 fn Dictionary.new(list: WordList) -> Dictionary {
+  claim if succeeds {
+    result.code == list.code.lower_ascii() and result.rows.is_empty()
+  }
+
+  claim if succeeds {
+    every key: Text { result.words.has(key) == has_key(list.words, key) }
+  }
+
   if not is_code(list.code) { fail BadLexicon.bad_code(list.code) }
   words = Set.of(list.words.map(word => spelling.key(word)))
   Dictionary { code: list.code.lower_ascii(), words, rows: Map() }
@@ -108,7 +158,12 @@ fn is_code(code: Str) -> Bool {
 }
 
 fn Dictionary.add_row(edit self, row: Size, words: [Text]) {
-  for word in words {
+  claim @code == old @code
+  claim if succeeds { @has_added(old self, row, words) }
+
+  for at, word in words {
+    invariant @code == old @code and @has_added(old self, row, words[..at])
+
     key = spelling.key(word)
     if key.is_empty() { continue }  // A spreadsheet's blank cells aren't a word that rows share.
     if @rows.get(key) is some(earlier) and earlier != row {
