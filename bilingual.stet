@@ -103,6 +103,18 @@ export fn score(text: Str, lexicon: Lexicon, conventions: Conventions) -> Report
 
   claim if succeeds { vocabulary.gives_no_false_credit(result.vocabulary, lexicon) }
 
+  // Nothing that was excluded or set aside is behind a count.
+  claim if succeeds {
+    vocabulary.cites_counted_words(result.vocabulary, result.utterances)
+  }
+
+  claim if succeeds {
+    every switch in result.switches.within + result.switches.between {
+      utterance.leads_back(switch.before, result.utterances)
+        and utterance.leads_back(switch.after, result.utterances)
+    }
+  }
+
   sample = transcript.parse(text, conventions.child)
   tagger = Tagger { lexicon, declared: sample.languages }
   var utterances = List<Utterance>()
@@ -114,12 +126,16 @@ export fn score(text: Str, lexicon: Lexicon, conventions: Conventions) -> Report
     utterances.push(judged)
   }
 
-  Report {
+  report = Report {
     lengths: length.measure(utterances),
     switches: switching.measure(counted_words(utterances)),
     vocabulary: vocabulary.measure(utterances, lexicon),
     utterances,
   }
+
+  proof vocabulary.exact_words_lead_back(report.vocabulary, report.utterances, lexicon)
+  proof switching.switches_lead_back(report.switches, report.utterances)
+  report
 }
 
 fn counted_words(utterances: [Utterance]) -> List<Word> {

@@ -1,6 +1,6 @@
 // Finds where the child changes language.
 
-import ./utterance { Word }
+import ./utterance { Utterance, Word }
 
 // A word of one language, and the next word that's certainly of the other.
 pub data Switch { before: Word, after: Word }
@@ -82,4 +82,19 @@ pub proof fn ambiguous_word_changes_nothing(shorter: [Word], longer: [Word], at:
   require at <= shorter.size and longer == shorter[..at] + [word] + shorter[at..]
   require word.membership is :either | :neither
   claim measure(longer) == measure(shorter)
+}
+
+pub proof fn switches_lead_back(found: Switches, utterances: [Utterance]) {
+  spec words = utterances.flat_map(said => copy said.words())
+
+  require every index, said in utterances { utterance.is_traceable(said, index) }
+  require lists_each_change(found, words)
+
+  claim every switch in found.within + found.between {
+    utterance.leads_back(switch.before, utterances)
+      and utterance.leads_back(switch.after, utterances)
+  }
+
+  prove every word in words { utterance.leads_back(word, utterances) }
+  prove every word in unambiguous(words) { utterance.leads_back(word, utterances) }
 }

@@ -84,6 +84,14 @@ pub spec fn is_traceable(said: Utterance, index: Int) -> Bool {
   }
 }
 
+// The word is a counted one, and is at the place that it gives.
+pub spec fn leads_back(word: Word, utterances: [Utterance]) -> Bool {
+  utterances.get(word.utterance) is some(said)
+    and said.verdict is :counted(found)
+    and found.words.get(word.position) is some(there)
+    and there == word
+}
+
 // An exclusion gives the first reason that applies. Any other utterance counts, and each of its
 // tokens is a word or is listed as set aside.
 pub spec fn is_fair(verdict: Verdict, marked: Markup, imitation_codes: [Text]) -> Bool {

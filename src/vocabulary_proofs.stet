@@ -52,3 +52,17 @@ proof fn uncertain_words_of(said: Utterance, words: [Word], spelling: Text, lexi
   claim words.filter(word => names(word, said, :uncertain(spelling), none, lexicon))
     == words.filter(word => is_unsettled(word, said)).filter(word => word.spelling == spelling)
 }
+
+pub proof fn exact_words_lead_back(found: Vocabulary, utterances: [Utterance], lexicon: Lexicon) {
+  require every index, said in utterances { utterance.is_traceable(said, index) }
+  require is_exact(found.first, utterances, :first, lexicon)
+  require is_exact(found.second, utterances, :second, lexicon)
+  require is_exact(found.combined, utterances, none, lexicon)
+  require lists_the_rest(found, utterances)
+  claim cites_counted_words(found, utterances)
+
+  prove every said in utterances { lead_back(said.words(), utterances) }
+  prove every meaning: Meaning, language: Language? {
+    lead_back(words_for(meaning, utterances, language, lexicon), utterances)
+  }
+}

@@ -129,6 +129,19 @@ spec fn is_unsettled(word: Word, said: Utterance) -> Bool {
   word.membership == :either and not is_in(word, said, :first) and not is_in(word, said, :second)
 }
 
+// Each listed word leads back to its passage, so none was excluded or set aside.
+pub spec fn cites_counted_words(found: Vocabulary, utterances: [Utterance]) -> Bool {
+  lead_back(found.unsettled, utterances)
+    and lead_back(found.unlisted, utterances)
+    and every concept in found.combined { lead_back(concept.words, utterances) }
+    and every concept in found.first { lead_back(concept.words, utterances) }
+    and every concept in found.second { lead_back(concept.words, utterances) }
+}
+
+spec fn lead_back(words: [Word], utterances: [Utterance]) -> Bool {
+  every word in words { utterance.leads_back(word, utterances) }
+}
+
 // Counting both languages never credits a child with less than counting one would.
 pub proof fn combined_is_never_smaller(found: Vocabulary) {
   require counts_once(found)
