@@ -6,6 +6,7 @@
 - **Is length in words or in morphemes?** It's in words. Word lists don't give morphemes, and their counts don't compare across languages.
 - **Should the clear words of a partly unclear utterance add to the vocabulary?** Today they don't, so that all measures rest on the same utterances.
 - **What if a word has two meanings in one language,** as "dedo" has finger and toe? A table that puts it in two rows is refused, and the lab chooses one. Joining the rows would make "finger" and "toe" one idea.
+- **May one text hold several sessions?** Today it's one sample, and if it has several `@Languages` headers, the last holds for all of it. So joining files that list their languages in different orders changes what a bare `@s` means.
 
 ## Rules that must always hold
 1. Every child utterance is either counted or excluded with a reason.

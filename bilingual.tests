@@ -94,6 +94,10 @@ test "among three languages, a bare @s is the header's first that the line isn't
 test "a third language has to be declared beside the other two" {
   expect membership("no@s:ita", "eng, spa, ita") == :neither
   expect membership("no@s:esp") fails :bad_markup(2, :unknown_language("esp"))
+  expect membership(
+    "no@s:ita",
+    each("eng, spa, fra", "eng, ita, fra", "fra, ita, spa"),
+  ) fails :bad_markup(2, :unknown_language("ita"))
   expect membership("no@s:es", "en, es") fails :bad_markup(2, :unknown_language("es"))
 }
 

@@ -36,4 +36,5 @@ test "the languages need two codes that a tag could name" {
   expect Lexicon(list(each("", "e g", "a&b"), ""), list("spa", ""), []) fails :bad_code(_)
   expect Lexicon(list("spa", ""), list("SPA", ""), []) fails :same_code("spa")
   expect Lexicon(list("eng", ""), list("zh-Yue", ""), []).code(:second) == "zh-yue"
+  expect Lexicon(list("L1", ""), list("L2", ""), []).code(:first) == "l1"
 }

@@ -16,6 +16,10 @@ test "a retracing sets aside the word or the group before it" {
   expect shown("see <a big>{code} dog") == "see a/false_start big/false_start dog"
 }
 
+test "only a +< that stands alone marks an overlap" {
+  expect shown(each("+< <a b> [/] c", "++<a b> [/] c")) == "a/false_start b/false_start c"
+}
+
 test "groups nest, and a remark or a pause doesn't end a code's reach" {
   expect shown("<<a> [/] a b> [//] c") == "a/false_start a/false_start b/false_start c"
   expect shown("<a b> [!] (.) [/] c") == "a/false_start b/false_start c"
@@ -98,7 +102,7 @@ test "a word may have a language tag" {
 }
 
 test "codes for the whole line are kept" {
-  markup = parse("[- spa] yo +//. [+ imit] [+ bch]")
+  markup = parse("{each("[- spa]", "[-SPA ]")} yo +//. [+ imit] [+ bch]")
   expect markup.precode == "spa" and markup.postcodes == ["imit", "bch"] and markup.is_abandoned
   expect not parse(each("yo +/.", "yo +...")).is_abandoned
 }

@@ -9,11 +9,13 @@ test "accents and apostrophes tell words apart" {
 }
 
 test "a transcriber's marks aren't part of a word" {
-  expect key(each("(be)cause", "becau:se", "be^cause↑", "beˈcause", "“because”")) == "because"
+  expect key(each("(be)cause", "becau:se", "be^cause↑", "beˈcause", "ˌbecause", "“because”"))
+    == "because"
 }
 
 test "a compound is the same however it's joined" {
-  expect key(each("ice cream", "ice+cream", "ice_cream", " ice-cream ")) == "ice_cream"
+  expect key(each("ice cream", "ice\u{a0}cream", "ice+cream", "ice_cream", " ice-cream "))
+    == "ice_cream"
 }
 
 test "other scripts keep their letters and vowel signs" {

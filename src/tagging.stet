@@ -60,6 +60,12 @@ pub fn Tagger.language(self, code: Str) -> Language? {
   claim if succeeds { (result == :first) == (code == @lexicon.code(:first)) }
   claim if succeeds { (result == :second) == (code == @lexicon.code(:second)) }
 
+  // No word drops out of the vocabulary because its tag was mistyped.
+  claim fails
+    == not (@knows(code) or every wanted in [code, @lexicon.code(:first), @lexicon.code(:second)] {
+      any listed in @declared { listed == wanted }
+    })
+
   for language in Language.all {
     if @lexicon.code(language) == code { return language }
   }

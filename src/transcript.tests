@@ -72,6 +72,16 @@ test "a transcript without the child is refused" {
 
 test "the header names the languages" {
   expect parse("@Languages:\tSPA,eng , fra\n*CHI: a", "CHI").languages == ["spa", "eng", "fra"]
+  expect parse("@languages : spa,\n\teng\n*CHI: a", "CHI").languages == ["spa", "eng"]
+}
+
+test "no other line names the languages" {
+  label = each("@Language of CHI", "@Languages of MOT", "@L1 of CHI", "%Languages", "*Languages")
+  expect parse("@Languages: eng\n{label}: spa\n*CHI: a", "CHI").languages == ["eng"]
+}
+
+test "the last @Languages header holds for the whole transcript" {
+  expect parse("@Languages: eng\n*CHI: a\n@Languages: spa", "CHI").languages == ["spa"]
 }
 
 test "each refusal has a message with its line" {
