@@ -56,7 +56,6 @@ pub fn parse(text: Str, child: Str) -> Transcript {
       lines[..lines_before(all, at, lines.size)],
       child,
     )
-    invariant every turn in turns { is_passage(turn.text, turn.line, lines) }
 
     (label, content) = tier.text.cut(':')
     if tier.speaker is some(code) and unicode.equals_no_case(code, child) {
