@@ -212,11 +212,15 @@ fn is_starred(content: Str) -> Bool {
 // A lost line break would hide an utterance, or put another tier's text in the child's passage.
 // Only a label with CHAT's tab after it is looked for, since a comment may mention "*CHI: more".
 fn runs_into_tier(content: Str) -> Bool {
-  pieces = unicode.split_prefix_where(content, c => c is '*' | '%' | '@').1.split_text(":\t")
+  rest = content.trim_chars(tier_marks)
+  if rest.find_in(tier_marks) is none { return false }  // Most lines needn't be split.
+  pieces = rest.split_text(":\t")
   pieces[..pieces.size - 1].any(piece => {
-    unicode.split_suffix_where(piece, is_in_code).0.bytes.last() is some('*' | '%' | '@')
+    unicode.split_suffix_where(piece, is_in_code).0.bytes.last() is some(c) and tier_marks.has(c)
   })
 }
+
+const tier_marks = ascii_set("*%@")
 
 // CHAT puts the place in a recording, and sometimes its file name, between two of these.
 const media_bullet = "\u{15}"
