@@ -45,6 +45,7 @@ export fn score(text: Str, lexicon: Lexicon, conventions: Conventions) -> Report
       == transcript.parse(text, conventions.child).turns.map(turn => turn.line)
   }
 
+  // A passage is the child's own line, and each counted word says where it is.
   claim if succeeds {
     every said in result.utterances {
       transcript.is_passage(said.passage, said.line, transcript.lines_of(text))
@@ -66,11 +67,13 @@ export fn score(text: Str, lexicon: Lexicon, conventions: Conventions) -> Report
     }
   }
 
+  // The lengths are those of the counted utterances, overall and in each group.
   claim if succeeds { length.accounts_for(result.lengths, result.utterances) }
   claim if succeeds {
     length.measures_each_group(result.lengths, result.utterances)
   }
 
+  // The switches are just the changes between words that each belong to one language.
   claim if succeeds {
     every switch in result.switches.within + result.switches.between { switching.is_real(switch) }
   }
@@ -86,6 +89,7 @@ export fn score(text: Str, lexicon: Lexicon, conventions: Conventions) -> Report
     )
   }
 
+  // Each vocabulary has the concepts of its counted words, once each, and no others.
   claim if succeeds { vocabulary.counts_once(result.vocabulary) }
   claim if succeeds {
     vocabulary.misses_nothing(result.vocabulary, result.utterances, lexicon)
