@@ -40,6 +40,12 @@ test verdict_of {
   ""                     => :excluded(:no_words)
 }
 
+test "an editor's invisible direction mark doesn't hide the markup beside it" {
+  expect verdict_of("\u{200f}&+perro .") == :excluded(:false_start)
+  expect verdict_of("dog . [+ imit\u{200f}]") == :excluded(:imitation)
+  expect membership("pie@s\u{200f}") == :only(:second)
+}
+
 test "a false start is listed, and the rest of its utterance counts" {
   expect speech_of("<yo xxx> [//] big Dog .") == Speech {
     language: :only(:first),
