@@ -1,7 +1,9 @@
 // Scores jumbles of CHAT's marks, most of which no transcriber would write.
 
 import ../bilingual { Conventions, score }
+import ../src/markup
 import ../src/samples { english_spanish }
+import ./drawn { Line }
 
 const marks: List<Text> = [
   " ",
@@ -44,4 +46,11 @@ test "any text is refused, or each counted word leads back to its passage" (
       expect word.utterance == index and word.position == position and not word.spelling.is_empty()
     }
   }
+}
+
+test "a character that can't be seen never changes how a line is read" (line: Line) {
+  unseen = each("\u{200e}", "\u{200f}", "\u{61c}", "\u{2069}", "\u{ad}", "\u{feff}", "\u{7f}")
+  chat = line.chat()
+  everywhere = unseen + chat.char_list().map(c => "{c}{unseen}").join("")
+  expect markup.parse(everywhere) == markup.parse(chat)
 }
