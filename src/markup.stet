@@ -56,7 +56,8 @@ pub data Markup {
 }
 
 pub fn parse(line: Str) -> Markup {
-  var reader = Reader {}, rest = line
+  seen = spelling.visible(line)
+  var reader = Reader {}, rest = seen[..]
   while not rest.is_empty() {
     (word, after) = unicode.split_prefix_where(rest, c => not is_gap(c) and not is_bracket(c))
     reader.add_word(word)

@@ -26,5 +26,13 @@ fn without_marks(part: Str) -> Text {
 
 // Unicode classes the two stress marks as letters.
 fn is_mark(c: Char) -> Bool {
-  unicode.is_punctuation_or_symbol(c) or unicode.is_default_ignorable(c) or c is 'ˈ' | 'ˌ'
+  unicode.is_punctuation_or_symbol(c) or is_invisible(c) or c is 'ˈ' | 'ˌ'
 }
+
+// A transcriber can't see these, such as the direction marks of an editor for Arabic or Hebrew.
+pub fn is_invisible(c: Char) -> Bool {
+  if c is ' '..='~' or c.is_space() { return false }
+  unicode.is_default_ignorable(c) or unicode.category(c) == :control
+}
+
+pub fn visible(written: Str) -> Text { unicode.split_where(written, is_invisible).join("") }
