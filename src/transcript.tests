@@ -62,6 +62,21 @@ test "lines that have run together are refused" {
   expect turns_of("*CHI:\ta .{gap}{each("*MOT", "%com", "@ID")}:\tAna") fails :joined_lines(1)
 }
 
+test "a header of several words that has run into a line is refused" {
+  expect turns_of("*CHI:\tdog . @Birth of CHI:\t01-JAN-2020") fails :joined_lines(1)
+}
+
+test "a speaker's line that has run into the next is refused, even with no tab" {
+  expect turns_of("*CHI: dog . *MOT: el perro de Ana .") fails :joined_lines(1)
+  expect turns_of("*CHI: a .\n*MOT: look . *CHI: dog .") fails :joined_lines(2)
+}
+
+test "an invisible character doesn't hide a label" {
+  expect turns_of("*CHI: a .\n{each("\t\u{200f}%com: Ana", "*CHI\u{7f}: b")}") fails :unknown_line(
+    2
+  )
+}
+
 test "a line may mention a label, or have a tab after a colon" {
   expect turns_of("*CHI:\tno:\t&*MOT:yes .\n%com:\twas *CHI: no") == [(1, "no: &*MOT:yes .")]
 }
