@@ -105,3 +105,29 @@ test "no report or error depends on a link, or on a tier that isn't the child's"
   text = layout.chat(secret) + fault
   expect outcome(text) == outcome(layout.chat("") + fault.replace(secret, "b"))
 }
+
+fn Tier.line(self) -> Text { @chat("Ana").trim_suffix("\n") }
+
+test "a lost line break is refused after speech, and wherever a tab follows the label" (
+  above: Tier,
+  below: Tier,
+) {
+  has_tab = below.content.first() is some((:tab, _))
+  if not (has_tab or above.label.chat.starts_with("*")) { return }
+  text = "*CHI:\tmilk\n{above.line()}{each("", " ", "\u{2028}")}{below.line()}"
+  expect outcome(text) is :refused(:joined_lines(_))
+}
+
+test "an invisible character in a label is refused, or changes nothing" (
+  above: Tier,
+  below: Label,
+) {
+  unseen = each("\u{200f}", "\u{feff}", "\u{0}", "\u{7f}")
+  start = "*CHI:\tmilk\n{above.chat("Ana")}{each("", "\t")}"
+  rest = ":{each(" ", "\t")}perro"
+  expected = outcome(start + below.chat + rest)
+  for at in 0..=below.chat.size {
+    found = outcome(start + below.chat[..at] + unseen + below.chat[at..] + rest)
+    expect found is :refused(:unknown_line(_) | :joined_lines(_)) or found == expected
+  }
+}
