@@ -33,4 +33,4 @@
 - A shared word that isn't in the table is one concept. If the table gives it different rows, or a row in only one language, it has two meanings, as "pie" does. Unsettled, it then adds a concept only if neither meaning may have been counted already. Such words are taken in alphabetical order.
 - A transcript with no line of the child's is refused, since the speaker code is probably wrong.
 - A speaker code with an invisible character, or with punctuation other than `_ - + ' .`, is refused, since it may be the child's mistyped.
-- Two lines that have run together are refused if the second's label has CHAT's tab after it. With a space there they're read as one line, since a comment may quote a label.
+- Two lines that have run together are refused if the first is a speaker's, or the second's label has CHAT's tab after it. Speech may mention a label only in square brackets.

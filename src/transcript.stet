@@ -4,6 +4,7 @@ part transcript_rules
 
 import unicode
 import ./markup { BadMarkup }
+import ./spelling { is_invisible, visible }
 
 // Why a transcript couldn't be scored. Lines count from 1.
 pub type BadTranscript =
@@ -60,12 +61,16 @@ pub fn parse(text: Str, child: Str) -> Transcript {
     )
 
     (label, content) = tier.text.cut(':')
+    if tier.speaker is not none and content is some(said) and has_label(said) {
+      fail BadTranscript.joined_lines(tier.line)
+    }
+
     if tier.speaker is some(code) and unicode.equals_no_case(code, child) {
       rest = content else panic("a speaker's code has a colon after it")
       speech = without_media_links(rest) else fail BadTranscript.unclosed_media_link(tier.line)
       turns.push(Turn { line: tier.line, text: speech })
-    } else if label.trim().equals_no_case_ascii("@Languages") and content is some(codes) {
-      languages = codes.replace(",", " ").words().map(code => code.lower_ascii())
+    } else if visible(label).trim().equals_no_case_ascii("@Languages") and content is some(codes) {
+      languages = visible(codes).replace(",", " ").words().map(code => code.lower_ascii())
     }
   }
 
@@ -100,7 +105,7 @@ fn tiers(lines: [Str]) -> List<Tier> {
     code = speaker(content)
     if content.starts_with("@") or content.starts_with("%") or code is not none {
       found.push(Tier { line: index + 1, speaker: code, text: content })
-    } else if written.starts_with(content) or is_starred(content) or found.is_empty() {
+    } else if written.starts_with(content) or has_tier_mark(content) or found.is_empty() {
       // This may be the child's speech, so skipping it could lose an utterance.
       fail BadTranscript.unknown_line(index + 1)
     } else {
@@ -123,24 +128,60 @@ fn speaker(tier: Str) -> Str? {
 
 fn is_in_code(c: Char) -> Bool {
   c is '_' | '-' | '+' | '\'' | '.'
-    or not (c.is_space() or unicode.is_punctuation_or_symbol(c) or unicode.is_default_ignorable(c))
+    or not (c.is_space() or unicode.is_punctuation_or_symbol(c) or is_invisible(c))
 }
 
-// An editor for a right-to-left script may put an invisible mark before the star.
-fn is_starred(content: Str) -> Bool {
-  content.starts_with("*")
-    or unicode.split_prefix_where(content, unicode.is_default_ignorable).1.starts_with("*")
+// An editor for a right-to-left script may put an invisible character before the mark.
+fn has_tier_mark(content: Str) -> Bool {
+  visible(content.cut_text(media_bullet).0).trim().find_in(tier_marks) == 0
 }
 
 // A lost line break would hide an utterance, or put another tier's text in the child's passage.
-// Only a label with CHAT's tab after it is looked for, since a comment may mention "*CHI: more".
+// A comment may mention "*CHI: more", so this looks only for a label with CHAT's tab after it.
 fn runs_into_tier(content: Str) -> Bool {
   rest = content.trim_chars(tier_marks)
   if rest.find_in(tier_marks) is none { return false }  // Most lines needn't be split.
-  pieces = rest.split_text(":\t")
-  pieces[..pieces.size - 1].any(piece => {
-    unicode.split_suffix_where(piece, is_in_code).0.bytes.last() is some(c) and tier_marks.has(c)
-  })
+  not labels_before(":\t", rest).is_empty()
+}
+
+// In speech, a label needs no tab to be told, as long as it's outside any link or [code].
+fn has_label(speech: Str) -> Bool {
+  if speech.find_in(tier_marks) is none or not speech.has(':') { return false }
+  unlinked = without_media_links(speech) else speech.cut_text(media_bullet).0
+  said = unlinked.replace("&*", "&")  // The interjection &*MOT:yes is no label.
+  for at, part in said.split_text("[") {
+    outside = if at == 0 { part } else { part.cut(']').1 else part }
+    if labels_before(":", outside).any(label => not is_word_suffix(label)) { return true }
+  }
+
+  false
+}
+
+// Tells the @s of "pie@s:spa" from a header, which begins with a capital.
+fn is_word_suffix(label: Str) -> Bool {
+  label.starts_with("@")
+    and (label.get(1) is not some('A'..='Z') or label.cut(' ').0 is "@S" | "@B" | "@FP")
+}
+
+// Returns each label, such as "*MOT", "%com" or "@Birth of CHI", that has this ending after it.
+fn labels_before(ending: Str, text: Str) -> List<Text> {
+  seen = visible(text)
+  pieces = seen.split_text(ending)
+  pieces[..pieces.size - 1].filter_map(last_label)
+}
+
+fn last_label(piece: Str) -> Text? {
+  (before, name) = unicode.split_suffix_where(piece, c => c == ' ' or is_in_code(c))
+  mark = try before.bytes.last()
+  label = "{Char(mark)}{name}"
+  is_label = match mark {
+    '*' => not name.trim().has(' ')
+    '%' => not name.has(' ')
+    '@' => not (name.has(' ') and is_word_suffix(label))
+    else => false
+  }
+
+  if is_label and not name.is_blank() { label } else { none }
 }
 
 const tier_marks = ascii_set("*%@")

@@ -35,7 +35,7 @@ test "any line ending will do, with or without a byte order mark" {
 test "links to the recording are left out" {
   expect turns_of("*CHI: big\u{15}%snd:\"ana\"_10_20\u{15}dog . \u{15}20_90\u{15}")
     == [(1, "big dog .")]
-  expect turns_of("*CHI: big \u{15}10_20 dog .") fails :unclosed_media_link(1)
+  expect turns_of("*CHI: big \u{15}{each("", "%snd:")}10_20 dog .") fails :unclosed_media_link(1)
 }
 
 test "a line that might be the child's is never skipped" {
@@ -72,9 +72,24 @@ test "a speaker's line that has run into the next is refused, even with no tab" 
 }
 
 test "an invisible character doesn't hide a label" {
-  expect turns_of("*CHI: a .\n{each("\t\u{200f}%com: Ana", "*CHI\u{7f}: b")}") fails :unknown_line(
-    2
+  line = each("\t\u{200f}%com: Ana", "*CHI\u{7f}: b")
+  expect turns_of("*CHI: a .\n{line}") fails :unknown_line(2)
+  expect parse("@Languages\u{200f}: ara\u{200f}, eng\n*CHI: a", "CHI").languages == ["ara", "eng"]
+}
+
+test "speech that only looks like a label is accepted" {
+  said = each(
+    "a@s no: .",
+    "a@S:SPA",
+    "um@FP no:",
+    "b@l: .",
+    "a@s no:\tb",
+    "9% no: .",
+    "&*MOT:yes",
+    "a [% was *CHI: no]",
+    "a [%com: loud] [* s:r]",
   )
+  expect turns_of("*MOT: {said}\n*CHI: {said}") == [(2, said.replace("\t", " "))]
 }
 
 test "a line may mention a label, or have a tab after a colon" {
