@@ -46,6 +46,10 @@ test "an editor's invisible direction mark doesn't hide the markup beside it" {
   expect membership("pie@s\u{200f}") == :only(:second)
 }
 
+test "a word that's partly unclear, or unclear in single quotes, excludes its utterance" {
+  expect verdict_of("the {each("xxx's", "l'xxx", "xxx+dog", "‘xxx’")} .") == :excluded(:unclear)
+}
+
 test "a false start is listed, and the rest of its utterance counts" {
   expect speech_of("<yo xxx> [//] big Dog .") == Speech {
     language: :only(:first),
