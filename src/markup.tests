@@ -51,6 +51,13 @@ test "each spelling of unclear speech is known" {
   expect aside(each("xxx", "yyy", "www", "xx", "yy", "¿Xxx?", "xxx@b")) == :unclear
 }
 
+test "unclear speech is known wherever it stands in a word, and however that's quoted" {
+  unclear = each("xxx", "YYY", "www")
+  joiner = each("'", "’", "+", "_", "-")
+  word = each("", "a{joiner}") + unclear + each("", "{joiner}s")
+  expect aside(each(word, "'{word}'", "‘{word}’", "«{word}»", "{word}@s")) == :unclear
+}
+
 test "a word that only looks like a mark counts" {
   expect aside(each("x", "y", "ww", "xxxl", "10", "r&b", "b", "fp", "b@l", "dada@f")) is none
 }
