@@ -54,7 +54,7 @@ They're in CHAT, the format of CHILDES, with one utterance on each `*CHI:` line.
 | Markup | What it does |
 |-|-|
 | `[+ imit]`, `[+ imi]`, `[+ i]` | Excludes the utterance as an imitation |
-| `xxx`, `yyy`, `www` | Excludes it as unclear, unless that part is retraced or struck out |
+| `xxx`, `yyy`, `www` | Excludes it as unclear, even inside a word such as `l'xxx`, unless that part is retraced or struck out |
 | `+//.`, `+//?` | Excludes it as a false start |
 | `[/]`, `[//]`, `[///]`, `[/-]`, `[/?]`, `[e]` | Sets aside the word or the `<group of words>` before it |
 | `&+fr`, `&-um`, `&=laughs`, `ba@b`, `0is` | Is set aside |

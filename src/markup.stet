@@ -219,8 +219,16 @@ fn aside_of(stem: Str, key: Str, suffixes: [Text]) -> Aside? {
     ['&', '+', ..] => :false_start
     ['&', '=' | '*' | '{' | '}', ..] | ['0', ..] => :unspoken
     ['&', ..] => :filler
-    _ if key is "xxx" | "yyy" | "www" | "xx" | "yy" => :unclear
+    _ if is_unclear(key) => :unclear
     _ if suffixes.has("b") or suffixes.has("fp") => :filler
     else => none
   }
 }
+
+// The short forms have to stand alone, since they can be part of a real word, as in "siglo_XX".
+fn is_unclear(key: Str) -> Bool {
+  key.trim_chars("'") is "xx" | "yy"
+    or key.split_in(between_parts).any(part => part is "xxx" | "yyy" | "www")
+}
+
+const between_parts = ascii_set("_'")

@@ -48,7 +48,7 @@ test "each mark for what wasn't spoken sets a word aside" {
 }
 
 test "each spelling of unclear speech is known" {
-  expect aside(each("xxx", "yyy", "www", "xx", "yy", "¿Xxx?", "xxx@b")) == :unclear
+  expect aside(each("xxx", "yyy", "www", "xx", "yy", "¿Xxx?", "xxx@b", "‘xx’")) == :unclear
 }
 
 test "unclear speech is known wherever it stands in a word, and however that's quoted" {
@@ -60,6 +60,7 @@ test "unclear speech is known wherever it stands in a word, and however that's q
 
 test "a word that only looks like a mark counts" {
   expect aside(each("x", "y", "ww", "xxxl", "10", "r&b", "b", "fp", "b@l", "dada@f")) is none
+  expect aside("siglo_XX") is none
 }
 
 test "each of CHAT's separators ends a word" {
