@@ -71,6 +71,12 @@ test "a pause in brackets is no word, but a number or a shortened word is" {
   expect shown("(2.) (1:02.5) 2 1.5 (a) (be)cause") == "2 15 a because"
 }
 
+test "a pause or a mark with no space beside it neither joins words nor is one" {
+  expect shown("xxx(.)dog big...dog ¿más?¿leche?") == "xxx/unclear dog big dog más leche"
+  expect shown(each("dog (1.5)?", "dog(1.5)", "dog (1,5)", "⌈2 dog ⌉2", "d⌊2og⌋2")) == "dog"
+  expect shown("dog&=laughs") == "dog laughs/unspoken"
+}
+
 test "a stuttered sound isn't part of its word" {
   expect shown("↫b-b↫boy la↫a-a↫te") == "boy late"
   expect parse("↫b-boy") fails :unmatched('↫')
