@@ -3,7 +3,7 @@
 import ../bilingual { Conventions, score }
 import ../src/markup
 import ../src/samples { english_spanish }
-import ./drawn { Line }
+import ./drawn { Line, Piece }
 
 const marks: List<Text> = [
   " ",
@@ -53,4 +53,22 @@ test "a character that can't be seen never changes how a line is read" (line: Li
   chat = line.chat()
   everywhere = unseen + chat.char_list().map(c => "{c}{unseen}").join("")
   expect markup.parse(everywhere) == markup.parse(chat)
+}
+
+test "a pause or a separator reads as a space, with or without spaces around it" (
+  first: Piece,
+  second: Piece,
+) {
+  pause =
+    each("(.)", "(...)", "(1.5)", "(1:02.)", "...", "…", "?", "!", "¿", "¡", "‡", "„", "。", "؟")
+  gap = each("", " ") + pause + each("", " ")
+  found = markup.parse(first.chat() + gap + second.chat()).tokens
+  expected = markup.parse("{first.chat()} {second.chat()}").tokens
+  expect found.map(token => (token.key, token.tag, token.aside))
+    == expected.map(token => (token.key, token.tag, token.aside))
+}
+
+test "a mark that begins with & needs no space before it" (first: Piece) {
+  mark = each("&+pe", "&-um", "&~ga", "&=laughs", "&*MOT:yes", `&{l=laughs`, `&}l=laughs`)
+  expect markup.parse(first.chat() + mark) == markup.parse("{first.chat()} {mark}")
 }

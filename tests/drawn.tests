@@ -110,7 +110,7 @@ pub fn Said.chat(self) -> Text {
   }
 }
 
-fn Piece.chat(self) -> Text {
+pub fn Piece.chat(self) -> Text {
   match self {
     :plain(term) => "{term}"
     :tagged(term, tag) => Said { term, tag }.chat()
