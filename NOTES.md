@@ -22,6 +22,7 @@
 - An utterance with no words but false starts is excluded as a false start. One that trails off (`+...`) or that someone else interrupts (`+/.`) is counted.
 - A best guess (`[?]`) counts, a word with `[x 3]` counts once, and a postcode that isn't an imitation code does nothing.
 - A replacement takes the language tag of what it replaces, unless it has its own. It doesn't replace what's set aside, so `<xxx dog> [: big dog]` is unclear.
+- A pause, an ellipsis, `, ; ? !` and a mark such as `&=` end a word even with no space. A single period doesn't.
 - Words match whatever their case, but accents and apostrophes count. A list's "ice cream" doesn't match two separate words.
 - A word in the table belongs to its column's language, even if the word list lacks it.
 - An untagged word in neither list adds to length, but to no vocabulary and no switch. So does speech that's tagged as a third language, which `@Languages` has to name beside the other two. Any other language code in counted speech is refused, as is a bare `@s` with no precode or header.

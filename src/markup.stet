@@ -1,6 +1,7 @@
 // Reads the CHAT markup within one of the child's lines.
 
 import unicode
+import ./spacing
 import ./spelling
 
 // Why a piece of a line isn't counted as a word.
@@ -58,9 +59,10 @@ pub data Markup {
 pub fn parse(line: Str) -> Markup {
   seen = spelling.visible(line)
   var reader = Reader {}, rest = seen[..]
-  while not rest.is_empty() {
-    (word, after) = unicode.split_prefix_where(rest, c => not is_gap(c) and not is_bracket(c))
-    reader.add_word(word)
+  loop {
+    (speech, after) = unicode.split_prefix_where(rest, c => not is_bracket(c))
+    pieces = spacing.pieces(speech)
+    for piece in pieces { reader.add_word(piece) }
     if after.strip_prefix("[") is some(inside) {
       (code, after_code) = inside.cut(']')
       if code.has('[') { fail BadMarkup.unmatched('[') }
@@ -68,7 +70,7 @@ pub fn parse(line: Str) -> Markup {
       reader.apply(code.trim())
     } else if after.strip_prefix("<") is some(inside) {
       // +< marks an overlap with the last speaker, and opens no group.
-      if word != "+" { reader.open_group() }
+      if pieces.last() is not some("+") { reader.open_group() }
       rest = inside
     } else if after.strip_prefix(">") is some(outside) {
       reader.close_group()
@@ -76,7 +78,7 @@ pub fn parse(line: Str) -> Markup {
     } else if after.starts_with("]") {
       fail BadMarkup.unmatched(']')
     } else {
-      rest = unicode.split_prefix_where(after, is_gap).1
+      break
     }
   }
 
@@ -84,7 +86,6 @@ pub fn parse(line: Str) -> Markup {
   reader.markup
 }
 
-fn is_gap(c: Char) -> Bool { c.is_space() or c is ',' | ';' | '，' | '、' | '،' }
 fn is_bracket(c: Char) -> Bool { c is '<' | '>' | '[' | ']' }
 
 type Reader {
@@ -147,7 +148,7 @@ fn Reader.set_aside(edit self, code: Str, aside: Aside) {
 
 // Reads "gonna [: going to]" as "going to". A language tag on what was said carries over.
 fn Reader.substitute(edit self, code: Str) {
-  var meant = unicode.split_where(code.trim_chars(":"), is_gap).filter_map(read_token)
+  var meant = spacing.pieces(code.trim_chars(":")).filter_map(piece => read_token(piece))
   if meant.is_empty() { fail BadMarkup.unknown_code(code) }
   said = @take_scope(code)
 
@@ -170,18 +171,13 @@ fn Reader.take_scope(edit self, code: Str) -> List<Token> {
   @markup.tokens.split_off(start)
 }
 
-// Returns none for punctuation and pauses.
+// Returns none for punctuation.
 fn read_token(written: Str) -> Token? {
-  if is_timed_pause(written) { return none }
   (stem, after_stem) = written.cut('@')
   key = spelling.key(without_stutter(stem))
   if key.is_empty() { return none }
   suffixes = (after_stem else "").split('@').map(plain_suffix)
   Token { written, key, tag: language_tag(suffixes), aside: aside_of(stem, key, suffixes) }
-}
-
-fn is_timed_pause(written: Str) -> Bool {
-  written.starts_with("(") and written.bytes.all(c => c is '0'..='9' | '(' | ')' | '.' | ':')
 }
 
 // Turns "↫b-b↫boy" into "boy".

@@ -1,0 +1,57 @@
+// Decides where one written word ends and the next begins.
+
+import unicode
+
+// Splits speech at its spaces, separators and pauses. A piece may be only punctuation.
+pub fn pieces(speech: Str) -> List<Text> {
+  var spaced = without_pauses(without_overlaps(speech)).replace("..", " ")
+  if spaced.has('&') {
+    for mark in opening_marks { spaced = spaced.replace(mark, " {mark}") }
+  }
+
+  unicode.split_where(spaced, is_gap).map(piece => copy piece)
+}
+
+// A bare & isn't among these, since it may be inside a word, as in "r&b".
+const opening_marks: List<Text> = ["&+", "&-", "&~", "&=", "&*", `&{`, `&}`]
+
+// A single period is no gap, since it may be inside a word, as in "1.5".
+fn is_gap(c: Char) -> Bool {
+  c.is_space()
+    or c is ',' | ';' | '?' | '!' | '¿' | '¡' | '…' | '‡' | '„'
+    or c is '，' | '、' | '；' | '？' | '！' | '。' | '،' | '؛' | '؟'
+}
+
+// Puts a space for each pause, such as (.) or (1:02.5), and keeps the "(be)" of "(be)cause".
+fn without_pauses(speech: Str) -> Text {
+  var kept = ""
+  for at, part in speech.split_text("(") {
+    (inside, after) = part.cut(')')
+    if at == 0 {
+      kept.add(part)
+    } else if is_pause(inside) {
+      kept.add(" {after else ""}")
+    } else {
+      kept.add("({part}")
+    }
+  }
+
+  kept
+}
+
+fn is_pause(inside: Str) -> Bool {
+  not inside.trim_chars(":").is_empty()
+    and inside.bytes.all(c => c is '0'..='9' | '.' | ',' | ':' | ' ')
+}
+
+// An overlap may begin or end inside a word, and its bracket may have a number, as ⌈2 does.
+fn without_overlaps(speech: Str) -> Text {
+  var kept = "", follows_bracket = false
+  for c in speech.chars {
+    is_bracket = c is '⌈' | '⌉' | '⌊' | '⌋'
+    if not (is_bracket or (follows_bracket and c is '1'..='9')) { kept.push_char(c) }
+    follows_bracket = is_bracket
+  }
+
+  kept
+}
