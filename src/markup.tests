@@ -134,6 +134,10 @@ test "broken markup is refused" {
   expect parse(each("[/] a", "[: b] a")) fails :misplaced_code(_)
 }
 
+test "a tag that's on no word is refused" {
+  expect parse(each("the pie @s:spa", "<el pie>@s:spa")) fails :misplaced_code("@s:spa")
+}
+
 test "a code can't reach out of its group" {
   expect parse(each("<a b> <[: c]> [/]", "a <[/] b>")) fails :misplaced_code(_)
 }
