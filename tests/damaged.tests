@@ -1,7 +1,7 @@
 // Scores jumbles of CHAT's marks, most of which no transcriber would write.
 
 import ../bilingual { Conventions, score }
-import ../src/markup
+import ../src/markup { Token }
 import ../src/samples { english_spanish }
 import ./drawn { Line, Piece }
 
@@ -64,11 +64,18 @@ test "a pause or a separator reads as a space, with or without spaces around it"
   gap = each("", " ") + pause + each("", " ")
   found = markup.parse(first.chat() + gap + second.chat()).tokens
   expected = markup.parse("{first.chat()} {second.chat()}").tokens
-  expect found.map(token => (token.key, token.tag, token.aside))
-    == expected.map(token => (token.key, token.tag, token.aside))
+  expect readings(found) == readings(expected)
 }
+
+fn readings(tokens: [Token]) -> List<Token> { tokens.map(token => Token { ..token, written: "" }) }
 
 test "a mark that begins with & needs no space before it" (first: Piece) {
   mark = each("&+pe", "&-um", "&~ga", "&=laughs", "&*MOT:yes", `&{l=laughs`, `&}l=laughs`)
   expect markup.parse(first.chat() + mark) == markup.parse("{first.chat()} {mark}")
+}
+
+test "a suffix that's come apart from its word is refused, or still applies" (line: Line) {
+  apart = line.chat().replace("@", each(" @", ",@", "?@", " .@", "”@", " [!]@"))
+  found = markup.parse(apart) catch _ { return }
+  expect readings(found.tokens) == readings(markup.parse(line.chat()).tokens)
 }
