@@ -63,7 +63,7 @@ They're in CHAT, the format of CHILDES, with one utterance on each `*CHI:` line.
 | `pie@s:spa`, `pie@s`, `pie@s:eng&spa` | Puts the word in that language, in the one that the line isn't in, or in either |
 | `[- spa]` | Gives the line's language, in place of the first in `@Languages` |
 
-Pauses, overlaps, comments and error codes are passed over. An unknown code or an unmatched bracket in a child's line is an error that names the line. [NOTES.md](NOTES.md) has the finer rules, and the open questions.
+Pauses, overlaps, comments and error codes are passed over. An unknown code, an unmatched bracket or an `@s` that's on no word in a child's line is an error that names the line. [NOTES.md](NOTES.md) has the finer rules, and the open questions.
 
 ## What's proved
 These hold for every report that `score` returns, and every lexicon that `Lexicon::new` returns.

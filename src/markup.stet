@@ -21,7 +21,7 @@ pub type Aside =
 pub type BadMarkup =
   | unmatched(Char)
   | unknown_code(Text)
-  // A code such as [/] has no word before it.
+  // A code such as [/], or a suffix such as @s, has no word before it.
   | misplaced_code(Text)
   // A tag names a language that's neither in the lexicon nor declared as a third.
   | unknown_language(Text)
@@ -175,8 +175,12 @@ fn Reader.take_scope(edit self, code: Str) -> List<Token> {
 fn read_token(written: Str) -> Token? {
   (stem, after_stem) = written.cut('@')
   key = spelling.key(without_stutter(stem))
-  if key.is_empty() { return none }
   suffixes = (after_stem else "").split('@').map(plain_suffix)
+  if key.is_empty() {
+    if suffixes.any(suffix => not suffix.is_empty()) { fail BadMarkup.misplaced_code(written) }
+    return none
+  }
+
   Token { written, key, tag: language_tag(suffixes), aside: aside_of(stem, key, suffixes) }
 }
 
