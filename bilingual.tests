@@ -165,6 +165,11 @@ test "a transcriber's tag on a shared word does make a switch" {
   expect switches_of(["big pie@s:spa"]) == ("big>pie", "")
 }
 
+test "replacing a group of both languages keeps its switches, and makes none" {
+  expect switches_of(["<I wan leche@s> [: I want leche]"]) == ("want>leche", "")
+  expect switches_of(["I <wan no leche@s> [: want no leche]"]) == ("want>leche", "")
+}
+
 test "what's set aside makes no switch" {
   expect switches_of(["I quiero [//] want", "perro [+ imit]", "el xxx", "yo +//.", "dog"])
     == ("", "")
