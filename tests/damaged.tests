@@ -3,7 +3,7 @@
 import ../bilingual { Conventions, score }
 import ../src/markup { Token }
 import ../src/samples { english_spanish }
-import ./drawn { Line, Piece }
+import ./drawn { Line, Piece, Said }
 
 const marks: List<Text> = [
   " ",
@@ -78,4 +78,16 @@ test "a suffix that's come apart from its word is refused, or still applies" (li
   apart = line.chat().replace("@", each(" @", ",@", "?@", " .@", "”@", " [!]@"))
   found = markup.parse(apart) catch _ { return }
   expect readings(found.tokens) == readings(markup.parse(line.chat()).tokens)
+}
+
+test "a replacement gives no word a tag that it wasn't said with" (first: Said, rest: List<Said>) {
+  said = [first] + rest
+  meant = each(said, said.reversed())
+  group = said.map(word => word.chat()).join(" ")
+  found = markup.parse("<{group}> [: {meant.map(word => word.term.name).join(" ")}]").tokens
+  expect found.size == meant.size
+  for at, word in meant {
+    is_certain = said.all(other => other.term != word.term or other.tag == word.tag)
+    expect found[at].tag == if is_certain { markup.parse(word.chat()).tokens[0].tag } else { none }
+  }
 }
