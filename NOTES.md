@@ -21,7 +21,7 @@
 - If several reasons exclude an utterance, the first of these is given: imitation, unclear, false start, no words.
 - An utterance with no words but false starts is excluded as a false start. One that trails off (`+...`) or that someone else interrupts (`+/.`) is counted.
 - A best guess (`[?]`) counts, a word with `[x 3]` counts once, and a postcode that isn't an imitation code does nothing.
-- A replacement takes the language tag of what it replaces, unless it has its own. It doesn't replace what's set aside, so `<xxx dog> [: big dog]` is unclear.
+- A replacement takes the language tag of what it replaces, unless it has its own. If a group's tags differ, only a word that keeps its spelling keeps its tag. A replacement doesn't replace what's set aside, so `<xxx dog> [: big dog]` is unclear.
 - A pause, an ellipsis, `, ; ? !` and a mark such as `&=` end a word even with no space. A single period doesn't.
 - Words match whatever their case, but accents and apostrophes count. A list's "ice cream" doesn't match two separate words.
 - A word in the table belongs to its column's language, even if the word list lacks it.

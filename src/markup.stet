@@ -156,13 +156,20 @@ fn Reader.substitute(edit self, code: Str) {
   @markup.tokens.append(said.filter(token => token.aside is not none))
   replaced = said.filter(token => token.aside is none)
   if replaced.is_empty() { return }
-  if replaced.first_where(token => token.tag is not none) is some(tagged) {
-    for edit token in meant {
-      if token.tag is none { token.tag = tagged.tag }
-    }
+  for edit token in meant {
+    if token.tag is none { token.tag = carried_tag(token.key, replaced) }
   }
 
   @markup.tokens.append(meant)
+}
+
+// A word stands for those that were said with its spelling, or else for the whole group. If their
+// tags differ, it takes none, and the word lists decide.
+fn carried_tag(key: Str, replaced: [Token]) -> LanguageTag? {
+  was_said = replaced.any(token => token.key == key)
+  tags = replaced.filter(token => not was_said or token.key == key).map(token => token.tag)
+  first = try tags.first()
+  if tags.all(tag => tag == first) { first } else { none }
 }
 
 // Removes and returns the tokens that a code applies to.
