@@ -101,6 +101,12 @@ test "among three languages, a bare @s is the header's first that the line isn't
   expect membership("no@s", "eng, ita") fails :bad_markup(2, :unknown_language("ita"))
 }
 
+test "a later session's header doesn't change what an earlier @s means" {
+  text = "@Languages: eng, spa\n*CHI: perro@s\n@Languages: spa, eng\n*CHI: dog@s"
+  found = score(text, english_spanish(), Conventions {}).vocabulary
+  expect (show_concepts(found.first), show_concepts(found.second)) == ("dog", "perro")
+}
+
 test "a third language has to be declared beside the other two" {
   expect membership("no@s:ita", "eng, spa, ita") == :neither
   expect membership("no@s:esp") fails :bad_markup(2, :unknown_language("esp"))
