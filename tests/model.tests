@@ -139,6 +139,28 @@ test "verdicts agree with the model" (drawn: Sample) {
   }
 }
 
+test "joining two sessions changes no verdict of either" (
+  drawn: Sample,
+  header: Header,
+  lines: List<Line>,
+) {
+  earlier = drawn.mended()
+  later = Sample {
+    ..drawn,
+    header: if header == :missing { drawn.header } else { header },
+    lines,
+  }.mended()
+
+  var expected = List<Verdict>()
+  for session in [earlier, later] {
+    for line in session.lines { expected.push(session.verdict(line, expected.size)) }
+  }
+
+  text = transcript_of(earlier.header, earlier.lines) + transcript_of(header, later.lines)
+  report = score(text, drawn.entries.lexicon(), Conventions {})
+  expect report.utterances.map(said => said.verdict) == expected
+}
+
 fn length_of(speeches: [Speech]) -> Length {
   words = speeches.flat_map(speech => copy speech.words).size
   mean = if speeches.is_empty() { none } else { some(F64(words) / F64(speeches.size)) }
