@@ -6,7 +6,7 @@
 - **Is length in words or in morphemes?** It's in words. Word lists don't give morphemes, and their counts don't compare across languages.
 - **Should the clear words of a partly unclear utterance add to the vocabulary?** Today they don't, so that all measures rest on the same utterances.
 - **What if a word has two meanings in one language,** as "dedo" has finger and toe? A table that puts it in two rows is refused, and the lab chooses one. Joining the rows would make "finger" and "toe" one idea.
-- **May one text hold several sessions?** Today it's one sample, and if it has several `@Languages` headers, the last holds for all of it. So joining files that list their languages in different orders changes what a bare `@s` means.
+- **May one text hold several sessions?** Today it's one sample, so they share a vocabulary, and a switch is found from the end of one to the start of the next.
 
 ## Rules that must always hold
 1. Every child utterance is either counted or excluded with a reason.
@@ -26,6 +26,7 @@
 - Words match whatever their case, but accents and apostrophes count. A list's "ice cream" doesn't match two separate words.
 - A word in the table belongs to its column's language, even if the word list lacks it.
 - An untagged word in neither list adds to length, but to no vocabulary and no switch. So does speech that's tagged as a third language, which `@Languages` has to name beside the other two. Any other language code in counted speech is refused, as is a bare `@s` with no precode or header.
+- A `@Languages` header holds for the lines below it, until the next.
 - A bare `@s` is the first language in `@Languages` that the line isn't in, or the lexicon's other one if the header has none.
 - A word's own tag overrides the lists, so a tagged shared word can make a switch. A precode never makes one.
 - An utterance's language is that of its words that belong to just one. Its precode decides only if it has no such word.

@@ -42,7 +42,7 @@ export fn score(text: Str, lexicon: Lexicon, conventions: Conventions) -> Report
 
   claim if succeeds {
     result.utterances.map(said => said.line)
-      == transcript.parse(text, conventions.child).turns.map(turn => turn.line)
+      == transcript.parse(text, conventions.child).map(turn => turn.line)
   }
 
   // A passage is the child's own line, and each counted word says where it is.
@@ -58,11 +58,11 @@ export fn score(text: Str, lexicon: Lexicon, conventions: Conventions) -> Report
 
   // Each verdict follows from the markup of its own passage.
   claim if succeeds {
-    every said in result.utterances {
+    every index, said in result.utterances {
       utterance.is_fair(said.verdict, markup.parse(said.passage), conventions.imitation_codes)
         and utterance.has_languages(said.verdict, markup.parse(said.passage), Tagger {
           lexicon,
-          declared: transcript.parse(text, conventions.child).languages,
+          declared: transcript.parse(text, conventions.child)[index].languages,
         })
     }
   }
@@ -119,10 +119,10 @@ export fn score(text: Str, lexicon: Lexicon, conventions: Conventions) -> Report
     }
   }
 
-  sample = transcript.parse(text, conventions.child)
-  tagger = Tagger { lexicon, declared: sample.languages }
+  turns = transcript.parse(text, conventions.child)
   var utterances = List<Utterance>()
-  for index, turn in sample.turns {
+  for index, turn in turns {
+    tagger = Tagger { lexicon, declared: turn.languages }
     judged = utterance.judge(turn, index, tagger, conventions.imitation_codes) catch problem {
       fail :bad_markup(turn.line, problem)
     }

@@ -31,23 +31,20 @@ pub BadTranscript is Shown {
 }
 
 // One of the child's lines, joined with its continuations.
-pub data Turn { line: Size, text: Text }
-
-pub data Transcript {
-  // The codes in the @Languages header, in lower case.
+pub data Turn {
+  line: Size,
+  text: Text,
+  // The codes in the nearest @Languages header above it, in lower case.
   languages: List<Text>,
-  turns: List<Turn>,
 }
 
-pub fn parse(text: Str, child: Str) -> Transcript {
+pub fn parse(text: Str, child: Str) -> List<Turn> {
   spec lines = lines_of(text)
 
-  claim if succeeds {
-    are_child_lines(result.turns.map(turn => turn.line), lines, child)
-  }
+  claim if succeeds { are_child_lines(result.map(turn => turn.line), lines, child) }
 
   claim if succeeds {
-    every turn in result.turns { is_passage(turn.text, turn.line, lines) }
+    every turn in result { is_passage(turn.text, turn.line, lines) }
   }
 
   plain = text.trim_prefix("\u{feff}").replace("\r\n", "\n").replace("\r", "\n")
@@ -68,7 +65,7 @@ pub fn parse(text: Str, child: Str) -> Transcript {
     if tier.speaker is some(code) and unicode.equals_no_case(code, child) {
       rest = content else panic("a speaker's code has a colon after it")
       speech = without_media_links(rest) else fail BadTranscript.unclosed_media_link(tier.line)
-      turns.push(Turn { line: tier.line, text: speech })
+      turns.push(Turn { line: tier.line, text: speech, languages })
     } else if visible(label).trim().equals_no_case_ascii("@Languages") and content is some(codes) {
       languages = visible(codes).replace(",", " ").words().map(code => code.lower_ascii())
     }
@@ -76,7 +73,7 @@ pub fn parse(text: Str, child: Str) -> Transcript {
 
   // An empty report would hide a mistyped speaker code.
   if turns.is_empty() { fail BadTranscript.no_child_speech }
-  Transcript { languages, turns }
+  turns
 }
 
 // A header, a speaker's line or a dependent tier, joined with its continuations.
