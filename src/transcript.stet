@@ -128,9 +128,11 @@ fn is_in_code(c: Char) -> Bool {
     or not (c.is_space() or unicode.is_punctuation_or_symbol(c) or is_invisible(c))
 }
 
-// An editor for a right-to-left script may put an invisible character before the mark.
+// An editor for a right-to-left script may put an invisible character before the mark. The plain
+// star has its own test for the proof that no speaker's line is lost.
 fn has_tier_mark(content: Str) -> Bool {
-  visible(content.cut_text(media_bullet).0).trim().find_in(tier_marks) == 0
+  content.starts_with("*")
+    or visible(content.cut_text(media_bullet).0).trim().find_in(tier_marks) == 0
 }
 
 // A lost line break would hide an utterance, or put another tier's text in the child's passage.
