@@ -207,6 +207,12 @@ test "a shared word counts in the language of its utterance, if that has just on
   expect vocabulary_of(["[- spa] no"]) == ("no", "", "no")
 }
 
+test "a word from the other language doesn't take its line's shared words with it" {
+  expect vocabulary_of(["foot", "[- spa] pie big@s"]) == ("foot big", "foot big", "")
+  expect vocabulary_of(["no leche@s"]) == ("no leche", "", "leche")
+  expect speech_of(each("[- spa] pie big@s", "no leche@s")).language == :undetermined
+}
+
 test "one spelling with a meaning in each language is two concepts" {
   expect vocabulary_of(["the pie", "el pie", "foot"]).0 == "the pie el pie=foot"
 }
