@@ -67,6 +67,16 @@ export fn score(text: Str, lexicon: Lexicon, conventions: Conventions) -> Report
     }
   }
 
+  // No shared word is credited to a language that its line is said not to be in.
+  claim if succeeds {
+    every index, said in result.utterances {
+      utterance.heeds_transcriber(said.verdict, markup.parse(said.passage), Tagger {
+        lexicon,
+        declared: transcript.parse(text, conventions.child)[index].languages,
+      })
+    }
+  }
+
   // The lengths are those of the counted utterances, overall and in each group.
   claim if succeeds { length.accounts_for(result.lengths, result.utterances) }
   claim if succeeds {

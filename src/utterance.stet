@@ -72,6 +72,10 @@ pub fn judge(turn: Turn, index: Size, tagger: Tagger, imitation_codes: [Text]) -
     has_languages(result.verdict, markup.parse(turn.text), tagger)
   }
 
+  claim if succeeds {
+    heeds_transcriber(result.verdict, markup.parse(turn.text), tagger)
+  }
+
   verdict = verdict_of(markup.parse(turn.text), index, tagger, imitation_codes)
   Utterance { line: turn.line, passage: turn.text, verdict }
 }
@@ -140,6 +144,21 @@ pub spec fn has_languages(verdict: Verdict, marked: Markup, tagger: Tagger) -> B
   }
 }
 
+// A shared word is credited to its utterance's language, so that's never one that the transcriber
+// said the line isn't in. With no precode, only an untagged word can overrule the header.
+pub spec fn heeds_transcriber(verdict: Verdict, marked: Markup, tagger: Tagger) -> Bool {
+  :counted(found) = verdict else return true
+  :only(language) = found.language else return true
+  stated = (marked.precode else tagger.declared.first()) else return true
+  stated == tagger.lexicon.code(language)
+    or every word in found.words { word.membership != :either }
+    or (marked.precode is none and any token in marked.tokens {
+      token.aside is none
+        and token.tag is none
+        and tagger.lexicon.membership(token.key) == :only(language)
+    })
+}
+
 spec fn are_tagged(words: [Word], tokens: [Token], precode: Text?, tagger: Tagger) -> Bool {
   kept = tokens.filter(token => token.aside is none)
   words.size == kept.size
@@ -153,6 +172,7 @@ spec fn has_word_in(found: Speech, language: Language) -> Bool {
 fn verdict_of(marked: Markup, index: Size, tagger: Tagger, imitation_codes: [Text]) -> Verdict {
   claim if succeeds { is_fair(result, marked, imitation_codes) }
   claim if succeeds { has_languages(result, marked, tagger) }
+  claim if succeeds { heeds_transcriber(result, marked, tagger) }
 
   match exclusion(marked, imitation_codes) {
     some(reason) => :excluded(reason)
@@ -177,6 +197,7 @@ fn speech(marked: Markup, utterance: Size, tagger: Tagger) -> Speech {
   }
 
   claim if succeeds { has_languages(:counted(result), marked, tagger) }
+  claim if succeeds { heeds_transcriber(:counted(result), marked, tagger) }
   claim if succeeds {
     every position, word in result.words {
       word.utterance == utterance and word.position == position
