@@ -33,7 +33,8 @@ pub data Speech { language: Spoken, words: List<Word>, set_aside: List<SetAside>
 pub type Spoken =
   | only(Language)
   | mixed
-  // None of its words belongs to just one language, and it has no precode that names one.
+  // None of its words belongs to just one language, and it has no precode that names one. Or it
+  // has a shared word, and its other words are from a language that the line isn't in.
   | undetermined
 
 // One word that counts.
@@ -138,25 +139,35 @@ pub spec fn has_languages(verdict: Verdict, marked: Markup, tagger: Tagger) -> B
       and (has_word_in(found, :first) or marked.precode == tagger.lexicon.code(:first))
     :only(:second) => not has_word_in(found, :first)
       and (has_word_in(found, :second) or marked.precode == tagger.lexicon.code(:second))
-    :undetermined => not has_word_in(found, :first)
-      and not has_word_in(found, :second)
-      and not tagger.knows(marked.precode)
+    :undetermined => match (has_word_in(found, :first), has_word_in(found, :second)) {
+      (true, true) => false
+      (true, false) => not may_be_in(found, :first, marked, tagger)
+      (false, true) => not may_be_in(found, :second, marked, tagger)
+      (false, false) => not tagger.knows(marked.precode)
+    }
   }
 }
 
 // A shared word is credited to its utterance's language, so that's never one that the transcriber
-// said the line isn't in. With no precode, only an untagged word can overrule the header.
+// said the line isn't in.
 pub spec fn heeds_transcriber(verdict: Verdict, marked: Markup, tagger: Tagger) -> Bool {
   :counted(found) = verdict else return true
   :only(language) = found.language else return true
+  may_be_in(found, language, marked, tagger)
+}
+
+// With no precode, only an untagged word can overrule the header.
+spec fn may_be_in(found: Speech, language: Language, marked: Markup, tagger: Tagger) -> Bool {
   stated = (marked.precode else tagger.declared.first()) else return true
+  has_untagged_word = any token in marked.tokens {
+    token.aside is none
+      and token.tag is none
+      and tagger.lexicon.membership(token.key) == :only(language)
+  }
+
   stated == tagger.lexicon.code(language)
     or every word in found.words { word.membership != :either }
-    or (marked.precode is none and any token in marked.tokens {
-      token.aside is none
-        and token.tag is none
-        and tagger.lexicon.membership(token.key) == :only(language)
-    })
+    or (marked.precode is none and has_untagged_word)
 }
 
 spec fn are_tagged(words: [Word], tokens: [Token], precode: Text?, tagger: Tagger) -> Bool {
@@ -221,7 +232,27 @@ fn speech(marked: Markup, utterance: Size, tagger: Tagger) -> Speech {
   }
 
   precoded = if marked.precode is some(code) { tagger.language(code) } else { none }
-  Speech { language: spoken(words, precoded), words, set_aside }
+  var language = spoken(words, precoded)
+
+  // The "big" of "[- spa] pie big@s" mustn't make "pie" English. Nor does "pie" make it mixed.
+  has_shared = words.any(word => word.membership == :either)
+  if has_shared and language is :only(its) and is_borrowed(its, marked, tagger) {
+    language = :undetermined
+  }
+
+  Speech { language, words, set_aside }
+}
+
+// The line's words of this language were put into a line of another, by its precode or their tags.
+fn is_borrowed(language: Language, marked: Markup, tagger: Tagger) -> Bool {
+  code = tagger.lexicon.code(language)
+  if marked.precode is some(precode) { return precode != code }
+  main = tagger.declared.first() else return false
+  main != code and not marked.tokens.any(token => {
+    token.aside is none
+      and token.tag is none
+      and tagger.lexicon.membership(token.key) == :only(language)
+  })
 }
 
 fn spoken(words: [Word], precoded: Language?) -> Spoken {

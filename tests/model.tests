@@ -77,18 +77,27 @@ fn Sample.membership(self, said: Said, precode: Code?) -> Membership {
   if codes.has(:eng) { :only(:first) } else if codes.has(:spa) { :only(:second) } else { :neither }
 }
 
+fn code_of(language: Language) -> Code {
+  if language == :first { :eng } else { :spa }
+}
+
 fn Sample.verdict(self, line: Line, utterance: Size) -> Verdict {
   if exclusion(line) is some(reason) { return :excluded(reason) }
   var words = List<Word>(), languages = Set<Language>()
+  var own = line.precode() else @header.codes().first()
   for position, said in line.pieces().flat_map(counted) {
     membership = @membership(said, line.precode())
     words.push(Word { utterance, position, spelling: "{said.term}", membership })
-    if membership is :only(language) { languages.add(language) }
+    :only(language) = membership else continue
+    languages.add(language)
+    if said.tag is none and line.precode() is none { own = code_of(language) }
   }
 
   if line.precode() is some(code) { @check_code(code) }
+  has_shared = words.any(word => word.membership == :either)
   language: Spoken = match (languages.keys(), line.precode()) {
     ([_, _, ..], _) => :mixed
+    ([one], _) if has_shared and own is some(code) and code != code_of(one) => :undetermined
     ([one], _) => :only(one)
     (_, some(:eng)) => :only(:first)
     (_, some(:spa)) => :only(:second)
