@@ -1,5 +1,6 @@
 // Decides whether each of the child's utterances counts, and which of its words do.
 
+import unicode
 import ./lexicon { Language, Membership }
 import ./markup { Aside, Markup, Token }
 import ./tagging { Tagger }
@@ -101,7 +102,7 @@ pub spec fn leads_back(word: Word, utterances: [Utterance]) -> Bool {
 // tokens is a word or is listed as set aside.
 pub spec fn is_fair(verdict: Verdict, marked: Markup, imitation_codes: [Text]) -> Bool {
   is_imitated = any code in marked.postcodes {
-    any known in imitation_codes { known.equals_no_case_ascii(code) }
+    any known in imitation_codes { unicode.name_key(known) == unicode.name_key(code) }
   }
 
   is_clear = every token in marked.tokens { token.aside != :unclear }
@@ -192,14 +193,15 @@ fn verdict_of(marked: Markup, index: Size, tagger: Tagger, imitation_codes: [Tex
 }
 
 fn exclusion(marked: Markup, imitation_codes: [Text]) -> Exclusion? {
-  if marked.postcodes.any(code => imitation_codes.any(known => known.equals_no_case_ascii(code))) {
-    return :imitation
-  }
-
+  if marked.postcodes.any(code => is_among(code, imitation_codes)) { return :imitation }
   if marked.tokens.any(token => token.aside == :unclear) { return :unclear }
   if marked.is_abandoned { return :false_start }
   if marked.tokens.any(token => token.aside is none) { return none }
   if marked.tokens.any(token => token.aside == :false_start) { :false_start } else { :no_words }
+}
+
+fn is_among(code: Str, codes: [Text]) -> Bool {
+  codes.any(known => unicode.name_key(known) == unicode.name_key(code))
 }
 
 fn speech(marked: Markup, utterance: Size, tagger: Tagger) -> Speech {
