@@ -18,6 +18,12 @@ test "a compound is the same however it's joined" {
     == "ice_cream"
 }
 
+test "a word typed on another language's keyboard is the same word" {
+  expect key("we´re") == "we're"
+  expect key("İyi") == "iyi"
+  expect key("ice\u{2011}cream") == "ice_cream"
+}
+
 test "other scripts keep their letters and vowel signs" {
   expect key("狗。") == "狗"
   expect key("कुत्ता") == "कुत्ता"
