@@ -24,6 +24,11 @@ test "a word typed on another language's keyboard is the same word" {
   expect key("ice\u{2011}cream") == "ice_cream"
 }
 
+test "each way to type a character gives the same spelling" (before: Text, after: Text) {
+  forms = each("'’‘ʼ´`", "-\u{2010}\u{2011}\u{5be}_+ ", "iIİ", "σςΣ").char_list()
+  expect Set.of(forms.map(form => key("{before}a{form}b{after}"))).size == 1
+}
+
 test "other scripts keep their letters and vowel signs" {
   expect key("狗。") == "狗"
   expect key("कुत्ता") == "कुत्ता"
