@@ -10,19 +10,32 @@ pub fn key(written: Str) -> Text {
   joined = parts.filter(part => not part.trim_chars("'").is_empty()).join("_")
 
   // `unicode.name_key` folds further, and would make "Maße" and "Masse" one word.
-  unicode.nfc(unicode.fold_simple(unicode.nfd(joined)))
+  folded = unicode.fold_simple(unicode.nfd(joined))
+  unicode.nfc(folded.replace("i\u{307}", "i"))  // The Turkish İ folds to an i with a second dot.
 }
 
-fn is_joiner(c: Char) -> Bool { c.is_space() or c is '_' | '+' | '-' }
+fn is_joiner(c: Char) -> Bool { c.is_space() or c is '_' | '+' or is_hyphen(c) }
+
+// Besides ASCII's, there are Unicode's hyphen, its non-breaking one and Hebrew's.
+fn is_hyphen(c: Char) -> Bool { c is '-' | '\u{2010}' | '\u{2011}' | '\u{5be}' }
 
 fn without_marks(part: Str) -> Text {
   var kept = ""
-  for c in part.chars {
-    if c is '\'' | '’' { kept.push('\'') } else if not is_mark(c) { kept.push_char(c) }
+  for c in unicode.trim_where(part, end => is_mark(end) and not is_apostrophe(end)).chars {
+    if is_apostrophe(c) or is_inner_apostrophe(c) {
+      kept.push('\'')
+    } else if not is_mark(c) {
+      kept.push_char(c)
+    }
   }
 
   kept
 }
+
+fn is_apostrophe(c: Char) -> Bool { c is '\'' | '’' | 'ʼ' }
+
+// Inside a word these are typed for an apostrophe. At its ends they're quotes.
+fn is_inner_apostrophe(c: Char) -> Bool { c is '‘' | '´' | '`' }
 
 // Unicode classes the two stress marks as letters.
 fn is_mark(c: Char) -> Bool {

@@ -11,6 +11,7 @@ test "accents and apostrophes tell words apart" {
 test "a transcriber's marks aren't part of a word" {
   expect key(each("(be)cause", "becau:se", "be^cause↑", "beˈcause", "ˌbecause", "“because”"))
     == "because"
+  expect key(each("‚because‘.", "`because´")) == "because"
 }
 
 test "a compound is the same however it's joined" {
