@@ -51,6 +51,18 @@ fn reads_a_word_list_whose_lines_end_in_cr() {
 }
 
 #[test]
+fn no_line_ending_or_comma_runs_words_together() {
+    for file in ["eng.txt", "spa.txt", "meanings.tsv", "snack.cha"] {
+        for ending in ["\r\n", "\r"] {
+            assert_same_report("separators", file, "\n", ending);
+        }
+    }
+    for comma in ["，", "、", "،"] {
+        assert_same_report("separators", "meanings.tsv", ",", comma);
+    }
+}
+
+#[test]
 fn says_what_is_wrong_with_a_file() {
     let message = "eng.txt:1: expected two columns\n";
     assert_eq!(
