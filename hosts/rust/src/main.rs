@@ -8,6 +8,8 @@ use stet_bilingual::{score, Conventions, Lexicon, SameMeaning, WordList};
 
 type Result<T> = std::result::Result<T, Box<dyn Error>>;
 
+const COMMAS: [char; 4] = [',', '，', '、', '،'];
+
 fn main() -> ExitCode {
     let paths: Vec<PathBuf> = env::args_os().skip(1).map(PathBuf::from).collect();
     let [first, second, table, transcript] = paths.as_slice() else {
@@ -50,7 +52,7 @@ fn read_word_list(path: &Path) -> Result<WordList> {
 
 /// Reads a row from each line, with a tab between the languages and commas between words.
 fn read_table(path: &Path) -> Result<Vec<SameMeaning>> {
-    let words = |cell: &str| cell.split(',').map(String::from).collect();
+    let words = |cell: &str| cell.split(COMMAS).map(String::from).collect();
     let mut rows = Vec::new();
     for (index, line) in read(path)?.lines().enumerate() {
         let (first, second) = match line.split('\t').collect::<Vec<_>>()[..] {
@@ -70,6 +72,8 @@ fn read_table(path: &Path) -> Result<Vec<SameMeaning>> {
     Ok(rows)
 }
 
+/// Ends each line with LF, since `lines` doesn't split at the lone CR of some spreadsheets.
 fn read(path: &Path) -> Result<String> {
-    fs::read_to_string(path).map_err(|error| format!("{}: {error}", path.display()).into())
+    let text = fs::read_to_string(path).map_err(|error| format!("{}: {error}", path.display()))?;
+    Ok(text.replace("\r\n", "\n").replace('\r', "\n"))
 }
