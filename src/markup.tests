@@ -77,6 +77,12 @@ test "a pause or a mark with no space beside it neither joins words nor is one" 
   expect shown("dog&=laughs") == "dog laughs/unspoken"
 }
 
+test "punctuation doesn't part a word from the mark that sets it aside" {
+  mark = each("&", "&+", "&-", "&=", "0", "&*MOT:", "&*MOT:¿sí?_", "&*MOT:a")
+  word = each("¿qué?", "¡ay!", "¡¿qué?!", "...eh")
+  expect parse(mark + word).tokens.map(token => token.aside is none) == [false]
+}
+
 test "a stuttered sound isn't part of its word" {
   expect shown("↫b-b↫boy la↫a-a↫te") == "boy late"
   expect parse("↫b-boy") fails :unmatched('↫')
