@@ -4,22 +4,37 @@ import unicode
 
 // Splits speech at its spaces, separators and pauses. A piece may be only punctuation.
 pub fn pieces(speech: Str) -> List<Text> {
-  var spaced = without_pauses(without_overlaps(speech)).replace("..", " ")
+  var spaced = without_pauses(without_overlaps(speech)).replace("..", "…")
   if spaced.has('&') {
     for mark in opening_marks { spaced = spaced.replace(mark, " {mark}") }
   }
 
-  unicode.split_where(spaced, is_gap).map(piece => copy piece)
+  var found = List<Text>(), piece = "", has_word = false
+  for c in spaced.chars {
+    // A stop mustn't part "&-¿eh?" from its mark, or split another speaker's interjection.
+    if is_gap(c) or (is_stop(c) and has_word and not piece.starts_with("&*")) {
+      found.push(replace(edit piece, ""))
+      has_word = false
+    } else {
+      piece.push_char(c)
+      has_word = has_word or not (c == '0' or unicode.is_punctuation_or_symbol(c))
+    }
+  }
+
+  found.push(piece)
+  found
 }
 
 // A bare & isn't among these, since it may be inside a word, as in "r&b".
 const opening_marks: List<Text> = ["&+", "&-", "&~", "&=", "&*", `&{`, `&}`]
 
-// A single period is no gap, since it may be inside a word, as in "1.5".
 fn is_gap(c: Char) -> Bool {
-  c.is_space()
-    or c is ',' | ';' | '?' | '!' | '¿' | '¡' | '…' | '‡' | '„'
-    or c is '，' | '、' | '；' | '？' | '！' | '。' | '،' | '؛' | '؟'
+  c.is_space() or c is ',' | ';' | '，' | '、' | '；' | '،' | '؛'
+}
+
+// A single period is no stop, since it may be inside a word, as in "1.5".
+fn is_stop(c: Char) -> Bool {
+  c is '?' | '!' | '¿' | '¡' | '…' | '‡' | '„' | '？' | '！' | '。' | '؟'
 }
 
 // Puts a space for each pause, such as (.) or (1:02.5), and keeps the "(be)" of "(be)cause".
