@@ -44,6 +44,11 @@ test "a line that might be the child's is never skipped" {
   expect turns_of("\tdog .") fails :unknown_line(1)
 }
 
+test "an indented line that's neither a tier nor plainly a continuation is refused" {
+  expect turns_of("*CHI:\ta .\n*MOT:\tb .\n CHI:\tdog .") fails :unknown_line(3)
+  expect turns_of("*CHI:\tthe pie\n\t@s:spa . [+ imit]") fails :unknown_line(2)
+}
+
 test "a damaged speaker code isn't taken for another speaker's" {
   line = each("**CHI: a", "*CHI;do:g", "*CHI：do:g", "*CHI\u{200f}: a", "\t\u{200f}*CHI: a")
   expect turns_of("*CHI: a .\n*MOT: b .\n{line}") fails :unknown_line(3)
