@@ -131,3 +131,14 @@ test "an invisible character in a label is refused, or changes nothing" (
     expect found is :refused(:unknown_line(_) | :joined_lines(_)) or found == expected
   }
 }
+
+test "a speaker's line that has lost its star never joins the tier above" (above: Tier) {
+  line = "{each("", " ", "\t")}{each("CHI", "MOT", "CHI2")}:\tAna"
+  expect outcome("*CHI:\tmilk\n{above.chat("Ana")}{line}") is :refused(:unknown_line(_))
+}
+
+test "wrapping the child's line never cuts its end off" (piece: Piece) {
+  rest = "{each("", "@s ", "@s:spa ", "@fp ", "@ ", "% ", "* ")}{pieces[piece]} [+ imit]"
+  :scored(report) = outcome("*CHI:\tmilk\n\t{rest}") else return
+  expect report.utterances[0].passage == "milk {rest}"
+}
