@@ -36,4 +36,5 @@
 - A shared word that isn't in the table is one concept. If the table gives it different rows, or a row in only one language, it has two meanings, as "pie" does. Unsettled, it then adds a concept only if neither meaning may have been counted already. Such words are taken in alphabetical order.
 - A transcript with no line of the child's is refused, since the speaker code is probably wrong.
 - A speaker code with an invisible character, or with punctuation other than `_ - + ' .`, is refused, since it may be the child's mistyped.
+- An indented line is refused if it begins with half a label, such as `CHI:` and a tab, `@s` or a lone `%`.
 - Two lines that have run together are refused if the first is a speaker's, or the second's label has CHAT's tab after it. Speech may mention a label only in square brackets.

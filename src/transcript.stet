@@ -97,12 +97,14 @@ fn tiers(lines: [Str]) -> List<Tier> {
     content = unicode.trim(written)
     if content.is_empty() { continue }
     if runs_into_tier(content) { fail BadTranscript.joined_lines(index + 1) }
+    is_indented = not written.starts_with(content)
+    if is_indented and has_half_a_label(content) { fail BadTranscript.unknown_line(index + 1) }
 
     // A stray indent mustn't hide a tier inside the one above it.
     code = speaker(content)
     if content.starts_with("@") or content.starts_with("%") or code is not none {
       found.push(Tier { line: index + 1, speaker: code, text: content })
-    } else if written.starts_with(content) or has_tier_mark(content) or found.is_empty() {
+    } else if not is_indented or has_tier_mark(content) or found.is_empty() {
       // This may be the child's speech, so skipping it could lose an utterance.
       fail BadTranscript.unknown_line(index + 1)
     } else {
@@ -133,6 +135,19 @@ fn is_in_code(c: Char) -> Bool {
 fn has_tier_mark(content: Str) -> Bool {
   content.starts_with("*")
     or visible(content.cut_text(media_bullet).0).trim().find_in(tier_marks) == 0
+}
+
+// A mark with no name may be wrapped speech, and a code with no star may be a speaker's line.
+fn has_half_a_label(content: Str) -> Bool {
+  (label, rest) = content.cut(':')
+  match label.bytes {
+    ['@', ..] => is_word_suffix(label)
+    ['%', ..] => rest is none or label.trim().has(' ')
+    ['*', ' ', 'a'..='z', ..] => true
+    ['A'..='Z', _, ..] =>
+      label.bytes.all(c => c is 'A'..='Z' | '0'..='9') and (rest else "").starts_with("\t")
+    else => false
+  }
 }
 
 // A lost line break would hide an utterance, or put another tier's text in the child's passage.
