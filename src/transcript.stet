@@ -1,6 +1,6 @@
 // Finds the child's lines in a CHAT transcript. The rest of the file goes no further than here.
 
-part transcript_rules
+part transcript_labels, transcript_rules
 
 import unicode
 import ./markup { BadMarkup }
@@ -129,76 +129,6 @@ fn is_in_code(c: Char) -> Bool {
   c is '_' | '-' | '+' | '\'' | '.'
     or not (c.is_space() or unicode.is_punctuation_or_symbol(c) or is_invisible(c))
 }
-
-// An editor for a right-to-left script may put an invisible character before the mark. The plain
-// star has its own test for the proof that no speaker's line is lost.
-fn has_tier_mark(content: Str) -> Bool {
-  content.starts_with("*")
-    or visible(content.cut_text(media_bullet).0).trim().find_in(tier_marks) == 0
-}
-
-// A mark with no name may be wrapped speech, and a code with no star may be a speaker's line.
-fn has_half_a_label(content: Str) -> Bool {
-  (label, rest) = content.cut(':')
-  match label.bytes {
-    ['@', ..] => is_word_suffix(label)
-    ['%', ..] => rest is none or label.trim().has(' ')
-    ['*', ' ', 'a'..='z', ..] => true
-    ['A'..='Z', _, ..] =>
-      label.bytes.all(c => c is 'A'..='Z' | '0'..='9') and (rest else "").starts_with("\t")
-    else => false
-  }
-}
-
-// A lost line break would hide an utterance, or put another tier's text in the child's passage.
-// A comment may mention "*CHI: more", so this looks only for a label with CHAT's tab after it.
-fn runs_into_tier(content: Str) -> Bool {
-  rest = content.trim_chars(tier_marks)
-  if rest.find_in(tier_marks) is none { return false }  // Most lines needn't be split.
-  not labels_before(":\t", rest).is_empty()
-}
-
-// In speech, a label needs no tab to be told, as long as it's outside any link or [code].
-fn has_label(speech: Str) -> Bool {
-  if speech.find_in(tier_marks) is none or not speech.has(':') { return false }
-  unlinked = without_media_links(speech) else speech.cut_text(media_bullet).0
-  said = unlinked.replace("&*", "&")  // The interjection &*MOT:yes is no label.
-  for at, part in said.split_text("[") {
-    outside = if at == 0 { part } else { part.cut(']').1 else part }
-    if labels_before(":", outside).any(label => not is_word_suffix(label)) { return true }
-  }
-
-  false
-}
-
-// Tells the @s of "pie@s:spa" from a header, which begins with a capital.
-fn is_word_suffix(label: Str) -> Bool {
-  label.starts_with("@")
-    and (label.get(1) is not some('A'..='Z') or label.cut(' ').0 is "@S" | "@B" | "@FP")
-}
-
-// Returns each label, such as "*MOT", "%com" or "@Birth of CHI", that has this ending after it.
-fn labels_before(ending: Str, text: Str) -> List<Text> {
-  seen = visible(text)
-  pieces = seen.split_text(ending)
-  pieces[..pieces.size - 1].filter_map(last_label)
-}
-
-fn last_label(piece: Str) -> Text? {
-  (before, name) = unicode.split_suffix_where(piece, c => c == ' ' or is_in_code(c))
-  mark = try before.bytes.last()
-  label = "{Char(mark)}{name}"
-  is_label = match mark {
-    '*' => not name.trim().has(' ')
-    '%' => not name.has(' ')
-    '@' => not (name.has(' ') and is_word_suffix(label))
-    else => false
-  }
-
-  if is_label and not name.is_blank() { label } else { none }
-}
-
-const tier_marks = ascii_set("*%@")
 
 // CHAT puts the place in a recording, and sometimes its file name, between two of these.
 const media_bullet = "\u{15}"
