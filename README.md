@@ -70,22 +70,23 @@ These hold for every report that `score` returns, and every lexicon that `Lexico
 
 | What's proved | Where the proof stops |
 |-|-|
-| Each line of the text that begins with the child's label is in the report once, in order, and no other line is. | An utterance whose label is missing or damaged isn't such a line. Refusing those is only tested. |
+| Each line of the text that begins with the child's label is in the report once, in order, and no other line is. | An utterance whose label is missing or damaged isn't such a line. Refusing those is only tested, and a mistyped code such as `*CIH:` passes for another speaker's. |
 | A passage is made from the child's line and its continuations alone. | Taking out its links to a recording, and evening its spaces, are only tested. |
 | An utterance is counted exactly when it has a word that counts and isn't an imitation, unclear or broken off. Otherwise it has the first reason that applies. A counted one lists each piece as a word or as set aside. | This is given how the passage's markup was read, which is only tested. |
 | A lexicon puts a word in just the languages whose list or column has it, and gives it the meaning of its row. | Which written forms are the same word is only tested. |
-| A word's language follows its tag, or else the lists, unless its line is in a third language. An untagged word that's in both lists is never put in just one. An utterance's language follows its words, or else its precode. | Reading the tags, the precode and `@Languages` is only tested. |
+| A word's language follows its tag, or else the lists, unless its line is in a third language. An untagged word that's in both lists is never put in just one. An utterance's language follows its words, or else its precode. But it's undetermined where that would credit a shared word to a language that the line is said not to be in. | Reading the tags and the precode, and finding the line's `@Languages`, are only tested. |
 | Each length, overall and by language, lists just its counted utterances, with their total and their mean. The four groups add up to the whole. | |
-| The switches are just the neighboring words of different languages, once those of either or neither are taken out, and each is rightly listed as within or between utterances. So adding a word of either language, or of neither, to those that are searched changes none. | |
+| The switches are just the neighboring words of different languages, once those of either or neither are taken out, and each is rightly listed as within or between utterances. So adding a word of either language, or of neither, to those that are searched changes none. | A word is of either language only if both lists or its tag say so. |
 | Each vocabulary has the concepts that its counted words name, once each, and no others. Each concept lists just those words, in order. The combined vocabulary has all of either language's concepts, so it's never the smaller. | The order of the concepts is only tested. |
 | A word of uncertain meaning adds a concept only if it can't mean the same as another that's counted, and is left out only if it can. The unsettled and unlisted words are all listed. | Which of two such words is chosen is only tested. |
 | Each word behind a concept or a switch is a counted word, at the place that it gives. So none was excluded or set aside. | |
 
 ## What's only tested
 - **Which inputs are accepted.** The proofs above would let a good transcript or table be refused.
+- **That reading a line's markup ends.** The proofs are about the calls that return.
 - **What an error holds.** It may quote a code from the child's line, or a language code from `@Languages`. On generated transcripts, no report or error changes with a link, another speaker's line, a comment tier or another header.
 - **The Rust caller,** with threads that share a lexicon, and a corpus of 100,000 utterances.
 
-tests/model.tests compares each part of a report with a plain model, on generated lexicons, headers, precodes, tags and replacements. tests/layout.tests varies the tiers, their wrapping and their line endings. src/markup.tests has an example of each mark.
+tests/model.tests compares each part of a report with a plain model, on generated lexicons, headers, precodes, tags and replacements. tests/layout.tests varies the tiers, their wrapping and their line endings, and damages their labels. tests/damaged.tests adds invisible characters to lines, and moves their spaces. src/markup.tests has an example of each mark.
 
 Three things are checked at run time, and only a bug could fail them: that a speaker's line has its colon, that a total of words fits, and that a spelling which was grouped has its group. Rust would get the panic as an error.
