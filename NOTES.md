@@ -1,18 +1,10 @@
 # Notes
 
 ## Open questions
-- **Which tags does the lab use?** The spec names no format. The library reads CHAT, the format of CHILDES.
-- **Should an imitation be found without a tag?** Today only the transcriber's tag makes one, since "juice" after "milk or juice?" is an answer, and the text alone can't tell the two apart.
-- **Is length in words or in morphemes?** It's in words. Word lists don't give morphemes, and their counts don't compare across languages.
-- **Should the clear words of a partly unclear utterance add to the vocabulary?** Today they don't, so that all measures rest on the same utterances.
-- **What if a word has two meanings in one language,** as "dedo" has finger and toe? A table that puts it in two rows is refused, and the lab chooses one. Joining the rows would make "finger" and "toe" one idea.
 - **Should speaker codes be checked against `@Participants`?** Today they aren't, so a mistyped `*CIH:` is another speaker, and that utterance is lost with no sign. A check would refuse any transcript whose header leaves a speaker out.
 - **May a comment quote a label?** Today it may, so `%com: points *CHI: dog .`, with spaces and no tabs, is one comment. If that's a lost line break, the utterance is lost. The alternative is to refuse it.
-- **Can a name or a letter make a switch?** Today "Rosa" and `y@l` are looked up like any word, so they do if the Spanish list has "rosa" and "y". Writing `Rosa@s:eng&spa` prevents it. Taking each capitalized word for a name would lose German nouns.
-- **Should a precode settle the shared words of a line that has both languages?** Today the "pie" of `[- spa] el pie big@s` is unsettled, and in neither language's vocabulary. If the lab tags every word that departs from its line, it could count as Spanish.
-- **Is a shared word one concept if its row has it in only one column?** Today it's two, as "pie" is. So a row of "taxi, cab" with no Spanish "taxi" counts an English and a Spanish "taxi" twice in the combined vocabulary.
+- **Can a letter make a switch?** Today `y@l` is looked up like any word, so it does if the Spanish list has "y".
 - **Should markup that can't be read in full be refused?** Today `[+ imit bch]` is one unknown postcode and does nothing, an unknown suffix as in `perro@spa` or `ice@s+cream` is dropped, and the last of two precodes holds. Refusing them needs the lab's list of codes.
-- **May one text hold several sessions?** Today it's one sample, so they share a vocabulary, and a switch is found from the end of one to the start of the next.
 
 ## Rules that must always hold
 1. Every child utterance is either counted or excluded with a reason.

@@ -65,6 +65,16 @@ They're in CHAT, the format of CHILDES, with one utterance on each `*CHI:` line.
 
 Pauses, overlaps, comments and error codes are passed over. An unknown code, an unmatched bracket or an `@s` that's on no word in a child's line is an error that names the line. [NOTES.md](NOTES.md) has the finer rules, and the open questions.
 
+## Limits
+- Only CHAT is read, and length is in words, not morphemes.
+- Only a tag makes an imitation. An untagged repeat of an adult's words counts.
+- The clear words of a partly unclear utterance add nothing, even to the vocabulary.
+- A word in two rows of one column is refused, so choose either "finger" or "toe" for "dedo".
+- A name is looked up like any word, so "Rosa" is Spanish if only that list has "rosa". Write `Rosa@s:eng&spa` to keep it from making a switch.
+- A precode doesn't settle the shared words of a mixed line. `[- spa] pie big@s` is undetermined, and its "pie" is in neither language's vocabulary unless you tag it.
+- A shared word whose row has it in only one column has two meanings. If "taxi" has just one, put it in both columns.
+- One text is one sample, however many sessions it holds. They share a vocabulary, and a switch is found from the end of one to the start of the next.
+
 ## What's proved
 These hold for every report that `score` returns, and every lexicon that `Lexicon::new` returns.
 
