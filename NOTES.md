@@ -1,7 +1,6 @@
 # Notes
 
 ## Open questions
-- **Should speaker codes be checked against `@Participants`?** Today they aren't, so a mistyped `*CIH:` is another speaker, and that utterance is lost with no sign. A check would refuse any transcript whose header leaves a speaker out.
 - **May a comment quote a label?** Today it may, so `%com: points *CHI: dog .`, with spaces and no tabs, is one comment. If that's a lost line break, the utterance is lost. The alternative is to refuse it.
 - **Can a letter make a switch?** Today `y@l` is looked up like any word, so it does if the Spanish list has "y".
 - **Should markup that can't be read in full be refused?** Today `[+ imit bch]` is one unknown postcode and does nothing, an unknown suffix as in `perro@spa` or `ice@s+cream` is dropped, and the last of two precodes holds. Refusing them needs the lab's list of codes.
@@ -14,6 +13,7 @@
 5. A word that could belong to either language never creates a switch by itself.
 6. Every count lists the words behind it, and each leads back to its passage.
 7. Participant details in headers, links to recordings and other speakers' lines never appear in a report or an error.
+8. In a transcript that lists its participants, a line from an unlisted speaker is never silently passed over.
 
 ## Other rules
 - If several reasons exclude an utterance, the first of these is given: imitation, unclear, false start, no words.
@@ -33,6 +33,7 @@
 - A shared word adds to the vocabulary of its utterance's language. In a mixed or undetermined utterance it's listed as unsettled, and can add only to the combined vocabulary.
 - A shared word that isn't in the table is one concept. If the table gives it different rows, or a row in only one language, it has two meanings, as "pie" does. Unsettled, it then adds a concept only if neither meaning may have been counted already. Such words are taken in alphabetical order.
 - A transcript with no line of the child's is refused, since the speaker code is probably wrong.
+- A speaker's line, even the child's, is refused if the nearest `@Participants` header above it lacks its code. The codes are the first word of each entry between commas of any script, in any case. The error quotes no code.
 - A speaker code with an invisible character, or with punctuation other than `_ - + ' .`, is refused, since it may be the child's mistyped.
 - An indented line is refused if it begins with half a label, such as `CHI:` and a tab, `@s` or a lone `%`.
 - Two lines that have run together are refused if the first is a speaker's, or the second's label has CHAT's tab after it. Speech may mention a label only in square brackets.

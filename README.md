@@ -80,7 +80,7 @@ These hold for every report that `score` returns, and every lexicon that `Lexico
 
 | What's proved | Where the proof stops |
 |-|-|
-| Each line of the text that begins with the child's label is in the report once, in order, and no other line is. | An utterance whose label is missing or damaged isn't such a line. Refusing those is only tested, and a mistyped code such as `*CIH:` passes for another speaker's. |
+| Each line of the text that begins with the child's label is in the report once, in order, and no other line is. | An utterance whose label is missing or damaged isn't such a line. Refusing those is only tested, and a mistyped code such as `*CIH:` passes for another speaker's unless a `@Participants` header is above it. |
 | A passage is made from the child's line and its continuations alone. | Taking out its links to a recording, and evening its spaces, are only tested. |
 | An utterance is counted exactly when it has a word that counts and isn't an imitation, unclear or broken off. Otherwise it has the first reason that applies. A counted one lists each piece as a word or as set aside. | This is given how the passage's markup was read, which is only tested. |
 | A lexicon puts a word in just the languages whose list or column has it, and gives it the meaning of its row. | Which written forms are the same word is only tested. |
@@ -94,7 +94,7 @@ These hold for every report that `score` returns, and every lexicon that `Lexico
 ## What's only tested
 - **Which inputs are accepted.** The proofs above would let a good transcript or table be refused.
 - **That reading a line's markup ends.** The proofs are about the calls that return.
-- **What an error holds.** It may quote a code from the child's line, or a language code from `@Languages`. On generated transcripts, no report or error changes with a link, another speaker's line, a comment tier or another header.
+- **What an error holds.** It may quote a code from the child's line, or a language code from `@Languages`. On generated transcripts, no report or error changes with a link, another speaker's line, a comment tier or another header, apart from which codes `@Participants` lists.
 - **The Rust caller,** with threads that share a lexicon, and a corpus of 100,000 utterances.
 
 tests/model.tests compares each part of a report with a plain model, on generated lexicons, headers, precodes, tags and replacements. tests/layout.tests varies the tiers, their wrapping and their line endings, and damages their labels. tests/damaged.tests adds invisible characters to lines, and moves their spaces. src/markup.tests has an example of each mark.

@@ -28,9 +28,9 @@ pub fn pieces(speech: Str) -> List<Text> {
 // A bare & isn't among these, since it may be inside a word, as in "r&b".
 const opening_marks: List<Text> = ["&+", "&-", "&~", "&=", "&*", `&{`, `&}`]
 
-fn is_gap(c: Char) -> Bool {
-  c.is_space() or c is ',' | ';' | '，' | '、' | '；' | '،' | '؛'
-}
+fn is_gap(c: Char) -> Bool { c.is_space() or is_comma(c) or c is ';' | '；' | '؛' }
+
+pub fn is_comma(c: Char) -> Bool { c is ',' | '，' | '、' | '،' }
 
 // A single period is no stop, since it may be inside a word, as in "1.5".
 fn is_stop(c: Char) -> Bool {

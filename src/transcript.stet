@@ -4,6 +4,7 @@ part transcript_labels, transcript_rules
 
 import unicode
 import ./markup { BadMarkup }
+import ./spacing { is_comma }
 import ./spelling { is_invisible, visible }
 
 // Why a transcript couldn't be scored. Lines count from 1.
@@ -16,6 +17,9 @@ pub type BadTranscript =
   | no_child_speech
   // A second tier begins partway through the line.
   | joined_lines(line: Size)
+  // The nearest @Participants header above the line lacks its code. That may be a name, so it isn't
+  // given here.
+  | unlisted_speaker(line: Size)
 
 pub BadTranscript is Shown {
   fn text(self) -> Text {
@@ -26,6 +30,7 @@ pub BadTranscript is Shown {
       :bad_markup(line, problem) => "line {line}: {problem}"
       :no_child_speech => "no line has the child's speaker code"
       :joined_lines(line) => "line {line} runs into the next, so it needs a line break"
+      :unlisted_speaker(line) => "line {line} has a speaker who isn't listed in @Participants"
     }
   }
 }
@@ -49,7 +54,7 @@ pub fn parse(text: Str, child: Str) -> List<Turn> {
 
   plain = text.trim_prefix("\u{feff}").replace("\r\n", "\n").replace("\r", "\n")
   all = tiers(plain.lines())
-  var languages = List<Text>(), turns = List<Turn>()
+  var languages = List<Text>(), participants: Set<Text>? = none, turns = List<Turn>()
   for at, tier in all {
     invariant are_child_lines(
       turns.map(turn => turn.line),
@@ -57,23 +62,49 @@ pub fn parse(text: Str, child: Str) -> List<Turn> {
       child,
     )
 
-    (label, content) = tier.text.cut(':')
+    content = tier.text.cut(':').1
     if tier.speaker is not none and content is some(said) and has_label(said) {
       fail BadTranscript.joined_lines(tier.line)
+    }
+
+    // A mistyped "*CIH:" would pass for another speaker, and its utterance would be lost.
+    if tier.speaker is some(code) and participants is some(listed) and not is_listed(code, listed) {
+      fail BadTranscript.unlisted_speaker(tier.line)
     }
 
     if tier.speaker is some(code) and unicode.equals_no_case(code, child) {
       rest = content else panic("a speaker's code has a colon after it")
       speech = without_media_links(rest) else fail BadTranscript.unclosed_media_link(tier.line)
       turns.push(Turn { line: tier.line, text: speech, languages })
-    } else if visible(label).trim().equals_no_case_ascii("@Languages") and content is some(codes) {
-      languages = visible(codes).replace(",", " ").words().map(code => code.lower_ascii())
+    } else if header("@Languages", tier.text) is some(codes) {
+      languages = codes.replace(",", " ").words().map(code => code.lower_ascii())
+    } else if participants_in(tier.text) is some(listed) {
+      participants = listed
     }
   }
 
   // An empty report would hide a mistyped speaker code.
   if turns.is_empty() { fail BadTranscript.no_child_speech }
   turns
+}
+
+// Returns what follows the label, or none if the tier isn't this header.
+fn header(name: Str, tier: Str) -> Text? {
+  (label, content) = tier.cut(':')
+  if visible(label).trim().equals_no_case_ascii(name) { visible(try content) } else { none }
+}
+
+// Returns the "chi" and "mot" of "@Participants: CHI Ana Target_Child, MOT Mother".
+fn participants_in(tier: Str) -> Set<Text>? {
+  if not tier.starts_with("@") { return none }
+  entries = try header("@Participants", tier)
+  Set.of(unicode.split_where(entries, is_comma).filter_map(entry => {
+    unicode.words(entry).first().map(code => unicode.fold_simple(code))
+  }))
+}
+
+fn is_listed(code: Str, participants: Set<Text>) -> Bool {
+  participants.has(unicode.fold_simple(code))
 }
 
 // A header, a speaker's line or a dependent tier, joined with its continuations.

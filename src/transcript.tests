@@ -5,7 +5,7 @@ fn turns_of(text: Str) -> List<(Int, Text)> {
 test "only the child's lines are kept" {
   text = """
     @Begin
-    @Participants: CHI Ana Target_Child, MOT Mother
+    @Participants: CHI Ana Target_Child, MOT Mother, CHI2 Sibling
     *MOT: more milk ?
     *CHI: no .
     %com: shakes her head

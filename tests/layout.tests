@@ -69,6 +69,7 @@ fn Tier.chat(self, secret: Str) -> Text {
     text.add(if @label.is_childs { pieces[piece] } else { "{pieces[piece]} {secret}" })
   }
 
+  if @label == :participants { text.add(", CHI, MOT, CHI2, CH") }
   text + "\n"
 }
 
