@@ -87,3 +87,12 @@ test "a text is refused just if a speaker is missing from the header above" (ste
     expect counts([text]).0 == 1 + steps.count(step => step == :speaks(:chi))
   }
 }
+
+test "a comment or a header that holds the child's label is refused" {
+  line = "{each("%com: points", "@Comment: snack")} *CHI: el perro ."
+  expect report_of(["*CHI: dog .", line]) fails :joined_lines(3)
+}
+
+test "a comment may quote another speaker's label, or name the child" {
+  expect counts(["*CHI: dog .", each("%com: answers *MOT: no", "%com: CHI: points")]) == (1, 1)
+}
