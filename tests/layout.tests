@@ -1,5 +1,6 @@
 // Lays out generated tiers in the ways that CHAT allows, and checks what gets into the report.
 
+import unicode
 import ../bilingual { Conventions, Report, score }
 import ../src/samples { english_spanish }
 import ../src/transcript { BadTranscript }
@@ -117,6 +118,20 @@ test "a lost line break is refused after speech, and wherever a tab follows the 
   if not (has_tab or above.label.chat.starts_with("*")) { return }
   text = "*CHI:\tmilk\n{above.line()}{each("", " ", "\u{2028}")}{below.line()}"
   expect outcome(text) is :refused(:joined_lines(_))
+}
+
+test "a line that the child would be scored on never vanishes into the tier above" (above: Tier) {
+  child = each("CHI", "NIÑO")
+  label = each("*{child}", "*{unicode.lower(child)}", "* {child}\u{a0}", "*\u{200f}{child}")
+  start = each(above.line(), "@Begin", "%com: 2*3 *MOT: [was")
+  text = "*{child}: milk\n{start}{each("", " ")}{label}: perro ."
+  expect score(text, english_spanish(), Conventions { child }) fails BadTranscript.joined_lines(2)
+}
+
+test "a header or a dependent tier may quote any speaker's label but the child's" (above: Tier) {
+  if above.label.chat.starts_with("*") { return }
+  text = "*CHI: milk\n{above.line()} {each("*MOT:", "*CHI2:", "*CH:", "CHI:", "*CHI")} perro ."
+  expect outcome(text) == outcome("*CHI: milk")
 }
 
 test "an invisible character in a label is refused, or changes nothing" (
