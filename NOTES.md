@@ -1,7 +1,6 @@
 # Notes
 
 ## Open questions
-- **May a comment quote a label?** Today it may, so `%com: points *CHI: dog .`, with spaces and no tabs, is one comment. If that's a lost line break, the utterance is lost. The alternative is to refuse it.
 - **Can a letter make a switch?** Today `y@l` is looked up like any word, so it does if the Spanish list has "y".
 - **Should markup that can't be read in full be refused?** Today `[+ imit bch]` is one unknown postcode and does nothing, an unknown suffix as in `perro@spa` or `ice@s+cream` is dropped, and the last of two precodes holds. Refusing them needs the lab's list of codes.
 
@@ -36,4 +35,4 @@
 - A speaker's line, even the child's, is refused if the nearest `@Participants` header above it lacks its code. The codes are the first word of each entry between commas of any script, in any case. The error quotes no code.
 - A speaker code with an invisible character, or with punctuation other than `_ - + ' .`, is refused, since it may be the child's mistyped.
 - An indented line is refused if it begins with half a label, such as `CHI:` and a tab, `@s` or a lone `%`.
-- Two lines that have run together are refused if the first is a speaker's, or the second's label has CHAT's tab after it. Speech may mention a label only in square brackets.
+- Two lines that have run together are refused if the first is a speaker's, or the second's label has CHAT's tab after it. Speech may mention a label only in square brackets. A header or a dependent tier may quote another speaker's label, but is refused, by its first line, if it holds the child's.

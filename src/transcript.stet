@@ -67,6 +67,10 @@ pub fn parse(text: Str, child: Str) -> List<Turn> {
       fail BadTranscript.joined_lines(tier.line)
     }
 
+    if tier.speaker is none and has_label_of(child, tier.text) {
+      fail BadTranscript.joined_lines(tier.line)
+    }
+
     // A mistyped "*CIH:" would pass for another speaker, and its utterance would be lost.
     if tier.speaker is some(code) and participants is some(listed) and not is_listed(code, listed) {
       fail BadTranscript.unlisted_speaker(tier.line)

@@ -99,7 +99,7 @@ test "speech that only looks like a label is accepted" {
 }
 
 test "a line may mention a label, or have a tab after a colon" {
-  expect turns_of("*CHI:\tno:\t&*MOT:yes .\n%com:\twas *CHI: no") == [(1, "no: &*MOT:yes .")]
+  expect turns_of("*CHI:\tno:\t&*MOT:yes .\n%com:\twas *MOT: no") == [(1, "no: &*MOT:yes .")]
 }
 
 test "a transcript without the child is refused" {

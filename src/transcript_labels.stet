@@ -23,7 +23,7 @@ fn has_half_a_label(content: Str) -> Bool {
 }
 
 // A lost line break would hide an utterance, or put another tier's text in the child's passage.
-// A comment may mention "*CHI: more", so this looks only for a label with CHAT's tab after it.
+// A comment may mention "*MOT: more", so this looks only for a label with CHAT's tab after it.
 fn runs_into_tier(content: Str) -> Bool {
   rest = content.trim_chars(tier_marks)
   if rest.find_in(tier_marks) is none { return false }  // Most lines needn't be split.
@@ -41,6 +41,15 @@ fn has_label(speech: Str) -> Bool {
   }
 
   false
+}
+
+// Looks anywhere in the tier for what would be the child's label at the start of a line.
+fn has_label_of(child: Str, tier: Str) -> Bool {
+  starred = visible(tier.cut('*').1 else return false)
+  starred.split('*').any(part => {
+    line = "*{part}"
+    speaker(line) is some(code) and unicode.equals_no_case(code, child)
+  })
 }
 
 // Tells the @s of "pie@s:spa" from a header, which begins with a capital.
