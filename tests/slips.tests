@@ -96,3 +96,19 @@ test "a comment or a header that holds the child's label is refused" {
 test "a comment may quote another speaker's label, or name the child" {
   expect counts(["*CHI: dog .", each("%com: answers *MOT: no", "%com: CHI: points")]) == (1, 1)
 }
+
+test "a postcode with an imitation code among its parts is refused" {
+  expect report_of(["*CHI: the dog . [+ {each("imit bch", "bch,IMIT")}]"]) fails :bad_markup(2, _)
+}
+
+test "an imitation code in its own brackets excludes, and one inside a word does nothing" {
+  expect report_of(["*CHI: the dog . [+ bch] [+ imit]"]).utterances[0].verdict
+    == :excluded(:imitation)
+  expect counts(["*CHI: the dog . [+ limit test]"]) == (1, 2)
+}
+
+test "a lab's imitation code may have another among its parts" {
+  conventions = Conventions { imitation_codes: ["imit", "self imit"] }
+  expect report_of(["*CHI: the dog . [+ self imit]"], conventions).utterances[0].verdict
+    == :excluded(:imitation)
+}
