@@ -112,3 +112,29 @@ test "a lab's imitation code may have another among its parts" {
   expect report_of(["*CHI: the dog . [+ self imit]"], conventions).utterances[0].verdict
     == :excluded(:imitation)
 }
+
+type Part = imit | limit | bch | i
+
+data Postcode { first: Part, rest: List<Part> }
+
+fn Postcode.parts(self) -> List<Text> { ([@first] + @rest).map(part => "{part}") }
+
+test "no utterance counts if a postcode, or a part of one, is an imitation code" (
+  postcodes: List<Postcode>,
+  known: List<Postcode>,
+) {
+  gap = each(" ", ",", " , ", "，")
+  codes = known.map(code => code.parts().join(gap))
+  written = postcodes.map(code => "[+ {code.parts().join(gap).upper_ascii()}]").join(" ")
+  line = "*CHI: {each("the dog .", "xxx +//.")} {written}"
+
+  // A blank line in a lab's list of codes mustn't match the gap between two parts.
+  conventions = Conventions { imitation_codes: codes + [""] }
+  others = postcodes.filter(code => not known.has(code))
+  if others.any(code => code.parts().any(part => codes.has(part))) {
+    expect report_of([line], conventions) fails :bad_markup(2, _)
+  } else {
+    verdict = report_of([line], conventions).utterances[0].verdict
+    expect (verdict == :excluded(:imitation)) == (others.size < postcodes.size)
+  }
+}
