@@ -27,6 +27,8 @@ pub type BadMarkup =
   | unknown_language(Text)
   // A bare @s means the other language, but nothing says which the line is in.
   | no_main_language
+  // This imitation code is only a part of a postcode, as in [+ imit bch].
+  | partial_imitation(Text)
 
 pub BadMarkup is Shown {
   fn text(self) -> Text {
@@ -37,6 +39,7 @@ pub BadMarkup is Shown {
       :unknown_language(code) =>
         "\"{code}\" isn't one of the lexicon's languages, or listed beside both in @Languages"
       :no_main_language => "a bare @s needs a precode or a @Languages header"
+      :partial_imitation(code) => "the imitation code [+ {code}] needs brackets of its own"
     }
   }
 }

@@ -155,4 +155,6 @@ test "each problem has a message that names it" {
   expect "{BadMarkup.unknown_language("es")}"
     == `"es" isn't one of the lexicon's languages, or listed beside both in @Languages`
   expect "{BadMarkup.no_main_language}" == "a bare @s needs a precode or a @Languages header"
+  expect "{BadMarkup.partial_imitation("imit")}"
+    == "the imitation code [+ imit] needs brackets of its own"
 }

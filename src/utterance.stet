@@ -2,7 +2,8 @@
 
 import unicode
 import ./lexicon { Language, Membership }
-import ./markup { Aside, Markup, Token }
+import ./markup { Aside, BadMarkup, Markup, Token }
+import ./spacing { is_comma }
 import ./tagging { Tagger }
 import ./transcript { Turn }
 
@@ -186,9 +187,20 @@ fn verdict_of(marked: Markup, index: Size, tagger: Tagger, imitation_codes: [Tex
   claim if succeeds { has_languages(result, marked, tagger) }
   claim if succeeds { heeds_transcriber(result, marked, tagger) }
 
+  for postcode in marked.postcodes { check_postcode(postcode, imitation_codes) }
   match exclusion(marked, imitation_codes) {
     some(reason) => :excluded(reason)
     none => :counted(speech(marked, index, tagger))
+  }
+}
+
+// "[+ imit bch]" may be two codes or one of the lab's own, and a wrong guess changes the score.
+fn check_postcode(postcode: Str, imitation_codes: [Text]) {
+  if is_among(postcode, imitation_codes) { return }
+  for part in unicode.split_where(postcode, c => c.is_space() or is_comma(c)) {
+    if not part.is_empty() and is_among(part, imitation_codes) {
+      fail BadMarkup.partial_imitation(part)
+    }
   }
 }
 
