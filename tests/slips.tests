@@ -3,6 +3,7 @@
 import ../bilingual { Conventions, Report, score }
 import ../src/lexicon { Lexicon }
 import ../src/samples { list, row }
+import ../src/utterance { Spoken }
 
 // The first of these lines is line 2 of the transcript.
 fn report_of(lines: [Str], conventions: Conventions = Conventions {}) -> Report {
@@ -137,4 +138,29 @@ test "no utterance counts if a postcode, or a part of one, is an imitation code"
     verdict = report_of([line], conventions).utterances[0].verdict
     expect (verdict == :excluded(:imitation)) == (others.size < postcodes.size)
   }
+}
+
+// Returns the language, words and switches of a child's one line, and then its concepts in English,
+// in Spanish and combined.
+fn measures(said: Str) -> (Spoken, Int, Int, [Int; 3]) {
+  report = report_of(["*CHI: {said}"])
+  :counted(speech) = report.utterances[0].verdict else panic("it's excluded")
+  found = report.vocabulary
+  concepts = [found.first.size, found.second.size, found.combined.size]
+  (speech.language, speech.words.size, report.switches.within.size, concepts)
+}
+
+test "a letter adds to length, and is unlisted" {
+  said = "I want the y@l and the dog ."
+  expect measures(said) == (:only(:first), 7, 0, [5, 0, 5])
+  expect report_of(["*CHI: {said}"]).vocabulary.unlisted.map(word => word.spelling) == ["y"]
+  expect measures("quiero i@l .") == (:only(:second), 2, 0, [0, 1, 1])
+}
+
+test "a letter's language tag or replacement applies" {
+  expect measures(each("y@l@s:spa dog .", "y@l [: y] dog .")) == (:mixed, 2, 1, [1, 1, 2])
+}
+
+test "a letter doesn't show which language its line is in" {
+  expect measures("y@l pie tarta@s .") == (:undetermined, 3, 0, [0, 1, 1])
 }
