@@ -55,11 +55,15 @@ pub fn Header.codes(self) -> List<Code> {
 
 pub type Tag = bare | one(Code) | two(Code, Code)
 
-pub data Said { term: Term, tag: Tag? }
+// The suffixes that mark a letter.
+pub type Letter = l | ls | k
+
+pub data Said { term: Term, tag: Tag?, letter: Letter? = none }
 
 pub type Piece =
   | plain(Term)
   | tagged(Term, Tag)
+  | letter(Term, Letter, Tag?)
   | replaced(Said, Said, Term)
   | retraced(Said, Term)
   | retraced_unclear
@@ -102,11 +106,12 @@ pub fn Line.pieces(self) -> List<Piece> {
 pub fn Line.has(self, flaw: Flaw) -> Bool { self is :flawed(_, _, flaws) and flaws.has(flaw) }
 
 pub fn Said.chat(self) -> Text {
+  word = if @letter is some(suffix) { "{@term}@{suffix}" } else { "{@term}" }
   match @tag {
-    none => "{@term}"
-    some(:bare) => "{@term}@s"
-    some(:one(code)) => "{@term}@s:{code}"
-    some(:two(a, b)) => "{@term}@s:{a}&{b}"
+    none => word
+    some(:bare) => "{word}@s"
+    some(:one(code)) => "{word}@s:{code}"
+    some(:two(a, b)) => "{word}@s:{a}&{b}"
   }
 }
 
@@ -114,6 +119,7 @@ pub fn Piece.chat(self) -> Text {
   match self {
     :plain(term) => "{term}"
     :tagged(term, tag) => Said { term, tag }.chat()
+    :letter(term, letter, tag) => Said { term, tag, letter }.chat()
     :replaced(said, meant, also) => "{said.chat()} [: {meant.chat()} {also}]"
     :retraced(said, term) => "<{said.chat()} {term}> [//]"
     :retraced_unclear => "xxx [/]"

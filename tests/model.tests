@@ -10,7 +10,7 @@ import ../src/switching { Switch }
 import ../src/transcript { BadTranscript }
 import ../src/utterance { Exclusion, SetAside, Speech, Spoken, Utterance, Verdict, Word }
 import ../src/vocabulary { Concept }
-import ./drawn { Code, Entries, Header, Line, Piece, Said, Term, transcript_of }
+import ./drawn { Code, Entries, Header, Letter, Line, Piece, Said, Term, transcript_of }
 
 data Sample { entries: Entries, header: Header, lines: List<Line> }
 
@@ -18,8 +18,9 @@ fn counted(piece: Piece) -> List<Said> {
   match piece {
     :plain(term) => [Said { term, tag: none }]
     :tagged(term, tag) => [Said { term, tag }]
+    :letter(term, letter, tag) => [Said { term, tag, letter }]
     :replaced(said, meant, also) => [
-      Said { term: meant.term, tag: meant.tag else said.tag },
+      Said { ..meant, tag: meant.tag else said.tag },
       Said { term: also, tag: said.tag },
     ]
     else => []
@@ -28,7 +29,7 @@ fn counted(piece: Piece) -> List<Said> {
 
 fn set_aside(piece: Piece) -> List<SetAside> {
   match piece {
-    :plain(_) | :tagged(_, _) | :replaced(_, _, _) => []
+    :plain(_) | :tagged(_, _) | :letter(_, _, _) | :replaced(_, _, _) => []
     :retraced(said, term) =>
       [said.chat(), "{term}"].map(written => SetAside { written, reason: :false_start })
     :retraced_unclear => [SetAside { written: "xxx", reason: :false_start }]
@@ -57,6 +58,7 @@ fn Sample.check_code(self, code: Code) {
 fn Sample.codes_of(self, said: Said, precode: Code?) -> List<Code> {
   match said.tag {
     none if precode == :ita => [:ita]
+    none if said.letter is not none => []
     none => [Code.eng, :spa].filter(code => {
       @entries.of(said.term, if code == :eng { :first } else { :second }) != :absent
     })
@@ -146,6 +148,18 @@ test "verdicts agree with the model" (drawn: Sample) {
     verdict = sample.verdict(line, index)
     expect found[index] == Utterance { line: 2 * index + 3, passage: line.chat(), verdict }
   }
+}
+
+test "untagged letters make no switch and name no concept, whatever the lists have" (
+  entries: Entries,
+  letters: List<(Term, Letter)>,
+) {
+  pieces = letters.map(((term, letter)) => Piece.letter(term, letter, none))
+  line = Line.marked(each(none, some(Code.eng), some(Code.spa)), pieces, :stop)
+  report = Sample { entries, header: :usual, lines: [line, line] }.scored()
+  expect report.switches.within.is_empty() and report.switches.between.is_empty()
+  expect report.vocabulary.combined.is_empty()
+  expect report.vocabulary.unlisted.size == 2 * letters.size
 }
 
 test "joining two sessions changes no verdict of either" (
