@@ -1,7 +1,6 @@
 # Notes
 
 ## Open questions
-- **Can a letter make a switch?** Today `y@l` is looked up like any word, so it does if the Spanish list has "y".
 - **Should markup that can't be read in full be refused?** Today an unknown suffix as in `perro@spa` or `ice@s+cream` is dropped, and the last of two precodes holds. Refusing them needs the lab's list of codes.
 
 ## Rules that must always hold
@@ -13,6 +12,7 @@
 6. Every count lists the words behind it, and each leads back to its passage.
 7. Participant details in headers, links to recordings and other speakers' lines never appear in a report or an error.
 8. In a transcript that lists its participants, a line from an unlisted speaker is never silently passed over.
+9. A letter with no language tag or replacement never makes a switch or adds a concept.
 
 ## Other rules
 - If several reasons exclude an utterance, the first of these is given: imitation, unclear, false start, no words.

@@ -61,6 +61,7 @@ They're in CHAT, the format of CHILDES, with one utterance on each `*CHI:` line.
 | `gonna [: going to]` | Counts as the replacement |
 | `ice+cream`, `ice_cream`, `ice-cream` | Is one word, which matches "ice cream" in a list |
 | `pie@s:spa`, `pie@s`, `pie@s:eng&spa` | Puts the word in that language, in the one that the line isn't in, or in either |
+| `y@l`, `ys@ls`, `abc@k` | Is a letter or letters. With no language tag, it adds to length and is `unlisted`, whatever the lists have |
 | `[- spa]` | Gives the line's language, in place of the first in `@Languages` |
 
 Pauses, overlaps, comments and error codes are passed over. An unknown code, an unmatched bracket or an `@s` that's on no word in a child's line is an error that names the line. [NOTES.md](NOTES.md) has the finer rules, and the open questions.
@@ -84,7 +85,7 @@ These hold for every report that `score` returns, and every lexicon that `Lexico
 | A passage is made from the child's line and its continuations alone. | Taking out its links to a recording, and evening its spaces, are only tested. |
 | An utterance is counted exactly when it has a word that counts and isn't an imitation, unclear or broken off. Otherwise it has the first reason that applies. A counted one lists each piece as a word or as set aside. | This is given how the passage's markup was read, which is only tested. |
 | A lexicon puts a word in just the languages whose list or column has it, and gives it the meaning of its row. | Which written forms are the same word is only tested. |
-| A word's language follows its tag, or else the lists, unless its line is in a third language. An untagged word that's in both lists is never put in just one. An utterance's language follows its words, or else its precode. But it's undetermined where that would credit a shared word to a language that the line is said not to be in. | Reading the tags and the precode, and finding the line's `@Languages`, are only tested. |
+| A word's language follows its tag, or else the lists, unless it's a letter or its line is in a third language. An untagged word that's in both lists is never put in just one. An utterance's language follows its words, or else its precode. But it's undetermined where that would credit a shared word to a language that the line is said not to be in. | Reading the tags, a letter's suffix and the precode, and finding the line's `@Languages`, are only tested. |
 | Each length, overall and by language, lists just its counted utterances, with their total and their mean. The four groups add up to the whole. | |
 | The switches are just the neighboring words of different languages, once those of either or neither are taken out, and each is rightly listed as within or between utterances. So adding a word of either language, or of neither, to those that are searched changes none. | A word is of either language only if both lists or its tag say so. |
 | Each vocabulary has the concepts that its counted words name, once each, and no others. Each concept lists just those words, in order. The combined vocabulary has all of either language's concepts, so it's never the smaller. | The order of the concepts is only tested. |

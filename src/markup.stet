@@ -47,7 +47,14 @@ pub BadMarkup is Shown {
 // A bare @s means the other language. A tag such as @s:eng&spa names more than one.
 pub type LanguageTag = other | named(List<Text>)
 
-pub data Token { written: Text, key: Text, tag: LanguageTag?, aside: Aside? }
+pub data Token {
+  written: Text,
+  key: Text,
+  tag: LanguageTag?,
+  // It's marked @l, @ls or @k, so it names one or more letters, whatever word they spell.
+  is_letter: Bool,
+  aside: Aside?,
+}
 
 pub data Markup {
   tokens: List<Token> = [],
@@ -191,7 +198,14 @@ fn read_token(written: Str) -> Token? {
     return none
   }
 
-  Token { written, key, tag: language_tag(suffixes), aside: aside_of(stem, key, suffixes) }
+  is_letter = suffixes.any(suffix => suffix is "l" | "ls" | "k")
+  Token {
+    written,
+    key,
+    tag: language_tag(suffixes),
+    is_letter,
+    aside: aside_of(stem, key, suffixes),
+  }
 }
 
 // Turns "↫b-b↫boy" into "boy".

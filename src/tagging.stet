@@ -18,18 +18,20 @@ pub fn Tagger.membership(self, token: Token, precode: Text?) -> Membership {
 
   match token.tag {
     none if precode is some(code) and @language(code) is none => :neither
+    none if token.is_letter => :neither
     none => @lexicon.membership(token.key)
     some(:other) => @membership_of_codes([@other_code(precode)])
     some(:named(codes)) => @membership_of_codes(codes)
   }
 }
 
-// An untagged word is in the languages whose lists have it, unless its line is in a third language.
-// A tagged word is in those that its tag stands for.
+// An untagged word is in the languages whose lists have it, unless it's a letter or its line is in
+// a third language. A tagged word is in those that its tag stands for.
 pub spec fn Tagger.gives(self, token: Token, precode: Text?, membership: Membership) -> Bool {
   first = @lexicon.code(:first)
   second = @lexicon.code(:second)
   match token.tag {
+    none if token.is_letter => membership == :neither
     none => membership
       == if precode is none or @knows(precode) { @lexicon.membership(token.key) } else { :neither }
     some(:named(codes)) => membership == @named_by(codes)

@@ -164,6 +164,7 @@ spec fn may_be_in(found: Speech, language: Language, marked: Markup, tagger: Tag
   has_untagged_word = any token in marked.tokens {
     token.aside is none
       and token.tag is none
+      and not token.is_letter
       and tagger.lexicon.membership(token.key) == :only(language)
   }
 
@@ -265,6 +266,7 @@ fn is_borrowed(language: Language, marked: Markup, tagger: Tagger) -> Bool {
   main != code and not marked.tokens.any(token => {
     token.aside is none
       and token.tag is none
+      and not token.is_letter
       and tagger.lexicon.membership(token.key) == :only(language)
   })
 }
