@@ -164,3 +164,14 @@ test "a letter's language tag or replacement applies" {
 test "a letter doesn't show which language its line is in" {
   expect measures("y@l pie tarta@s .") == (:undetermined, 3, 0, [0, 1, 1])
 }
+
+test "an unknown suffix in the child's speech is refused" {
+  said = each("I want pie@spa .", "quiero ice@s+cream .", "dog@spa [/] dog .")
+  expect report_of(["*CHI: {said}"]) fails :bad_markup(2, :unknown_code(_))
+}
+
+test "a known suffix is accepted, and so is any of another speaker's" {
+  report = report_of(["*MOT: pie@spa ?", "*CHI: woof@o dog@z:toy ."])
+  expect report.lengths.first.utterances == [0] and report.lengths.first.words == 2
+  expect report.vocabulary.combined.size == 1
+}
