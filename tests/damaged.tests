@@ -91,3 +91,38 @@ test "a replacement gives no word a tag that it wasn't said with" (first: Said, 
     expect found[at].tag == if is_certain { markup.parse(word.chat()).tokens[0].tag } else { none }
   }
 }
+
+const known_suffixes = "a b c d e f fp fs g i k l ls n nv o p q sas si sl t u wp x"
+
+// Puts the word in each kind of place where the child's speech may have it.
+fn placed(word: Str) -> Text {
+  each("{word} .", "<a {word}> [/] a", "&+{word}", "{word} [: a]", "a [: {word}]", "xxx {word}+//.")
+}
+
+test "of all suffixes of one or two letters, just the known ones are accepted" {
+  letters = "abcdefghijklmnopqrstuvwxyz".char_list().map(c => "{c}")
+  line = placed(each("pie@#", "pie@s:spa@#", "pie@#@c"))
+  for first in letters {
+    for suffix in [first] + letters.map(second => first + second) {
+      if suffix == "s" or known_suffixes.words().has(suffix) {
+        expect markup.parse(line.replace("#", suffix)) succeeds
+      } else {
+        expect markup.parse(line.replace("#", suffix)) fails :unknown_code(_)
+      }
+    }
+  }
+}
+
+test "a known suffix is accepted in any case, and with punctuation or a part of speech after it" {
+  line = placed("pie@#{each("", "?", "”", ":", "$n")}")
+  for suffix in "{known_suffixes} s s:spa s:eng&spa z:toy".words().map(word => copy word) {
+    expect markup.parse(line.replace("#", suffix)) succeeds
+    expect markup.parse(line.replace("#", suffix.upper_ascii())) succeeds
+  }
+}
+
+test "a suffix that's cut short or runs on is refused, whatever else is in its line" (line: Line) {
+  word = "pie@{each("", "z", "z:", "spa", "s+cream", "l's", "c:toy")}"
+  expect markup.parse("{line.chat()} {placed(word)}") fails :unknown_code(_)
+  expect markup.parse("{line.chat()} [% {word}]") == markup.parse(line.chat())
+}
