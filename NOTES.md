@@ -1,7 +1,7 @@
 # Notes
 
 ## Open questions
-- **Should markup that can't be read in full be refused?** Today an unknown suffix as in `perro@spa` or `ice@s+cream` is dropped, and the last of two precodes holds. Refusing them needs the lab's list of codes.
+- **Should markup that can't be read in full be refused?** Today the last of two precodes holds.
 
 ## Rules that must always hold
 1. Every child utterance is either counted or excluded with a reason.
@@ -19,6 +19,7 @@
 - An utterance with no words but false starts is excluded as a false start. One that trails off (`+...`) or that someone else interrupts (`+/.`) is counted.
 - A best guess (`[?]`) counts, and a word with `[x 3]` counts once.
 - A postcode that isn't an imitation code is refused if it has one among its parts, split at spaces and commas, even in an utterance that would be excluded. Otherwise it does nothing.
+- An unknown suffix is refused even in a replacement, in what's set aside or in an excluded utterance, but not in a `[% comment]`. The empty suffix of `pie@` is unknown.
 - A replacement takes the language tag of what it replaces, unless it has its own. If a group's tags differ, only a word that keeps its spelling keeps its tag. A replacement doesn't replace what's set aside, so `<xxx dog> [: big dog]` is unclear.
 - A pause, an ellipsis, `, ; ? !` and a mark such as `&=` end a word even with no space. A single period doesn't.
 - Words match whatever their case, but accents and apostrophes count. A list's "ice cream" doesn't match two separate words. A word in single quotes keeps them as apostrophes, and a capital I is never the Turkish ı, so such words show up as unlisted.

@@ -64,7 +64,9 @@ They're in CHAT, the format of CHILDES, with one utterance on each `*CHI:` line.
 | `y@l`, `ys@ls`, `abc@k` | Is a letter or letters. With no language tag, it adds to length and is `unlisted`, whatever the lists have |
 | `[- spa]` | Gives the line's language, in place of the first in `@Languages` |
 
-Pauses, overlaps, comments and error codes are passed over. An unknown code, an unmatched bracket or an `@s` that's on no word in a child's line is an error that names the line. [NOTES.md](NOTES.md) has the finer rules, and the open questions.
+Besides the language tags, the known suffixes after an `@` are a, b, c, d, e, f, fp, fs, g, i, k, l, ls, n, nv, o, p, q, sas, si, sl, t, u, wp, x, and `z:` with a lab's own code.
+
+Pauses, overlaps, comments and error codes are passed over. An unknown code or suffix, an unmatched bracket or an `@s` that's on no word in a child's line is an error that names the line. [NOTES.md](NOTES.md) has the finer rules, and the open questions.
 
 ## Limits
 - Only CHAT is read, and length is in words, not morphemes.

@@ -20,6 +20,7 @@ pub type Aside =
 // What's wrong with a line's markup. To guess could count words that were meant to be set aside.
 pub type BadMarkup =
   | unmatched(Char)
+  // It's a code such as [imit], or a suffix such as @spa.
   | unknown_code(Text)
   // A code such as [/], or a suffix such as @s, has no word before it.
   | misplaced_code(Text)
@@ -198,6 +199,10 @@ fn read_token(written: Str) -> Token? {
     return none
   }
 
+  if after_stem is not none and suffixes.first_where(suffix => not is_known(suffix)) is some(slip) {
+    fail BadMarkup.unknown_code("@{slip}")
+  }
+
   is_letter = suffixes.any(suffix => suffix is "l" | "ls" | "k")
   Token {
     written,
@@ -223,6 +228,13 @@ fn without_stutter(stem: Str) -> Text {
 // Drops the part of speech from "s:spa$n", and the punctuation from "s:spa?".
 fn plain_suffix(suffix: Str) -> Text {
   unicode.trim_where(suffix.cut('$').0, unicode.is_punctuation_or_symbol).lower_ascii()
+}
+
+fn is_known(suffix: Str) -> Bool {
+  suffix is "a" | "b" | "c" | "d" | "e" | "f" | "fp" | "fs" | "g" | "i" | "k" | "l" | "ls" | "n"
+    or suffix is "nv" | "o" | "p" | "q" | "s" | "sas" | "si" | "sl" | "t" | "u" | "wp" | "x"
+    or suffix.starts_with("s:")
+    or suffix.starts_with("z:")  // A lab's own code follows.
 }
 
 fn language_tag(suffixes: [Text]) -> LanguageTag? {
