@@ -175,3 +175,8 @@ test "a known suffix is accepted, and so is any of another speaker's" {
   expect report.lengths.first.utterances == [0] and report.lengths.first.words == 2
   expect report.vocabulary.combined.size == 1
 }
+
+test "two different precodes are refused, and one that's repeated holds" {
+  expect report_of(["*CHI: [- spa] [- eng] no ."]) fails :bad_markup(2, _)
+  expect measures("[- spa] [- SPA] no .") == (:only(:second), 1, 0, [0, 1, 1])
+}
