@@ -3,7 +3,7 @@
 import ../bilingual { Conventions, score }
 import ../src/markup { Token }
 import ../src/samples { english_spanish }
-import ./drawn { Line, Piece, Said }
+import ./drawn { Code, Line, Piece, Said }
 
 const marks: List<Text> = [
   " ",
@@ -125,4 +125,15 @@ test "a suffix that's cut short or runs on is refused, whatever else is in its l
   word = "pie@{each("", "z", "z:", "spa", "s+cream", "l's", "c:toy")}"
   expect markup.parse("{line.chat()} {placed(word)}") fails :unknown_code(_)
   expect markup.parse("{line.chat()} [% {word}]") == markup.parse(line.chat())
+}
+
+test "no precode is overruled by another, wherever they stand" (line: Line, later: List<Code>) {
+  chat = line.chat() + later.map(code => " [-{code.name.upper_ascii()} ] no").join("")
+  var codes = Set.of(later)
+  if line.precode() is some(code) { codes.add(code) }
+  if codes.size > 1 {
+    expect markup.parse(chat) fails _
+  } else {
+    expect markup.parse(chat).precode == codes.keys().first().map(code => "{code}")
+  }
 }
