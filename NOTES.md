@@ -1,7 +1,7 @@
 # Notes
 
 ## Open questions
-- **Should markup that can't be read in full be refused?** Today the last of two precodes holds.
+- **Should an imitation code of several words be found inside a longer postcode?** Today only single parts are compared. So if a lab's codes have "self imit" but not "imit", `[+ self imit bch]` does nothing, and its utterance counts.
 
 ## Rules that must always hold
 1. Every child utterance is either counted or excluded with a reason.

@@ -66,7 +66,7 @@ They're in CHAT, the format of CHILDES, with one utterance on each `*CHI:` line.
 
 Besides the language tags, the known suffixes after an `@` are a, b, c, d, e, f, fp, fs, g, i, k, l, ls, n, nv, o, p, q, sas, si, sl, t, u, wp, x, and `z:` with a lab's own code.
 
-Pauses, overlaps, comments and error codes are passed over. An unknown code or suffix, an unmatched bracket or an `@s` that's on no word in a child's line is an error that names the line. [NOTES.md](NOTES.md) has the finer rules, and the open questions.
+Pauses, overlaps, comments and error codes are passed over. An unknown code or suffix, an unmatched bracket, an `@s` that's on no word, two different precodes or a postcode such as `[+ imit bch]` in a child's line is an error that names the line. So is a speaker who isn't in the nearest `@Participants` header above, and a header or dependent tier that holds the child's label. [NOTES.md](NOTES.md) has the finer rules, and the open questions.
 
 ## Limits
 - Only CHAT is read, and length is in words, not morphemes.

@@ -30,6 +30,7 @@ pub type BadMarkup =
   | no_main_language
   // This imitation code is only a part of a postcode, as in [+ imit bch].
   | partial_imitation(Text)
+  | different_precodes
 
 pub BadMarkup is Shown {
   fn text(self) -> Text {
@@ -41,6 +42,7 @@ pub BadMarkup is Shown {
         "\"{code}\" isn't one of the lexicon's languages, or listed beside both in @Languages"
       :no_main_language => "a bare @s needs a precode or a @Languages header"
       :partial_imitation(code) => "the imitation code [+ {code}] needs brackets of its own"
+      :different_precodes => "two precodes name different languages"
     }
   }
 }
@@ -140,7 +142,7 @@ fn Reader.apply(edit self, code: Str) {
   } else if code.strip_prefix("+") is some(postcode) {
     @markup.postcodes.push(postcode.trim())
   } else if code.strip_prefix("-") is some(precode) {
-    @markup.precode = precode.trim().lower_ascii()
+    @set_precode(precode.trim().lower_ascii())
   } else if not is_remark(code) {
     fail BadMarkup.unknown_code(code)
   }
@@ -151,6 +153,11 @@ fn Reader.apply(edit self, code: Str) {
 fn is_remark(code: Str) -> Bool {
   if code.strip_prefix("x") is some(times) { return times.trim().to_u64() is not none }
   code.get(0) is some('=' | '%' | '*' | '!' | '?' | '<' | '>' | '^' | '#')
+}
+
+fn Reader.set_precode(edit self, code: Str) {
+  if @markup.precode is some(earlier) and earlier != code { fail BadMarkup.different_precodes }
+  @markup.precode = code
 }
 
 fn Reader.set_aside(edit self, code: Str, aside: Aside) {

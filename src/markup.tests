@@ -157,4 +157,5 @@ test "each problem has a message that names it" {
   expect "{BadMarkup.no_main_language}" == "a bare @s needs a precode or a @Languages header"
   expect "{BadMarkup.partial_imitation("imit")}"
     == "the imitation code [+ imit] needs brackets of its own"
+  expect "{BadMarkup.different_precodes}" == "two precodes name different languages"
 }

@@ -132,7 +132,7 @@ test "no precode is overruled by another, wherever they stand" (line: Line, late
   var codes = Set.of(later)
   if line.precode() is some(code) { codes.add(code) }
   if codes.size > 1 {
-    expect markup.parse(chat) fails _
+    expect markup.parse(chat) fails :different_precodes
   } else {
     expect markup.parse(chat).precode == codes.keys().first().map(code => "{code}")
   }
