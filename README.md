@@ -84,6 +84,7 @@ These hold for every report that `score` returns, and every lexicon that `Lexico
 | What's proved | Where the proof stops |
 |-|-|
 | Each line of the text that begins with the child's label is in the report once, in order, and no other line is. | An utterance whose label is missing or damaged isn't such a line. Refusing those is only tested, and a mistyped code such as `*CIH:` passes for another speaker's unless a `@Participants` header is above it. |
+| Each speaker's line has a code that's in the nearest `@Participants` header above it, if there's one. | Telling that header by its label, and reading its codes, are only tested. |
 | A passage is made from the child's line and its continuations alone. | Taking out its links to a recording, and evening its spaces, are only tested. |
 | An utterance is counted exactly when it has a word that counts and isn't an imitation, unclear or broken off. Otherwise it has the first reason that applies. A counted one lists each piece as a word or as set aside. | This is given how the passage's markup was read, which is only tested. |
 | A lexicon puts a word in just the languages whose list or column has it, and gives it the meaning of its row. | Which written forms are the same word is only tested. |

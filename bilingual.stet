@@ -45,6 +45,9 @@ export fn score(text: Str, lexicon: Lexicon, conventions: Conventions) -> Report
       == transcript.parse(text, conventions.child).map(turn => turn.line)
   }
 
+  // No line is passed over for having a speaker who isn't among the participants.
+  claim if succeeds { transcript.lists_each_speaker(transcript.lines_of(text)) }
+
   // A passage is the child's own line, and each counted word says where it is.
   claim if succeeds {
     every said in result.utterances {

@@ -52,10 +52,13 @@ pub fn parse(text: Str, child: Str) -> List<Turn> {
     every turn in result { is_passage(turn.text, turn.line, lines) }
   }
 
+  claim if succeeds { lists_each_speaker(lines) }
+
   plain = text.trim_prefix("\u{feff}").replace("\r\n", "\n").replace("\r", "\n")
   all = tiers(plain.lines())
   var languages = List<Text>(), participants: Set<Text>? = none, turns = List<Turn>()
   for at, tier in all {
+    invariant participants == participants_above(all, at) and are_listed(all, at)
     invariant are_child_lines(
       turns.map(turn => turn.line),
       lines[..lines_before(all, at, lines.size)],
@@ -82,9 +85,9 @@ pub fn parse(text: Str, child: Str) -> List<Turn> {
       turns.push(Turn { line: tier.line, text: speech, languages })
     } else if header("@Languages", tier.text) is some(codes) {
       languages = codes.replace(",", " ").words().map(code => code.lower_ascii())
-    } else if participants_in(tier.text) is some(listed) {
-      participants = listed
     }
+
+    if participants_in(tier.text) is some(listed) { participants = listed }
   }
 
   // An empty report would hide a mistyped speaker code.
@@ -116,9 +119,7 @@ type Tier { line: Size, speaker: Text?, text: Text }
 
 fn tiers(lines: [Str]) -> List<Tier> {
   claim if succeeds { has_each_speaker(result, lines) }
-  claim if succeeds {
-    every tier in result { tier.text.bytes == tier_text(lines, tier.line, lines.size) }
-  }
+  claim if succeeds { has_each_tier(result, lines) }
 
   var found = List<Tier>()
   for index, written in lines {
@@ -127,6 +128,10 @@ fn tiers(lines: [Str]) -> List<Tier> {
     invariant every at, tier in found {
       begins_tier(lines[tier.line - 1])
         and is_unbroken(lines, tier.line, index) == (at == found.size - 1)
+    }
+
+    invariant every at, line in lines[..index] {
+      not begins_tier(line) or any tier in found { tier.line == at + 1 }
     }
 
     content = unicode.trim(written)

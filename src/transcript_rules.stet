@@ -31,6 +31,37 @@ pub spec fn is_passage(passage: Str, line: Int, lines: [Str]) -> Bool {
   }
 }
 
+// Each speaker's line has its code in the nearest @Participants header above it, if there's one.
+pub spec fn lists_each_speaker(lines: [Str]) -> Bool {
+  any all: List<Tier> {
+    has_each_speaker(all, lines) and has_each_tier(all, lines) and are_listed(all, all.size)
+  }
+}
+
+// The tiers are those of the lines that begin one, each with its continuations.
+spec fn has_each_tier(all: [Tier], lines: [Str]) -> Bool {
+  are_whole = every tier in all { tier.text.bytes == tier_text(lines, tier.line, lines.size) }
+  are_whole and every index, line in lines {
+    begins_tier(line) == any tier in all { tier.line == index + 1 }
+  }
+}
+
+// None of the first `count` tiers has a speaker whom the nearest header above it lacks.
+spec fn are_listed(all: [Tier], count: Int) -> Bool {
+  every at, tier in all {
+    if at < count and tier.speaker is some(code) and participants_above(all, at) is some(listed) {
+      listed.has(unicode.fold_simple(code))
+    }
+  }
+}
+
+spec fn participants_above(all: [Tier], at: Int) -> Set<Text>? {
+  decreases at
+
+  above = all.get(at - 1) else return none
+  participants_in(above.text) else participants_above(all, at - 1)
+}
+
 // Joins a line to its continuations, as far as line number `last`.
 spec fn tier_text(lines: [Str], line: Int, last: Int) -> [u8] {
   decreases last
