@@ -197,8 +197,9 @@ fn verdict_of(marked: Markup, index: Size, tagger: Tagger, imitation_codes: [Tex
 
 // "[+ imit bch]" may be two codes or one of the lab's own, and a wrong guess changes the score.
 fn check_postcode(postcode: Str, imitation_codes: [Text]) {
-  if is_among(postcode, imitation_codes) { return }
-  for part in unicode.split_where(postcode, c => c.is_space() or is_comma(c)) {
+  parts = unicode.split_where(postcode, c => c.is_space() or is_comma(c))
+  if parts.size == 1 or is_among(postcode, imitation_codes) { return }
+  for part in parts {
     if not part.is_empty() and is_among(part, imitation_codes) {
       fail BadMarkup.partial_imitation(part)
     }
