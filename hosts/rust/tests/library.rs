@@ -74,6 +74,16 @@ fn participant_details_stay_with_the_caller() {
 }
 
 #[test]
+fn an_unlisted_speaker_is_refused_without_being_named() {
+    let error = scored("@Participants: CHI secret\n*CHI: dog .\n*secret: perro .").unwrap_err();
+    assert!(matches!(
+        error,
+        stet::Error::Failed(BadTranscript::UnlistedSpeaker { line: 3 })
+    ));
+    assert!(!format!("{error:?} {error}").contains("secret"));
+}
+
+#[test]
 fn threads_share_one_lexicon() {
     let lexicon = &lexicon();
     std::thread::scope(|scope| {
