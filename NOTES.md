@@ -2,6 +2,8 @@
 
 ## Open questions
 - **Should an imitation code of several words be found inside a longer postcode?** Today only single parts are compared. So if a lab's codes have "self imit" but not "imit", `[+ self imit bch]` does nothing, and its utterance counts.
+- **Should a damaged `@Participants` header be refused?** Today one that has lost its colon, or run into the header above with no tab, isn't seen as that header. So a `*CIH:` below it can still pass for another speaker.
+- **What may a lab's own code or a part of speech hold?** Today it's anything, so `ice@z:toy+cream` and `ice@s$n+cream` are read as "ice".
 
 ## Rules that must always hold
 1. Every child utterance is either counted or excluded with a reason.
@@ -29,7 +31,7 @@
 - A bare `@s` is the first language in `@Languages` that the line isn't in, or the lexicon's other one if the header has none.
 - A word's own tag overrides the lists, so a tagged shared word can make a switch. A precode never makes one.
 - An utterance's language is that of its words that belong to just one. Its precode decides only if it has no such word.
-- An utterance with a shared word is undetermined if its other words are from a language that the line isn't in, as in `[- spa] pie big@s`. With no precode, a line is in the first language of `@Languages`, unless an untagged word shows otherwise.
+- An utterance with a shared word is undetermined if its other words are from a language that the line isn't in, as in `[- spa] pie big@s`. With no precode, a line is in the first language of `@Languages`, unless an untagged word that isn't a letter shows otherwise.
 - A switch is found across shared words, excluded utterances and other speakers' turns.
 - A shared word adds to the vocabulary of its utterance's language. In a mixed or undetermined utterance it's listed as unsettled, and can add only to the combined vocabulary.
 - A shared word that isn't in the table is one concept. If the table gives it different rows, or a row in only one language, it has two meanings, as "pie" does. Unsettled, it then adds a concept only if neither meaning may have been counted already. Such words are taken in alphabetical order.

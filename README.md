@@ -61,7 +61,7 @@ They're in CHAT, the format of CHILDES, with one utterance on each `*CHI:` line.
 | `gonna [: going to]` | Counts as the replacement |
 | `ice+cream`, `ice_cream`, `ice-cream` | Is one word, which matches "ice cream" in a list |
 | `pie@s:spa`, `pie@s`, `pie@s:eng&spa` | Puts the word in that language, in the one that the line isn't in, or in either |
-| `y@l`, `ys@ls`, `abc@k` | Is a letter or letters. With no language tag, it adds to length and is `unlisted`, whatever the lists have |
+| `y@l`, `ys@ls`, `abc@k` | Is a letter or letters. With no language tag or replacement, it adds to length and is `unlisted`, whatever the lists have |
 | `[- spa]` | Gives the line's language, in place of the first in `@Languages` |
 
 Besides the language tags, the known suffixes after an `@` are a, b, c, d, e, f, fp, fs, g, i, k, l, ls, n, nv, o, p, q, sas, si, sl, t, u, wp, x, and `z:` with a lab's own code.
@@ -88,7 +88,7 @@ These hold for every report that `score` returns, and every lexicon that `Lexico
 | A passage is made from the child's line and its continuations alone. | Taking out its links to a recording, and evening its spaces, are only tested. |
 | An utterance is counted exactly when it has a word that counts and isn't an imitation, unclear or broken off. Otherwise it has the first reason that applies. A counted one lists each piece as a word or as set aside. | This is given how the passage's markup was read, which is only tested. |
 | A lexicon puts a word in just the languages whose list or column has it, and gives it the meaning of its row. | Which written forms are the same word is only tested. |
-| A word's language follows its tag, or else the lists, unless it's a letter or its line is in a third language. An untagged word that's in both lists is never put in just one. An utterance's language follows its words, or else its precode. But it's undetermined where that would credit a shared word to a language that the line is said not to be in. | Reading the tags, a letter's suffix and the precode, and finding the line's `@Languages`, are only tested. |
+| A word's language follows its tag, or else the lists, unless it's a letter or its line is in a third language. An untagged word that's in both lists is never put in just one, and an untagged letter is in neither, so it's in no switch or concept. An utterance's language follows its words, or else its precode. But it's undetermined where that would credit a shared word to a language that the line is said not to be in. | Reading the tags, a letter's suffix and the precode, and finding the line's `@Languages`, are only tested. |
 | Each length, overall and by language, lists just its counted utterances, with their total and their mean. The four groups add up to the whole. | |
 | The switches are just the neighboring words of different languages, once those of either or neither are taken out, and each is rightly listed as within or between utterances. So adding a word of either language, or of neither, to those that are searched changes none. | A word is of either language only if both lists or its tag say so. |
 | Each vocabulary has the concepts that its counted words name, once each, and no others. Each concept lists just those words, in order. The combined vocabulary has all of either language's concepts, so it's never the smaller. | The order of the concepts is only tested. |
@@ -98,9 +98,9 @@ These hold for every report that `score` returns, and every lexicon that `Lexico
 ## What's only tested
 - **Which inputs are accepted.** The proofs above would let a good transcript or table be refused.
 - **That reading a line's markup ends.** The proofs are about the calls that return.
-- **What an error holds.** It may quote a code from the child's line, or a language code from `@Languages`. On generated transcripts, no report or error changes with a link, another speaker's line, a comment tier or another header, apart from which codes `@Participants` lists.
+- **What an error holds.** It may quote a code or a suffix from the child's line, or a language code from `@Languages`. On generated transcripts, no report or error changes with a link, another speaker's line, a comment tier or another header, apart from which codes `@Participants` lists.
 - **The Rust caller,** with threads that share a lexicon, and a corpus of 100,000 utterances.
 
-tests/model.tests compares each part of a report with a plain model, on generated lexicons, headers, precodes, tags and replacements. tests/layout.tests varies the tiers, their wrapping and their line endings, and damages their labels. tests/damaged.tests adds invisible characters to lines, and moves their spaces. src/markup.tests has an example of each mark.
+tests/model.tests compares each part of a report with a plain model, on generated lexicons, headers, precodes, tags, letters and replacements. tests/layout.tests varies the tiers, their wrapping and their line endings, and damages their labels. tests/damaged.tests adds invisible characters, suffixes and precodes to lines, and moves their spaces. tests/slips.tests has examples of a transcriber's slips, and generates speakers and postcodes. src/markup.tests has an example of each mark.
 
 Three things are checked at run time, and only a bug could fail them: that a speaker's line has its colon, that a total of words fits, and that a spelling which was grouped has its group. Rust would get the panic as an error.
