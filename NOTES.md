@@ -1,9 +1,7 @@
 # Notes
 
 ## Open questions
-- **Should an imitation code of several words be found inside a longer postcode?** Today only single parts are compared. So if a lab's codes have "self imit" but not "imit", `[+ self imit bch]` does nothing, and its utterance counts.
-- **Should a damaged `@Participants` header be refused?** Today one that has lost its colon, or run into the header above with no tab, isn't seen as that header. So a `*CIH:` below it can still pass for another speaker.
-- **What may a lab's own code or a part of speech hold?** Today it's anything, so `ice@z:toy+cream` and `ice@s$n+cream` are read as "ice".
+- **Should a postcode that's listed whole as one kind of code be refused for a part of the other kind?** Today each list is checked by itself. So `[+ self imit]` is still refused for its "imit" when "self imit" is a code to leave out, unless the lab lists it as an imitation code too.
 
 ## Rules that must always hold
 1. Every child utterance is either counted or excluded with a reason.
@@ -15,12 +13,16 @@
 7. Participant details in headers, links to recordings and other speakers' lines never appear in a report or an error.
 8. In a transcript that lists its participants, a line from an unlisted speaker is never silently passed over.
 9. A letter with no language tag or replacement never makes a switch or adds a concept.
+10. An utterance that's outside the sections, past the size or left out adds nothing to any measure, and is listed with its reason.
+11. With a size, just the first that many utterances that could count do, and a sample with fewer always says so.
+12. With no section, code to leave out or size chosen, the rules for those choices change no score and refuse no transcript.
+13. No report or error quotes a section's name.
 
 ## Other rules
-- If several reasons exclude an utterance, the first of these is given: imitation, unclear, false start, no words.
+- If several reasons exclude an utterance, the first of these is given: outside the sections, past the size, left out by a code, imitation, unclear, false start, no words.
 - An utterance with no words but false starts is excluded as a false start. One that trails off (`+...`) or that someone else interrupts (`+/.`) is counted.
 - A best guess (`[?]`) counts, and a word with `[x 3]` counts once.
-- A postcode that isn't an imitation code is refused if it has one among its parts, split at spaces and commas, even in an utterance that would be excluded. Otherwise it does nothing.
+- A postcode that isn't an imitation code is refused if it has one among its parts, split at spaces and commas, even in an utterance that would be excluded. The same goes for the codes to leave out. Any other postcode does nothing.
 - An unknown suffix is refused even in a replacement, in what's set aside or in an excluded utterance, but not in a `[% comment]`. The empty suffix of `pie@` is unknown.
 - A replacement takes the language tag of what it replaces, unless it has its own. If a group's tags differ, only a word that keeps its spelling keeps its tag. A replacement doesn't replace what's set aside, so `<xxx dog> [: big dog]` is unclear.
 - A pause, an ellipsis, `, ; ? !` and a mark such as `&=` end a word even with no space. A single period doesn't.
@@ -32,7 +34,7 @@
 - A word's own tag overrides the lists, so a tagged shared word can make a switch. A precode never makes one.
 - An utterance's language is that of its words that belong to just one. Its precode decides only if it has no such word.
 - An utterance with a shared word is undetermined if its other words are from a language that the line isn't in, as in `[- spa] pie big@s`. With no precode, a line is in the first language of `@Languages`, unless an untagged word that isn't a letter shows otherwise.
-- A switch is found across shared words, excluded utterances and other speakers' turns.
+- A switch is found across shared words, excluded utterances and other speakers' turns. With sections chosen, both of its utterances have to be in the same opening of one.
 - A shared word adds to the vocabulary of its utterance's language. In a mixed or undetermined utterance it's listed as unsettled, and can add only to the combined vocabulary.
 - A shared word that isn't in the table is one concept. If the table gives it different rows, or a row in only one language, it has two meanings, as "pie" does. Unsettled, it then adds a concept only if neither meaning may have been counted already. Such words are taken in alphabetical order.
 - A transcript with no line of the child's is refused, since the speaker code is probably wrong.
@@ -40,3 +42,10 @@
 - A speaker code with an invisible character, or with punctuation other than `_ - + ' .`, is refused, since it may be the child's mistyped.
 - An indented line is refused if it begins with half a label, such as `CHI:` and a tab, `@s` or a lone `%`.
 - Two lines that have run together are refused if the first is a speaker's, or the second's label has CHAT's tab after it. Speech may mention a label only in square brackets. A header or a dependent tier may quote another speaker's label, but is refused, by its first line, if it holds the child's.
+- A slip that's refused in an excluded utterance is refused outside the sample too, and one that's refused only in counted speech isn't. Headers outside the sample still hold.
+- `@Bg`, `@Eg`, `@G` and `@End` are read in any case, and invisible characters in them or in a section's name are ignored. A header with another word after `@End`, such as `@End of tape`, ends nothing.
+- A section header's colon has to come before its name, so `@Bg story: one` is refused as having none while any section is chosen.
+- A `@G` and a `@Bg` of one name are separate openings, and `@Eg` closes only the `@Bg`.
+- A fault in the section headers is given before any in the child's markup. Of several `@Bg` that are left open, the first is given.
+- Of several chosen names that never open, the first is given, by its place from 1. A blank name never opens, and a name may be chosen twice. A transcript with no line of the child's is refused for that instead.
+- The small caller takes its options before, between or after the files. A second `--size` gets the usage message.

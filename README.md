@@ -77,6 +77,9 @@ Pauses, overlaps, comments and error codes are passed over. An unknown code or s
 - A precode doesn't settle the shared words of a mixed line. `[- spa] pie big@s` is undetermined, and its "pie" is in neither language's vocabulary unless you tag it.
 - A shared word whose row has it in only one column has two meanings. If "taxi" has just one, put it in both columns.
 - One text is one sample, however many sessions it holds. They share a vocabulary, and a switch is found from the end of one to the start of the next.
+- A code of several words isn't found inside a longer postcode. If your codes have "self imit" but not "imit", `[+ self imit bch]` does nothing, and its utterance counts.
+- A `@Participants` header that has lost its colon, or run into the header above with no tab, isn't seen as that header. So a `*CIH:` below it can pass for another speaker.
+- A lab's own code or a part of speech may hold anything, so `ice@z:toy+cream` and `ice@s$n+cream` are read as "ice".
 
 ## What's proved
 These hold for every report that `score` returns, and every lexicon that `Lexicon::new` returns.
