@@ -8,15 +8,21 @@ import ./src/markup
 import ./src/switching { Switches }
 import ./src/tagging { Tagger }
 import ./src/transcript { BadTranscript }
-import ./src/utterance { Utterance, Word }
+import ./src/utterance { Codes, Utterance, Word }
 import ./src/vocabulary { Vocabulary }
 
-// The tags that differ from one lab to another.
+// The tags that differ from one lab to another, and the lab's choice of what to score.
 pub data Conventions {
   // The child's speaker code.
   child: Text = "CHI",
   // The postcodes that mark an imitation, such as the "imit" of [+ imit].
   imitation_codes: List<Text> = ["imit", "imi", "i"],
+  // Other postcodes that exclude an utterance, such as the "bch" of [+ bch].
+  leave_out_codes: List<Text> = [],
+}
+
+fn Conventions.codes(self) -> Codes {
+  Codes { imitation: @imitation_codes, leave_out: @leave_out_codes }
 }
 
 // The measures of one sample. A count is the size of the list of what was counted.
@@ -62,7 +68,7 @@ export fn score(text: Str, lexicon: Lexicon, conventions: Conventions) -> Report
   // Each verdict follows from the markup of its own passage.
   claim if succeeds {
     every index, said in result.utterances {
-      utterance.is_fair(said.verdict, markup.parse(said.passage), conventions.imitation_codes)
+      utterance.is_fair(said.verdict, markup.parse(said.passage), conventions.codes())
         and utterance.has_languages(said.verdict, markup.parse(said.passage), Tagger {
           lexicon,
           declared: transcript.parse(text, conventions.child)[index].languages,
@@ -136,7 +142,7 @@ export fn score(text: Str, lexicon: Lexicon, conventions: Conventions) -> Report
   var utterances = List<Utterance>()
   for index, turn in turns {
     tagger = Tagger { lexicon, declared: turn.languages }
-    judged = utterance.judge(turn, index, tagger, conventions.imitation_codes) catch problem {
+    judged = utterance.judge(turn, index, tagger, conventions.codes()) catch problem {
       fail :bad_markup(turn.line, problem)
     }
 

@@ -31,6 +31,8 @@ pub type BadMarkup =
   // This imitation code is only a part of a postcode, as in [+ imit bch].
   | partial_imitation(Text)
   | different_precodes
+  // This code to leave out is only a part of a postcode, as in [+ bch rote].
+  | partial_leave_out(Text)
 
 pub BadMarkup is Shown {
   fn text(self) -> Text {
@@ -43,6 +45,7 @@ pub BadMarkup is Shown {
       :no_main_language => "a bare @s needs a precode or a @Languages header"
       :partial_imitation(code) => "the imitation code [+ {code}] needs brackets of its own"
       :different_precodes => "two precodes name different languages"
+      :partial_leave_out(code) => "the code to leave out [+ {code}] needs brackets of its own"
     }
   }
 }

@@ -20,6 +20,8 @@ pub type Verdict = counted(Speech) | excluded(Exclusion)
 
 // Why an utterance isn't counted. If several reasons apply, the first of these is given.
 pub type Exclusion =
+  // It has a postcode that the lab chose to leave out.
+  | left_out
   | imitation
   // Outside any false start, it has xxx, yyy or www, so its length isn't known.
   | unclear
@@ -53,6 +55,9 @@ pub data Word {
 // A piece of a counted utterance that isn't one of its words.
 pub data SetAside { written: Text, reason: Aside }
 
+// The postcodes that exclude an utterance.
+pub data Codes { imitation: [Text], leave_out: [Text] }
+
 // Returns the words that count, which is none of an excluded utterance's.
 pub fn Utterance.words(self) -> [Word] {
   claim if @verdict is :counted(found) { result == found.words } else { result.size == 0 }
@@ -64,12 +69,10 @@ pub fn Utterance.words(self) -> [Word] {
 }
 
 // `index` is the utterance's place among the child's.
-pub fn judge(turn: Turn, index: Size, tagger: Tagger, imitation_codes: [Text]) -> Utterance {
+pub fn judge(turn: Turn, index: Size, tagger: Tagger, codes: Codes) -> Utterance {
   claim if succeeds { result.line == turn.line and result.passage == turn.text }
   claim if succeeds { is_traceable(result, index) }
-  claim if succeeds {
-    is_fair(result.verdict, markup.parse(turn.text), imitation_codes)
-  }
+  claim if succeeds { is_fair(result.verdict, markup.parse(turn.text), codes) }
 
   claim if succeeds {
     has_languages(result.verdict, markup.parse(turn.text), tagger)
@@ -79,7 +82,7 @@ pub fn judge(turn: Turn, index: Size, tagger: Tagger, imitation_codes: [Text]) -
     heeds_transcriber(result.verdict, markup.parse(turn.text), tagger)
   }
 
-  verdict = verdict_of(markup.parse(turn.text), index, tagger, imitation_codes)
+  verdict = verdict_of(markup.parse(turn.text), index, tagger, codes)
   Utterance { line: turn.line, passage: turn.text, verdict }
 }
 
@@ -101,15 +104,15 @@ pub spec fn leads_back(word: Word, utterances: [Utterance]) -> Bool {
 
 // An exclusion gives the first reason that applies. Any other utterance counts, and each of its
 // tokens is a word or is listed as set aside.
-pub spec fn is_fair(verdict: Verdict, marked: Markup, imitation_codes: [Text]) -> Bool {
-  is_imitated = any code in marked.postcodes {
-    any known in imitation_codes { unicode.name_key(known) == unicode.name_key(code) }
-  }
-
+pub spec fn is_fair(verdict: Verdict, marked: Markup, codes: Codes) -> Bool {
+  is_left_out = has_postcode(marked, codes.leave_out)
+  is_imitated = has_postcode(marked, codes.imitation)
   is_clear = every token in marked.tokens { token.aside != :unclear }
   has_false_start = any token in marked.tokens { token.aside == :false_start }
   kept = marked.tokens.filter(token => token.aside is none)
   match verdict {
+    :excluded(:left_out) => is_left_out
+    _ if is_left_out => false
     :excluded(:imitation) => is_imitated
     _ if is_imitated => false
     :excluded(:unclear) => not is_clear
@@ -119,6 +122,12 @@ pub spec fn is_fair(verdict: Verdict, marked: Markup, imitation_codes: [Text]) -
     :excluded(:no_words) => kept.size == 0 and not has_false_start
     :counted(found) =>
       kept.size > 0 and lists_each_token(found.words, found.set_aside, marked.tokens)
+  }
+}
+
+spec fn has_postcode(marked: Markup, codes: [Text]) -> Bool {
+  any code in marked.postcodes {
+    any known in codes { unicode.name_key(known) == unicode.name_key(code) }
   }
 }
 
@@ -183,31 +192,43 @@ spec fn has_word_in(found: Speech, language: Language) -> Bool {
   any word in found.words { word.membership == :only(language) }
 }
 
-fn verdict_of(marked: Markup, index: Size, tagger: Tagger, imitation_codes: [Text]) -> Verdict {
-  claim if succeeds { is_fair(result, marked, imitation_codes) }
+fn verdict_of(marked: Markup, index: Size, tagger: Tagger, codes: Codes) -> Verdict {
+  claim if succeeds { is_fair(result, marked, codes) }
   claim if succeeds { has_languages(result, marked, tagger) }
   claim if succeeds { heeds_transcriber(result, marked, tagger) }
 
-  for postcode in marked.postcodes { check_postcode(postcode, imitation_codes) }
-  match exclusion(marked, imitation_codes) {
+  for postcode in marked.postcodes {
+    if part_among(postcode, codes.imitation) is some(part) {
+      fail BadMarkup.partial_imitation(part)
+    }
+
+    if part_among(postcode, codes.leave_out) is some(part) {
+      fail BadMarkup.partial_leave_out(part)
+    }
+  }
+
+  match exclusion(marked, codes) {
     some(reason) => :excluded(reason)
     none => :counted(speech(marked, index, tagger))
   }
 }
 
+// Returns a part of the postcode that's one of these codes, unless the whole of it is one.
 // "[+ imit bch]" may be two codes or one of the lab's own, and a wrong guess changes the score.
-fn check_postcode(postcode: Str, imitation_codes: [Text]) {
+fn part_among(postcode: Str, codes: [Text]) -> Text? {
+  if codes.is_empty() { return none }
   parts = unicode.split_where(postcode, c => c.is_space() or is_comma(c))
-  if parts.size == 1 or is_among(postcode, imitation_codes) { return }
+  if parts.size == 1 or is_among(postcode, codes) { return none }
   for part in parts {
-    if not part.is_empty() and is_among(part, imitation_codes) {
-      fail BadMarkup.partial_imitation(part)
-    }
+    if not part.is_empty() and is_among(part, codes) { return part }
   }
+
+  none
 }
 
-fn exclusion(marked: Markup, imitation_codes: [Text]) -> Exclusion? {
-  if marked.postcodes.any(code => is_among(code, imitation_codes)) { return :imitation }
+fn exclusion(marked: Markup, codes: Codes) -> Exclusion? {
+  if marked.postcodes.any(code => is_among(code, codes.leave_out)) { return :left_out }
+  if marked.postcodes.any(code => is_among(code, codes.imitation)) { return :imitation }
   if marked.tokens.any(token => token.aside == :unclear) { return :unclear }
   if marked.is_abandoned { return :false_start }
   if marked.tokens.any(token => token.aside is none) { return none }
