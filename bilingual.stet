@@ -8,7 +8,7 @@ import ./src/markup
 import ./src/switching { Switches }
 import ./src/tagging { Tagger }
 import ./src/transcript { BadTranscript }
-import ./src/utterance { Codes, Utterance, Word }
+import ./src/utterance { Codes, Place, Utterance, Word }
 import ./src/vocabulary { Vocabulary }
 
 // The tags that differ from one lab to another, and the lab's choice of what to score.
@@ -19,7 +19,14 @@ pub data Conventions {
   imitation_codes: List<Text> = ["imit", "imi", "i"],
   // Other postcodes that exclude an utterance, such as the "bch" of [+ bch].
   leave_out_codes: List<Text> = [],
+  // How many utterances count. Those after them are past the size.
+  size: SampleSize? = none,
 }
+
+pub type SampleSize = Size where it >= 1, "a sample's size has to be one or more"
+
+// Whether as many utterances counted as the lab asked for.
+pub type Fullness = no_size | full | short_by(Size)
 
 fn Conventions.codes(self) -> Codes {
   Codes { imitation: @imitation_codes, leave_out: @leave_out_codes }
@@ -29,6 +36,7 @@ fn Conventions.codes(self) -> Codes {
 pub data Report {
   // All of the child's utterances, in order, whether they're counted or excluded.
   utterances: List<Utterance>,
+  fullness: Fullness,
   lengths: Lengths,
   switches: Switches,
   vocabulary: Vocabulary,
@@ -65,10 +73,15 @@ export fn score(text: Str, lexicon: Lexicon, conventions: Conventions) -> Report
     every index, said in result.utterances { utterance.is_traceable(said, index) }
   }
 
-  // Each verdict follows from the markup of its own passage.
+  // Each verdict follows from the markup of its own passage, and its place in the sample.
   claim if succeeds {
     every index, said in result.utterances {
-      utterance.is_fair(said.verdict, markup.parse(said.passage), conventions.codes())
+      utterance.is_fair(
+        said.verdict,
+        markup.parse(said.passage),
+        place_after(result.utterances[..index], conventions.size),
+        conventions.codes(),
+      )
         and utterance.has_languages(said.verdict, markup.parse(said.passage), Tagger {
           lexicon,
           declared: transcript.parse(text, conventions.child)[index].languages,
@@ -139,17 +152,20 @@ export fn score(text: Str, lexicon: Lexicon, conventions: Conventions) -> Report
   }
 
   turns = transcript.parse(text, conventions.child)
-  var utterances = List<Utterance>()
+  var utterances = List<Utterance>(), counted: Size = 0
   for index, turn in turns {
     tagger = Tagger { lexicon, declared: turn.languages }
-    judged = utterance.judge(turn, index, tagger, conventions.codes()) catch problem {
+    place: Place = if fullness(conventions.size, counted) == :full { :past_size } else { :inside }
+    judged = utterance.judge(turn, index, place, tagger, conventions.codes()) catch problem {
       fail :bad_markup(turn.line, problem)
     }
 
+    if judged.verdict is :counted(_) { counted += 1 }
     utterances.push(judged)
   }
 
   report = Report {
+    fullness: fullness(conventions.size, counted),
     lengths: length.measure(utterances),
     switches: switching.measure(counted_words(utterances)),
     vocabulary: vocabulary.measure(utterances, lexicon),
@@ -159,6 +175,16 @@ export fn score(text: Str, lexicon: Lexicon, conventions: Conventions) -> Report
   proof vocabulary.exact_words_lead_back(report.vocabulary, report.utterances, lexicon)
   proof switching.switches_lead_back(report.switches, report.utterances)
   report
+}
+
+fn fullness(size: SampleSize?, counted: Size) -> Fullness {
+  wanted = size else return :no_size
+  if counted < wanted { :short_by(wanted - counted) } else { :full }
+}
+
+spec fn place_after(earlier: [Utterance], size: SampleSize?) -> Place {
+  wanted = size else return :inside
+  if earlier.count(said => said.verdict is :counted(_)) < wanted { :inside } else { :past_size }
 }
 
 fn counted_words(utterances: [Utterance]) -> List<Word> {

@@ -20,6 +20,8 @@ pub type Verdict = counted(Speech) | excluded(Exclusion)
 
 // Why an utterance isn't counted. If several reasons apply, the first of these is given.
 pub type Exclusion =
+  // As many utterances as the lab asked for have counted before it.
+  | past_size
   // It has a postcode that the lab chose to leave out.
   | left_out
   | imitation
@@ -55,6 +57,9 @@ pub data Word {
 // A piece of a counted utterance that isn't one of its words.
 pub data SetAside { written: Text, reason: Aside }
 
+// Where an utterance stands in the lab's chosen sample, whatever it holds.
+pub type Place = inside | past_size
+
 // The postcodes that exclude an utterance.
 pub data Codes { imitation: [Text], leave_out: [Text] }
 
@@ -68,11 +73,13 @@ pub fn Utterance.words(self) -> [Word] {
   }
 }
 
-// `index` is the utterance's place among the child's.
-pub fn judge(turn: Turn, index: Size, tagger: Tagger, codes: Codes) -> Utterance {
+// `index` is the utterance's position among the child's.
+pub fn judge(turn: Turn, index: Size, place: Place, tagger: Tagger, codes: Codes) -> Utterance {
   claim if succeeds { result.line == turn.line and result.passage == turn.text }
   claim if succeeds { is_traceable(result, index) }
-  claim if succeeds { is_fair(result.verdict, markup.parse(turn.text), codes) }
+  claim if succeeds {
+    is_fair(result.verdict, markup.parse(turn.text), place, codes)
+  }
 
   claim if succeeds {
     has_languages(result.verdict, markup.parse(turn.text), tagger)
@@ -82,7 +89,7 @@ pub fn judge(turn: Turn, index: Size, tagger: Tagger, codes: Codes) -> Utterance
     heeds_transcriber(result.verdict, markup.parse(turn.text), tagger)
   }
 
-  verdict = verdict_of(markup.parse(turn.text), index, tagger, codes)
+  verdict = verdict_of(markup.parse(turn.text), index, place, tagger, codes)
   Utterance { line: turn.line, passage: turn.text, verdict }
 }
 
@@ -104,13 +111,15 @@ pub spec fn leads_back(word: Word, utterances: [Utterance]) -> Bool {
 
 // An exclusion gives the first reason that applies. Any other utterance counts, and each of its
 // tokens is a word or is listed as set aside.
-pub spec fn is_fair(verdict: Verdict, marked: Markup, codes: Codes) -> Bool {
+pub spec fn is_fair(verdict: Verdict, marked: Markup, place: Place, codes: Codes) -> Bool {
   is_left_out = has_postcode(marked, codes.leave_out)
   is_imitated = has_postcode(marked, codes.imitation)
   is_clear = every token in marked.tokens { token.aside != :unclear }
   has_false_start = any token in marked.tokens { token.aside == :false_start }
   kept = marked.tokens.filter(token => token.aside is none)
   match verdict {
+    :excluded(:past_size) => place == :past_size
+    _ if place != :inside => false
     :excluded(:left_out) => is_left_out
     _ if is_left_out => false
     :excluded(:imitation) => is_imitated
@@ -192,8 +201,8 @@ spec fn has_word_in(found: Speech, language: Language) -> Bool {
   any word in found.words { word.membership == :only(language) }
 }
 
-fn verdict_of(marked: Markup, index: Size, tagger: Tagger, codes: Codes) -> Verdict {
-  claim if succeeds { is_fair(result, marked, codes) }
+fn verdict_of(marked: Markup, index: Size, place: Place, tagger: Tagger, codes: Codes) -> Verdict {
+  claim if succeeds { is_fair(result, marked, place, codes) }
   claim if succeeds { has_languages(result, marked, tagger) }
   claim if succeeds { heeds_transcriber(result, marked, tagger) }
 
@@ -207,7 +216,7 @@ fn verdict_of(marked: Markup, index: Size, tagger: Tagger, codes: Codes) -> Verd
     }
   }
 
-  match exclusion(marked, codes) {
+  match exclusion(marked, place, codes) {
     some(reason) => :excluded(reason)
     none => :counted(speech(marked, index, tagger))
   }
@@ -226,7 +235,8 @@ fn part_among(postcode: Str, codes: [Text]) -> Text? {
   none
 }
 
-fn exclusion(marked: Markup, codes: Codes) -> Exclusion? {
+fn exclusion(marked: Markup, place: Place, codes: Codes) -> Exclusion? {
+  if place == :past_size { return :past_size }
   if marked.postcodes.any(code => is_among(code, codes.leave_out)) { return :left_out }
   if marked.postcodes.any(code => is_among(code, codes.imitation)) { return :imitation }
   if marked.tokens.any(token => token.aside == :unclear) { return :unclear }

@@ -53,3 +53,47 @@ test "each list of codes is checked against a postcode's parts by itself" {
   expect report_of(lines, part) fails :bad_markup(2, :partial_leave_out("self"))
   expect verdicts(report_of(lines, both)) == "2:left_out"
 }
+
+const frog_story = """
+  *CHI: no .
+  @Bg: Frog  Story
+  *CHI: el perro .
+  *CHI: no . [+ bch]
+  *CHI: xxx .
+  *CHI: quiero leche .
+  *CHI: I want the dog .
+  *CHI: gato . [+ imit]
+  @Eg: frog story
+  *CHI: the cat .
+  """
+
+test "with no choice, all of a transcript is scored" {
+  report = report_of([frog_story])
+  expect verdicts(report) == "2 4 5 6:unclear 7 8 9:imitation 11"
+  expect report.lengths.overall.words == 12 and report.fullness == :no_size
+}
+
+test "each utterance after a full sample is past the size, whatever it holds" {
+  report = report_of([frog_story], Conventions { size: 2, leave_out_codes: each([], ["bch"]) })
+  expect verdicts(report)
+    == "2 4 5:past_size 6:past_size 7:past_size 8:past_size 9:past_size 11:past_size"
+  expect report.fullness == :full
+}
+
+test "a sample with no utterance that counts is scored, and says that it's short" {
+  report = report_of(["*CHI: dog . [+ bch]"], Conventions { ..without_bch, size: 3 })
+  expect report.lengths.overall.mean is none and report.vocabulary.combined.is_empty()
+  expect report.fullness == :short_by(3)
+}
+
+test "a slip that's refused only in counted speech isn't refused past the size" {
+  lines = ["*CHI: dog .", "*CHI: [- fra] no ."]
+  report = report_of(lines, Conventions { size: 1 })
+  expect verdicts(report) == "2 3:past_size" and report.fullness == :full
+  expect report_of(lines, Conventions { size: 2 }) fails :bad_markup(3, :unknown_language("fra"))
+}
+
+test "a slip that's refused in an excluded utterance is refused past the size" {
+  lines = ["*CHI: dog .", "*CHI: {each("<dog .", "dog . [+ imit rote]", "dog . [+ bch rote]")}"]
+  expect report_of(lines, Conventions { ..without_bch, size: each(1, 2) }) fails :bad_markup(3, _)
+}

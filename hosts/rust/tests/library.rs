@@ -84,6 +84,17 @@ fn an_unlisted_speaker_is_refused_without_being_named() {
 }
 
 #[test]
+fn a_size_of_zero_is_refused() {
+    let conventions = Conventions {
+        size: Some(0),
+        ..Conventions::with_defaults()
+    };
+    let error = score("*CHI: dog .", &lexicon(), &conventions).unwrap_err();
+    let message = "conventions.size: a sample's size has to be one or more";
+    assert!(error.to_string().ends_with(message), "{error}");
+}
+
+#[test]
 fn threads_share_one_lexicon() {
     let lexicon = &lexicon();
     std::thread::scope(|scope| {
