@@ -56,7 +56,7 @@ export fn score(text: Str, lexicon: Lexicon, conventions: Conventions) -> Report
 
   claim if succeeds {
     result.utterances.map(said => said.line)
-      == transcript.parse(text, conventions.child).map(turn => turn.line)
+      == transcript.parse(text, conventions.child).turns.map(turn => turn.line)
   }
 
   // No line is passed over for having a speaker who isn't among the participants.
@@ -84,7 +84,7 @@ export fn score(text: Str, lexicon: Lexicon, conventions: Conventions) -> Report
       )
         and utterance.has_languages(said.verdict, markup.parse(said.passage), Tagger {
           lexicon,
-          declared: transcript.parse(text, conventions.child)[index].languages,
+          declared: transcript.parse(text, conventions.child).turns[index].languages,
         })
     }
   }
@@ -94,7 +94,7 @@ export fn score(text: Str, lexicon: Lexicon, conventions: Conventions) -> Report
     every index, said in result.utterances {
       utterance.heeds_transcriber(said.verdict, markup.parse(said.passage), Tagger {
         lexicon,
-        declared: transcript.parse(text, conventions.child)[index].languages,
+        declared: transcript.parse(text, conventions.child).turns[index].languages,
       })
     }
   }
@@ -151,7 +151,7 @@ export fn score(text: Str, lexicon: Lexicon, conventions: Conventions) -> Report
     }
   }
 
-  turns = transcript.parse(text, conventions.child)
+  turns = transcript.parse(text, conventions.child).turns
   var utterances = List<Utterance>(), counted: Size = 0
   for index, turn in turns {
     tagger = Tagger { lexicon, declared: turn.languages }

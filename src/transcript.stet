@@ -1,9 +1,11 @@
-// Finds the child's lines in a CHAT transcript. The rest of the file goes no further than here.
+// Finds the child's lines and the section headers in a CHAT transcript. The rest of the file goes
+// no further than here.
 
 part transcript_labels, transcript_rules
 
 import unicode
 import ./markup { BadMarkup }
+import ./sections
 import ./spacing { is_comma }
 import ./spelling { is_invisible, visible }
 
@@ -20,6 +22,14 @@ pub type BadTranscript =
   // The nearest @Participants header above the line lacks its code. That may be a name, so it isn't
   // given here.
   | unlisted_speaker(line: Size)
+  // A chosen section's @Bg is still open at @End or at the end of the text.
+  | unclosed_section(line: Size)
+  // A chosen section's @Bg comes while its last one is still open.
+  | section_already_open(line: Size)
+  // A chosen section's @Eg has no @Bg open.
+  | section_not_open(line: Size)
+  // A section is chosen, and this @Bg, @Eg or @G has no colon before its name.
+  | section_without_colon(line: Size)
 
 pub BadTranscript is Shown {
   fn text(self) -> Text {
@@ -31,6 +41,10 @@ pub BadTranscript is Shown {
       :no_child_speech => "no line has the child's speaker code"
       :joined_lines(line) => "line {line} runs into the next, so it needs a line break"
       :unlisted_speaker(line) => "line {line} has a speaker who isn't listed in @Participants"
+      :unclosed_section(line) => "line {line} opens a section that no @Eg closes in its session"
+      :section_already_open(line) => "line {line} opens a section that's already open"
+      :section_not_open(line) => "line {line} closes a section that has no @Bg open"
+      :section_without_colon(line) => "line {line} needs a colon before its section's name"
     }
   }
 }
@@ -43,13 +57,17 @@ pub data Turn {
   languages: List<Text>,
 }
 
-pub fn parse(text: Str, child: Str) -> List<Turn> {
+pub data Transcript { turns: List<Turn>, section_headers: List<sections.Header> }
+
+pub fn parse(text: Str, child: Str) -> Transcript {
   spec lines = lines_of(text)
 
-  claim if succeeds { are_child_lines(result.map(turn => turn.line), lines, child) }
+  claim if succeeds {
+    are_child_lines(result.turns.map(turn => turn.line), lines, child)
+  }
 
   claim if succeeds {
-    every turn in result { is_passage(turn.text, turn.line, lines) }
+    every turn in result.turns { is_passage(turn.text, turn.line, lines) }
   }
 
   claim if succeeds { lists_each_speaker(lines) }
@@ -57,6 +75,7 @@ pub fn parse(text: Str, child: Str) -> List<Turn> {
   plain = text.trim_prefix("\u{feff}").replace("\r\n", "\n").replace("\r", "\n")
   all = tiers(plain.lines())
   var languages = List<Text>(), participants: Set<Text>? = none, turns = List<Turn>()
+  var section_headers = List<sections.Header>()
   for at, tier in all {
     invariant participants == participants_above(all, at) and are_listed(all, at)
     invariant are_child_lines(
@@ -85,6 +104,8 @@ pub fn parse(text: Str, child: Str) -> List<Turn> {
       turns.push(Turn { line: tier.line, text: speech, languages })
     } else if header("@Languages", tier.text) is some(codes) {
       languages = codes.replace(",", " ").words().map(code => code.lower_ascii())
+    } else if sections.mark_of(tier.text) is some(mark) {
+      section_headers.push(sections.Header { line: tier.line, mark })
     }
 
     if participants_in(tier.text) is some(listed) { participants = listed }
@@ -92,7 +113,7 @@ pub fn parse(text: Str, child: Str) -> List<Turn> {
 
   // An empty report would hide a mistyped speaker code.
   if turns.is_empty() { fail BadTranscript.no_child_speech }
-  turns
+  Transcript { turns, section_headers }
 }
 
 // Returns what follows the label, or none if the tier isn't this header.

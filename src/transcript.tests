@@ -1,5 +1,5 @@
 fn turns_of(text: Str) -> List<(Int, Text)> {
-  parse(text, "CHI").map(turn => (Int(turn.line), turn.text))
+  parse(text, "CHI").turns.map(turn => (Int(turn.line), turn.text))
 }
 
 test "only the child's lines are kept" {
@@ -56,7 +56,7 @@ test "a damaged speaker code isn't taken for another speaker's" {
 
 test "a speaker code may be in any script, and have CHAT's joiners" {
   code = each("NIÑO", "बच्चा", "PAR0", "A_B-C+D", "S.1", "O'B")
-  expect parse("*{code}: a\n*CHI: b", code) == [Turn { line: 1, text: "a", languages: [] }]
+  expect parse("*{code}: a\n*CHI: b", code).turns == [Turn { line: 1, text: "a", languages: [] }]
 }
 
 test "lines that have run together are refused" {
@@ -79,7 +79,7 @@ test "a speaker's line that has run into the next is refused, even with no tab" 
 test "an invisible character doesn't hide a label" {
   line = each("\t\u{200f}%com: Ana", "*CHI\u{7f}: b")
   expect turns_of("*CHI: a .\n{line}") fails :unknown_line(2)
-  expect parse("@Languages\u{200f}: ara\u{200f}, eng\n*CHI: a", "CHI")[0].languages
+  expect parse("@Languages\u{200f}: ara\u{200f}, eng\n*CHI: a", "CHI").turns[0].languages
     == ["ara", "eng"]
 }
 
@@ -107,17 +107,18 @@ test "a transcript without the child is refused" {
 }
 
 test "the header names the languages" {
-  expect parse("@Languages:\tSPA,eng , fra\n*CHI: a", "CHI")[0].languages == ["spa", "eng", "fra"]
-  expect parse("@languages : spa,\n\teng\n*CHI: a", "CHI")[0].languages == ["spa", "eng"]
+  expect parse("@Languages:\tSPA,eng , fra\n*CHI: a", "CHI").turns[0].languages
+    == ["spa", "eng", "fra"]
+  expect parse("@languages : spa,\n\teng\n*CHI: a", "CHI").turns[0].languages == ["spa", "eng"]
 }
 
 test "no other line names the languages" {
   label = each("@Language of CHI", "@Languages of MOT", "@L1 of CHI", "%Languages", "*Languages")
-  expect parse("@Languages: eng\n{label}: spa\n*CHI: a", "CHI")[0].languages == ["eng"]
+  expect parse("@Languages: eng\n{label}: spa\n*CHI: a", "CHI").turns[0].languages == ["eng"]
 }
 
 test "a @Languages header holds from its line until the next" {
-  turns = parse("*CHI: a\n@Languages: eng\n*CHI: b\n*CHI: c\n@Languages: spa\n*CHI: d", "CHI")
+  turns = parse("*CHI: a\n@Languages: eng\n*CHI: b\n*CHI: c\n@Languages: spa\n*CHI: d", "CHI").turns
   expect turns.map(turn => turn.languages.join(" ")) == ["", "eng", "eng", "spa"]
 }
 

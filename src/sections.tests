@@ -1,0 +1,60 @@
+test mark_of {
+  "@Bg:\tFrog \u{a0}Story "       => :begin("frog story")
+  "@EG : CANCIO\u{301}N"          => :end("canción")
+  "@g\u{200f}:\u{200f} page: one" => :next("page: one")
+  "@G"                            => :next("")
+  "@Bg:"                          => :begin("")
+  "@End"                          => :session_end
+  "@end\u{feff}@UTF8"             => :session_end
+  "@G Ana"                        => :no_colon
+  "@Eg\tAna"                      => :no_colon
+  "@G：Ana"                       => :no_colon
+  "@Bg page: one"                 => :no_colon
+  "@Game: story"                  => none
+  "@End of tape"                  => none
+  "@Comment: @G: story"           => none
+  "%G: story"                     => none
+}
+
+// Returns the lines of each opening's headers, with 99 for the end of the text.
+fn openings_of(headers: [Str], chosen: [Text]) -> List<(Int, Int)> {
+  parsed = transcript.parse(headers.join("\n") + "\n*CHI: dog .", "CHI")
+  found = openings(parsed.section_headers, chosen)
+  found.map(opening => (Int(opening.after), min(opening.before, 99))).sorted()
+}
+
+test "sections may nest, overlap and open again" {
+  headers = ["@Bg: a", "@Bg: b", "@Eg: b", "@Bg: b", "@Eg: a", "@Eg: b"]
+  expect openings_of(headers, ["a", " B ", "b"]) == [(1, 5), (2, 3), (4, 6)]
+}
+
+test "a @G lasts until the next, or @End, or the end of the text" {
+  expect openings_of(["@G: a", each("@G: b", "@G:", "@G", "@End")], ["a"]) == [(1, 2)]
+  expect openings_of(["@G: a", "@G: a"], ["a"]) == [(1, 2), (2, 99)]
+  expect openings_of(["@G: a", "@Bg: a", "@Eg: a"], ["a"]) == [(1, 99), (2, 3)]
+}
+
+test "a name may be wrapped" {
+  expect openings_of(["@G: frog\n\tstory"], ["frog story"]) == [(1, 99)]
+}
+
+test "a header with no name is never chosen" {
+  expect openings_of(["@G:", "@Eg", "@Bg:"], [each("", " ")]).is_empty()
+}
+
+test "a chosen name's headers have to pair up, and no other's do" {
+  expect openings_of(["@Bg: a", "@End", "@Eg: a"], ["a"]) fails :unclosed_section(1)
+  expect openings_of(
+    ["@Bg: a", "@Bg: b", "@Bg: c", "@Eg: a"],
+    ["a", "b", "c"],
+  ) fails :unclosed_section(2)
+  expect openings_of(["@Bg: a", "@Bg: a", "@Eg: a"], ["a"]) fails :section_already_open(2)
+  expect openings_of(["@G: a", "@Eg: a"], ["a"]) fails :section_not_open(2)
+  expect openings_of(["@Eg: b", "@Bg: b", "@Bg: b", "@End"], ["a"]).is_empty()
+}
+
+test "any name with no colon is refused, but only while a section is chosen" {
+  headers = ["@G: a", each("@Bg b", "@Eg b", "@G b")]
+  expect openings_of(headers, ["a"]) fails :section_without_colon(2)
+  expect openings_of(headers, []) == [(0, 99)]
+}
