@@ -2,9 +2,11 @@
 
 must only panic explicitly
 
+import ./src/extent { Extent }
 import ./src/length { Lengths }
 import ./src/lexicon { Lexicon }
 import ./src/markup
+import ./src/sections { Opening }
 import ./src/switching { Switches }
 import ./src/tagging { Tagger }
 import ./src/transcript { BadTranscript }
@@ -17,6 +19,8 @@ pub data Conventions {
   child: Text = "CHI",
   // The postcodes that mark an imitation, such as the "imit" of [+ imit].
   imitation_codes: List<Text> = ["imit", "imi", "i"],
+  // The sections to score, such as the "story" of "@Bg: story". With none, it's the whole text.
+  sections: List<Text> = [],
   // Other postcodes that exclude an utterance, such as the "bch" of [+ bch].
   leave_out_codes: List<Text> = [],
   // How many utterances count. Those after them are past the size.
@@ -79,7 +83,12 @@ export fn score(text: Str, lexicon: Lexicon, conventions: Conventions) -> Report
       utterance.is_fair(
         said.verdict,
         markup.parse(said.passage),
-        place_after(result.utterances[..index], conventions.size),
+        place_of(
+          said.line,
+          result.utterances[..index],
+          openings_in(text, conventions),
+          conventions.size,
+        ),
         conventions.codes(),
       )
         and utterance.has_languages(said.verdict, markup.parse(said.passage), Tagger {
@@ -151,17 +160,31 @@ export fn score(text: Str, lexicon: Lexicon, conventions: Conventions) -> Report
     }
   }
 
-  turns = transcript.parse(text, conventions.child).turns
+  parsed = transcript.parse(text, conventions.child)
+  openings = sections.openings(parsed.section_headers, conventions.sections)
+  chosen = Extent(openings)
   var utterances = List<Utterance>(), counted: Size = 0
-  for index, turn in turns {
+  for index, turn in parsed.turns {
     tagger = Tagger { lexicon, declared: turn.languages }
-    place: Place = if fullness(conventions.size, counted) == :full { :past_size } else { :inside }
+    place: Place = if not chosen.spans(turn.line, turn.line) {
+      :outside_sections
+    } else if fullness(conventions.size, counted) == :full {
+      :past_size
+    } else {
+      :inside
+    }
+
     judged = utterance.judge(turn, index, place, tagger, conventions.codes()) catch problem {
       fail :bad_markup(turn.line, problem)
     }
 
     if judged.verdict is :counted(_) { counted += 1 }
     utterances.push(judged)
+  }
+
+  // This comes last, since a line that's at fault is given first.
+  if sections.first_unopened(conventions.sections, openings) is some(index) {
+    fail :missing_section(index + 1)
   }
 
   report = Report {
@@ -182,7 +205,17 @@ fn fullness(size: SampleSize?, counted: Size) -> Fullness {
   if counted < wanted { :short_by(wanted - counted) } else { :full }
 }
 
-spec fn place_after(earlier: [Utterance], size: SampleSize?) -> Place {
+fn openings_in(text: Str, conventions: Conventions) -> List<Opening> {
+  sections.openings(transcript.parse(text, conventions.child).section_headers, conventions.sections)
+}
+
+spec fn place_of(
+  line: Size,
+  earlier: [Utterance],
+  openings: [Opening],
+  size: SampleSize?,
+) -> Place {
+  if not extent.one_spans(openings, line, line) { return :outside_sections }
   wanted = size else return :inside
   if earlier.count(said => said.verdict is :counted(_)) < wanted { :inside } else { :past_size }
 }

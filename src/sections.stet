@@ -55,6 +55,12 @@ pub fn openings(headers: [Header], chosen: [Text]) -> List<Opening> {
   paired_openings(headers, names) + running_openings(headers, names)
 }
 
+// Returns the index of the first chosen name that has no opening.
+pub fn first_unopened(chosen: [Text], found: [Opening]) -> Int? {
+  opened = Set.of(found.map(opening => opening.name))
+  chosen.find_where(name => not opened.has(key(name)))
+}
+
 // Returns those from a @Bg to its @Eg.
 fn paired_openings(headers: [Header], names: Set<Text>) -> List<Opening> {
   var found = List<Opening>(), open_since = Map<Text, Size>()

@@ -30,6 +30,9 @@ pub type BadTranscript =
   | section_not_open(line: Size)
   // A section is chosen, and this @Bg, @Eg or @G has no colon before its name.
   | section_without_colon(line: Size)
+  // The section at this place in the lab's list, counting from 1, never opens. Its name may hold a
+  // participant's, so it isn't given here.
+  | missing_section(place: Size)
 
 pub BadTranscript is Shown {
   fn text(self) -> Text {
@@ -45,6 +48,7 @@ pub BadTranscript is Shown {
       :section_already_open(line) => "line {line} opens a section that's already open"
       :section_not_open(line) => "line {line} closes a section that has no @Bg open"
       :section_without_colon(line) => "line {line} needs a colon before its section's name"
+      :missing_section(place) => "section {place} in the list of chosen sections never opens"
     }
   }
 }

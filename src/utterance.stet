@@ -20,6 +20,8 @@ pub type Verdict = counted(Speech) | excluded(Exclusion)
 
 // Why an utterance isn't counted. If several reasons apply, the first of these is given.
 pub type Exclusion =
+  // The lab chose sections, and it's in none of them.
+  | outside_sections
   // As many utterances as the lab asked for have counted before it.
   | past_size
   // It has a postcode that the lab chose to leave out.
@@ -58,7 +60,7 @@ pub data Word {
 pub data SetAside { written: Text, reason: Aside }
 
 // Where an utterance stands in the lab's chosen sample, whatever it holds.
-pub type Place = inside | past_size
+pub type Place = inside | outside_sections | past_size
 
 // The postcodes that exclude an utterance.
 pub data Codes { imitation: [Text], leave_out: [Text] }
@@ -118,6 +120,7 @@ pub spec fn is_fair(verdict: Verdict, marked: Markup, place: Place, codes: Codes
   has_false_start = any token in marked.tokens { token.aside == :false_start }
   kept = marked.tokens.filter(token => token.aside is none)
   match verdict {
+    :excluded(:outside_sections) => place == :outside_sections
     :excluded(:past_size) => place == :past_size
     _ if place != :inside => false
     :excluded(:left_out) => is_left_out
@@ -236,6 +239,7 @@ fn part_among(postcode: Str, codes: [Text]) -> Text? {
 }
 
 fn exclusion(marked: Markup, place: Place, codes: Codes) -> Exclusion? {
+  if place == :outside_sections { return :outside_sections }
   if place == :past_size { return :past_size }
   if marked.postcodes.any(code => is_among(code, codes.leave_out)) { return :left_out }
   if marked.postcodes.any(code => is_among(code, codes.imitation)) { return :imitation }

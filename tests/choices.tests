@@ -97,3 +97,87 @@ test "a slip that's refused in an excluded utterance is refused past the size" {
   lines = ["*CHI: dog .", "*CHI: {each("<dog .", "dog . [+ imit rote]", "dog . [+ bch rote]")}"]
   expect report_of(lines, Conventions { ..without_bch, size: each(1, 2) }) fails :bad_markup(3, _)
 }
+
+const frog_task = Conventions { ..without_bch, sections: ["frog story"] }
+
+// Returns how many concepts there are in English, in Spanish and combined.
+fn concepts(report: Report) -> [Int; 3] {
+  found = report.vocabulary
+  [found.first.size, found.second.size, found.combined.size]
+}
+
+test "only the utterances in a chosen section count" {
+  report = report_of([frog_story], frog_task)
+  expect verdicts(report)
+    == "2:outside_sections 4 5:left_out 6:unclear 7 8 9:imitation 11:outside_sections"
+  expect report.lengths.overall.words == 8 and concepts(report) == [4, 4, 7]
+}
+
+test "an excluded utterance takes no place in the sample" {
+  report = report_of([frog_story], Conventions { ..frog_task, size: 2 })
+  expect verdicts(report)
+    == "2:outside_sections 4 5:left_out 6:unclear 7 8:past_size 9:past_size 11:outside_sections"
+  expect report.fullness == :full
+  expect report.lengths.overall.mean == 2.0 and concepts(report) == [0, 4, 4]
+}
+
+test "a size that's just met, or isn't met, changes no measure" {
+  var expected = report_of([frog_story], frog_task)
+  expected.fullness = :short_by(2)
+  expect report_of([frog_story], Conventions { ..frog_task, size: 5 }) == expected
+
+  expected.fullness = :full
+  expected.utterances[6].verdict = :excluded(:past_size)  // This is line 9.
+  expect report_of([frog_story], Conventions { ..frog_task, size: 3 }) == expected
+}
+
+test "a section with none of the child's lines is scored" {
+  report = report_of(["*CHI: dog .", "@G: story"], Conventions { sections: ["story"], size: 1 })
+  expect verdicts(report) == "2:outside_sections" and report.fullness == :short_by(1)
+}
+
+// Returns the error's message, or none if the lines are scored.
+fn refusal(lines: [Str], sections: List<Text>) -> Text? {
+  _ = report_of(lines, Conventions { sections }) catch problem { return "{problem}" }
+  none
+}
+
+test "a faulty section header is refused by its line and not its name, if a section is chosen" {
+  (lines, message) = each(
+    ("@Bg: Ana\n*CHI: dog .", "line 2 opens a section that no @Eg closes in its session"),
+    ("@Eg: Ana\n*CHI: dog .", "line 2 closes a section that has no @Bg open"),
+    ("@G Ana\n*CHI: dog .", "line 2 needs a colon before its section's name"),
+    ("@Bg: Ana\n@Bg: Ana\n*CHI: dog .\n@Eg: Ana", "line 3 opens a section that's already open"),
+  )
+  expect refusal([lines], ["ana"]) == message
+  expect report_of([lines]).lengths.overall.utterances.size == 1
+}
+
+test "a chosen name that never opens is refused by its place in the list" {
+  lines = ["@Bg: other", "@G: story", "*CHI: dog ."]
+  expect verdicts(report_of(lines, Conventions { sections: ["story"] })) == "4"
+  expect refusal(lines, ["story", each("play", "")])
+    == "section 2 in the list of chosen sections never opens"
+  expect report_of([frog_story], Conventions { sections: ["frog"] }) fails :missing_section(1)
+}
+
+test "a line that's at fault is given before a name that never opens" {
+  lines = ["@G: story", "*CHI: {each("<dog .", "[- fra] no .")}"]
+  expect report_of(lines, Conventions { sections: ["play", "story"] }) fails :bad_markup(3, _)
+}
+
+test "outside the sections, just the slips of an excluded utterance are refused" {
+  story = Conventions { sections: ["story"] }
+  expect report_of(["*CHI: <dog .", "@G: story"], story) fails :bad_markup(2, :unmatched('<'))
+  expect verdicts(report_of(["*CHI: [- fra] no .", "@G: story"], story)) == "2:outside_sections"
+}
+
+test "headers outside the sections still hold" {
+  story = Conventions { sections: ["story"] }
+  expect concepts(report_of(["@Languages: spa, eng", "@G: story", "*CHI: no@s ."], story))
+    == [1, 0, 1]
+  expect report_of(
+    ["@Participants: MOT", "@G: story", "*CHI: no ."],
+    story,
+  ) fails :unlisted_speaker(4)
+}

@@ -8,6 +8,7 @@ pub fn utterances(out: &mut impl Write, utterances: &[Utterance]) -> Result<()> 
     for utterance in utterances {
         let verdict = match &utterance.verdict {
             Verdict::Counted(speech) => &format!("length {}", speech.words.len()),
+            Verdict::Excluded(Exclusion::OutsideSections) => "excluded: outside the sections",
             Verdict::Excluded(Exclusion::PastSize) => "excluded: past the size",
             Verdict::Excluded(Exclusion::LeftOut) => "excluded: left out by a code",
             Verdict::Excluded(Exclusion::Imitation) => "excluded: imitation",

@@ -84,6 +84,26 @@ fn an_unlisted_speaker_is_refused_without_being_named() {
 }
 
 #[test]
+fn a_section_is_never_named() {
+    let conventions = Conventions {
+        sections: strings("secret"),
+        ..Conventions::with_defaults()
+    };
+    let after = |header| score(&format!("{header}\n*CHI: dog ."), &lexicon(), &conventions);
+    assert!(!format!("{:?}", after("@G: secret").unwrap()).contains("secret"));
+    for header in [
+        "@Bg: secret",
+        "@Bg: secret\n@Bg: secret",
+        "@Eg: secret",
+        "@G secret",
+        "@G: secrets",
+    ] {
+        let error = after(header).unwrap_err();
+        assert!(!format!("{error:?} {error}").contains("secret"));
+    }
+}
+
+#[test]
 fn a_size_of_zero_is_refused() {
     let conventions = Conventions {
         size: Some(0),
