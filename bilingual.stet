@@ -114,19 +114,26 @@ export fn score(text: Str, lexicon: Lexicon, conventions: Conventions) -> Report
     length.measures_each_group(result.lengths, result.utterances)
   }
 
-  // The switches are just the changes between words that each belong to one language.
+  // The switches are just the changes between words that each belong to one language, in one
+  // opening.
   claim if succeeds {
     every switch in result.switches.within + result.switches.between { switching.is_real(switch) }
   }
 
   claim if succeeds {
-    result.switches == switching.measure(counted_words(result.utterances))
+    result.switches == switching.measure(
+      counted_words(result.utterances),
+      result.utterances,
+      Extent(openings_in(text, conventions)),
+    )
   }
 
   claim if succeeds {
     switching.lists_each_change(
       result.switches,
       result.utterances.flat_map(said => copy said.words()),
+      result.utterances,
+      openings_in(text, conventions),
     )
   }
 
@@ -161,8 +168,7 @@ export fn score(text: Str, lexicon: Lexicon, conventions: Conventions) -> Report
   }
 
   parsed = transcript.parse(text, conventions.child)
-  openings = sections.openings(parsed.section_headers, conventions.sections)
-  chosen = Extent(openings)
+  chosen = Extent(sections.openings(parsed.section_headers, conventions.sections))
   var utterances = List<Utterance>(), counted: Size = 0
   for index, turn in parsed.turns {
     tagger = Tagger { lexicon, declared: turn.languages }
@@ -183,20 +189,20 @@ export fn score(text: Str, lexicon: Lexicon, conventions: Conventions) -> Report
   }
 
   // This comes last, since a line that's at fault is given first.
-  if sections.first_unopened(conventions.sections, openings) is some(index) {
+  if sections.first_unopened(conventions.sections, chosen.openings) is some(index) {
     fail :missing_section(index + 1)
   }
 
   report = Report {
     fullness: fullness(conventions.size, counted),
     lengths: length.measure(utterances),
-    switches: switching.measure(counted_words(utterances)),
+    switches: switching.measure(counted_words(utterances), utterances, chosen),
     vocabulary: vocabulary.measure(utterances, lexicon),
     utterances,
   }
 
   proof vocabulary.exact_words_lead_back(report.vocabulary, report.utterances, lexicon)
-  proof switching.switches_lead_back(report.switches, report.utterances)
+  proof switching.switches_lead_back(report.switches, report.utterances, chosen.openings)
   report
 }
 

@@ -2,17 +2,20 @@
 
 import ./sections { Opening }
 
-// It keeps no opening that's within another, so those that begin later also end later.
-pub type Extent { outermost: List<Opening> }
+pub type Extent {
+  pub readonly openings: List<Opening>,
+  // Those that are within no other, in order. So one that begins later also ends later.
+  outermost: List<Opening>,
+}
 
-pub fn Extent.new(openings: [Opening]) -> Extent {
+pub fn Extent.new(take openings: List<Opening>) -> Extent {
   var outermost = List<Opening>()
   for opening in openings.sorted_by(opening => opening.after) {
     if outermost.last() is some(last) and opening.before <= last.before { continue }
     outermost.push(opening)
   }
 
-  Extent { outermost }
+  Extent { openings, outermost }
 }
 
 // Some one opening has all of the lines from `first` to `last`.

@@ -1,5 +1,7 @@
 // Finds where the child changes language.
 
+import ./extent { Extent }
+import ./sections { Opening }
 import ./utterance { Utterance, Word }
 
 // A word of one language, and the next word that's certainly of the other.
@@ -8,26 +10,35 @@ pub data Switch { before: Word, after: Word }
 pub data Switches {
   // Those with both words in one utterance.
   within: List<Switch>,
-  // Those whose words are in different utterances, however much came between them.
+  // Those whose words are in different utterances, however much came between them. If sections
+  // were chosen, both are in the same opening of one.
   between: List<Switch>,
 }
 
 // `words` has all of the sample's counted words, in order.
-pub fn measure(words: [Word]) -> Switches {
+pub fn measure(words: [Word], utterances: [Utterance], chosen: Extent) -> Switches {
   claim every switch in result.within { is_real(switch) }
   claim every switch in result.between { is_real(switch) }
-  claim result.within.size + result.between.size == change_count(unambiguous(words))
-  claim lists_each_change(result, words)
+  claim result.within.size + result.between.size
+    == change_count(unambiguous(words)) - parted_count(words, utterances, chosen.openings)
+  claim lists_each_change(result, words, utterances, chosen.openings)
 
   // A word of either language or of neither can't make a switch, and doesn't hide one.
   all = changes(words.filter(word => word.membership is :only(_)))
   within = all.filter(switch => switch.is_within())
-  between = all.filter(switch => not switch.is_within())
-  prove within.size + between.size == all.size
+  between = all.filter(
+    switch => not switch.is_within()
+      and chosen.spans(line_of(switch.before, utterances), line_of(switch.after, utterances))
+  )
   Switches { within, between }
 }
 
 fn Switch.is_within(self) -> Bool { @before.utterance == @after.utterance }
+
+fn line_of(word: Word, utterances: [Utterance]) -> Size {
+  said = utterances.get(word.utterance) else panic("a counted word has its utterance")
+  said.line
+}
 
 fn changes(words: [Word]) -> List<Switch> {
   proved require every word in words { word.membership is :only(_) }
@@ -53,11 +64,37 @@ pub spec fn is_real(switch: Switch) -> Bool {
 }
 
 // Once the words of either language or of neither are taken out, the switches are just the pairs of
-// neighbors that differ in language.
-pub spec fn lists_each_change(found: Switches, words: [Word]) -> Bool {
+// neighbors that differ in language, and are in one utterance or one opening.
+pub spec fn lists_each_change(
+  found: Switches,
+  words: [Word],
+  utterances: [Utterance],
+  openings: [Opening],
+) -> Bool {
   all = changes_in(unambiguous(words))
   found.within == all.filter(switch => switch.before.utterance == switch.after.utterance)
-    and found.between == all.filter(switch => switch.before.utterance != switch.after.utterance)
+    and found.between == all.filter(
+      switch => switch.before.utterance != switch.after.utterance
+        and is_in_one_opening(switch, utterances, openings)
+    )
+}
+
+pub spec fn is_in_one_opening(
+  switch: Switch,
+  utterances: [Utterance],
+  openings: [Opening],
+) -> Bool {
+  utterances.get(switch.before.utterance) is some(earlier)
+    and utterances.get(switch.after.utterance) is some(later)
+    and extent.one_spans(openings, earlier.line, later.line)
+}
+
+// How many changes of language are no switch, since they go from one opening to another.
+spec fn parted_count(words: [Word], utterances: [Utterance], openings: [Opening]) -> Int {
+  changes_in(unambiguous(words)).count(switch => {
+    switch.before.utterance != switch.after.utterance
+      and not is_in_one_opening(switch, utterances, openings)
+  })
 }
 
 spec fn changes_in(words: [Word]) -> [Switch] {
@@ -78,17 +115,24 @@ spec fn change_count(words: [Word]) -> Int {
 }
 
 // Wherever a word of either language, or of neither, is put in, the switches stay the same.
-pub proof fn ambiguous_word_changes_nothing(shorter: [Word], longer: [Word], at: Size, word: Word) {
+pub proof fn ambiguous_word_changes_nothing(
+  shorter: [Word],
+  longer: [Word],
+  at: Size,
+  word: Word,
+  utterances: [Utterance],
+  chosen: Extent,
+) {
   require at <= shorter.size and longer == shorter[..at] + [word] + shorter[at..]
   require word.membership is :either | :neither
-  claim measure(longer) == measure(shorter)
+  claim measure(longer, utterances, chosen) == measure(shorter, utterances, chosen)
 }
 
-pub proof fn switches_lead_back(found: Switches, utterances: [Utterance]) {
+pub proof fn switches_lead_back(found: Switches, utterances: [Utterance], openings: [Opening]) {
   spec words = utterances.flat_map(said => copy said.words())
 
   require every index, said in utterances { utterance.is_traceable(said, index) }
-  require lists_each_change(found, words)
+  require lists_each_change(found, words, utterances, openings)
 
   claim every switch in found.within + found.between {
     utterance.leads_back(switch.before, utterances)

@@ -106,11 +106,17 @@ fn concepts(report: Report) -> [Int; 3] {
   [found.first.size, found.second.size, found.combined.size]
 }
 
+fn switches(report: Report) -> Text {
+  all = report.switches.within + report.switches.between
+  all.map(switch => "{switch.before.spelling}>{switch.after.spelling}").join(" ")
+}
+
 test "only the utterances in a chosen section count" {
   report = report_of([frog_story], frog_task)
   expect verdicts(report)
     == "2:outside_sections 4 5:left_out 6:unclear 7 8 9:imitation 11:outside_sections"
   expect report.lengths.overall.words == 8 and concepts(report) == [4, 4, 7]
+  expect switches(report) == "leche>i"
 }
 
 test "an excluded utterance takes no place in the sample" {
@@ -119,6 +125,7 @@ test "an excluded utterance takes no place in the sample" {
     == "2:outside_sections 4 5:left_out 6:unclear 7 8:past_size 9:past_size 11:outside_sections"
   expect report.fullness == :full
   expect report.lengths.overall.mean == 2.0 and concepts(report) == [0, 4, 4]
+  expect switches(report) == ""
 }
 
 test "a size that's just met, or isn't met, changes no measure" {
@@ -180,4 +187,44 @@ test "headers outside the sections still hold" {
     ["@Participants: MOT", "@G: story", "*CHI: no ."],
     story,
   ) fails :unlisted_speaker(4)
+}
+
+test "going from one opening to another is no switch" {
+  lines = [
+    "@G: a", "*CHI: dog .", "@G: b", "*CHI: perro .", "@G: a", "*CHI: el gato .", "@End",
+    "*CHI: milk .",
+  ]
+  expect switches(report_of(lines)) == "dog>perro gato>milk"
+
+  one = report_of(lines, Conventions { sections: ["a"] })
+  expect verdicts(one) == "3 5:outside_sections 7 9:outside_sections" and switches(one) == ""
+
+  both = report_of(lines, Conventions { sections: ["a", "b"] })
+  expect verdicts(both) == "3 5 7 9:outside_sections" and switches(both) == ""
+  expect concepts(both) == [1, 3, 3]
+}
+
+test "a switch is found between two openings if a chosen section holds both" {
+  pages = """
+    @Bg: story
+    @Bg: page
+    *CHI: dog .
+    @Eg: page
+    *CHI: xxx .
+    @Bg: page
+    *CHI: perro .
+    @Eg: page
+    @Eg: story
+    """
+  inner = report_of([pages], Conventions { sections: ["page"] })
+  expect verdicts(inner) == "4 6:outside_sections 8" and switches(inner) == ""
+
+  both = report_of([pages], Conventions { sections: ["story", "page"] })
+  expect verdicts(both) == "4 6:unclear 8" and switches(both) == "dog>perro"
+  expect both.lengths.overall.words == 2
+}
+
+test "two openings that overlap aren't one" {
+  lines = ["@Bg: a", "*CHI: dog .", "@Bg: b", "*CHI: no .", "@Eg: a", "*CHI: el cat .", "@Eg: b"]
+  expect switches(report_of(lines, Conventions { sections: ["a", "b"] })) == "el>cat"
 }
