@@ -44,6 +44,7 @@ A row of the table is one concept. Nothing is stemmed, so put a word's forms in 
 | In a report | What it lists |
 |-|-|
 | `utterances` | Each child utterance's line and passage, with its counted words or the reason that it's excluded |
+| `fullness` | Whether the sample is `Full`, is `ShortBy` some utterances, or has `NoSize` |
 | `lengths` | Mean words per utterance: overall, in each language, and for mixed and undetermined utterances |
 | `switches` | The two words of each switch, within utterances and between them |
 | `vocabulary` | The concepts in each language and in both combined, with every mention. Look at `unlisted` for words that your lists lack, since they count in no vocabulary |
@@ -68,6 +69,58 @@ Besides the language tags, the known suffixes after an `@` are a, b, c, d, e, f,
 
 Pauses, overlaps, comments and error codes are passed over. An unknown code or suffix, an unmatched bracket, an `@s` that's on no word, two different precodes or a postcode such as `[+ imit bch]` in a child's line is an error that names the line. So is a speaker who isn't in the nearest `@Participants` header above, and a header or dependent tier that holds the child's label. [NOTES.md](NOTES.md) has the finer rules, and the open questions.
 
+## Choose the sample
+To compare children on the same task and the same number of utterances, set any of these in `Conventions`. Every utterance of the child's is still listed, with its line and passage.
+
+| Field | Caller's option | What it does | Reason for an utterance that it excludes |
+|-|-|-|-|
+| `sections` | `--section NAME`, any number of times | Only utterances inside at least one of these sections can count | `OutsideSections` |
+| `size` | `--size N` | Utterances count in order until this many have. An excluded one takes no place. Zero is refused as an invalid argument | `PastSize` |
+| `leave_out_codes` | `--leave-out CODE`, any number of times | These postcodes exclude an utterance, and match as imitation codes do | `LeftOut` |
+
+These reasons come before the others, in that order. A sample with too few utterances is still scored, and the report's `fullness` says how many it's short by.
+
+[story.cha](hosts/rust/sample/story.cha) has warm-up talk, a story and free play. To score the story's first two utterances, without backchannels:
+
+```sh
+cargo run -- --section story --leave-out bch --size 2 eng.txt spa.txt meanings.tsv story.cha
+```
+
+```text
+Utterances: 8
+  line 6    excluded: outside the sections more milk .
+  line 8    length 2                       el perro .
+  line 9    excluded: left out by a code   no . [+ bch]
+  line 10   excluded: unclear              xxx .
+  line 11   length 3                       el gato grande .
+  line 12   excluded: past the size        the dog is big .
+  line 15   excluded: outside the sections quiero más .
+  line 16   excluded: outside the sections uno dos tres . [+ rote]
+
+Sample: full (2 counted)
+
+Mean length of utterance, in words
+  overall: 2.50 (5 in 2)
+```
+
+With `--size 5`, line 12 counts too, and it prints `Sample: 2 short (3 counted)`. In Rust, the example's choices are:
+
+```rust
+let conventions = Conventions {
+    sections: vec!["story".into()],
+    leave_out_codes: vec!["bch".into()],
+    size: Some(2),
+    ..Conventions::with_defaults()
+};
+```
+
+- `@Bg: story` opens a section, and `@Eg: story` closes it. These may nest or overlap.
+- `@G: story` opens one that lasts until the next `@G`, named or not, the next `@End`, or the end of the text.
+- A name may open many times. Names match whole, whatever their case, with outer spaces ignored and a run of spaces as one. A header with no name is never chosen.
+- A switch between utterances is found only if both are in the same opening of some chosen section.
+
+A chosen name's `@Bg` and `@Eg` have to pair up before the next `@End`, and it can't have a second `@Bg` while one is open. While any section is chosen, every `@Bg`, `@Eg` or `@G` with a name needs its colon. These errors give the header's line. If no line is at fault, a chosen name that never opens is refused by its place in your list, counting from 1. No report or error quotes a section's name.
+
 ## Limits
 - Only CHAT is read, and length is in words, not morphemes.
 - Only a tag makes an imitation. An untagged repeat of an adult's words counts.
@@ -76,9 +129,10 @@ Pauses, overlaps, comments and error codes are passed over. An unknown code or s
 - A name is looked up like any word, so "Rosa" is Spanish if only that list has "rosa". Write `Rosa@s:eng&spa` to keep it from making a switch.
 - A precode doesn't settle the shared words of a mixed line. `[- spa] pie big@s` is undetermined, and its "pie" is in neither language's vocabulary unless you tag it.
 - A shared word whose row has it in only one column has two meanings. If "taxi" has just one, put it in both columns.
-- One text is one sample, however many sessions it holds. They share a vocabulary, and a switch is found from the end of one to the start of the next.
+- One text is one sample, however many sessions it holds. They share a vocabulary, and unless you choose sections, a switch is found from the end of one to the start of the next.
 - A code of several words isn't found inside a longer postcode. If your codes have "self imit" but not "imit", `[+ self imit bch]` does nothing, and its utterance counts.
 - A `@Participants` header that has lost its colon, or run into the header above with no tab, isn't seen as that header. So a `*CIH:` below it can pass for another speaker.
+- A section header that has run into a header or dependent tier above it, with no tab after its colon, isn't seen.
 - A lab's own code or a part of speech may hold anything, so `ice@z:toy+cream` and `ice@s$n+cream` are read as "ice".
 
 ## What's proved

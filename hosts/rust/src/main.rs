@@ -10,13 +10,15 @@ type Result<T> = std::result::Result<T, Box<dyn Error>>;
 
 const COMMAS: [char; 4] = [',', '，', '、', '،'];
 
+const USAGE: &str = "usage: score-sample [--section NAME]... [--leave-out CODE]... [--size N] \
+                     CODE.txt CODE.txt MEANINGS.tsv TRANSCRIPT.cha";
+
 fn main() -> ExitCode {
-    let paths: Vec<PathBuf> = env::args_os().skip(1).map(PathBuf::from).collect();
-    let [first, second, table, transcript] = paths.as_slice() else {
-        eprintln!("usage: score-sample CODE.txt CODE.txt MEANINGS.tsv TRANSCRIPT.cha");
+    let Some((paths, conventions)) = arguments() else {
+        eprintln!("{USAGE}");
         return ExitCode::from(2);
     };
-    match run(first, second, table, transcript) {
+    match run(&paths, &conventions) {
         Ok(()) => ExitCode::SUCCESS,
         Err(error) => {
             eprintln!("{error}");
@@ -25,14 +27,33 @@ fn main() -> ExitCode {
     }
 }
 
-fn run(first: &Path, second: &Path, table: &Path, transcript: &Path) -> Result<()> {
+/// Returns the four files and the lab's choices, or `None` if the arguments don't fit the usage.
+fn arguments() -> Option<([PathBuf; 4], Conventions)> {
+    let mut paths = Vec::new();
+    let mut conventions = Conventions::with_defaults();
+    let mut args = env::args_os().skip(1);
+    while let Some(arg) = args.next() {
+        let mut value = || args.next()?.into_string().ok();
+        match arg.to_str() {
+            Some("--section") => conventions.sections.push(value()?),
+            Some("--leave-out") => conventions.leave_out_codes.push(value()?),
+            Some("--size") if conventions.size.is_some() => return None,
+            Some("--size") => conventions.size = Some(value()?.parse().ok()?),
+            _ => paths.push(PathBuf::from(arg)),
+        }
+    }
+    Some((paths.try_into().ok()?, conventions))
+}
+
+fn run([first, second, table, transcript]: &[PathBuf; 4], conventions: &Conventions) -> Result<()> {
     let (first, second) = (read_word_list(first)?, read_word_list(second)?);
     let lexicon = Lexicon::new(&first, &second, &read_table(table)?)?;
-    let report = score(&read(transcript)?, &lexicon, &Conventions::with_defaults())?;
+    let report = score(&read(transcript)?, &lexicon, conventions)?;
 
     let out = &mut io::stdout().lock();
     let codes = [first.code.as_str(), second.code.as_str()];
     print::utterances(out, &report.utterances)?;
+    print::fullness(out, &report)?;
     print::lengths(out, &report.lengths, codes)?;
     print::switches(out, &report)?;
     print::vocabulary(out, &report, codes)?;

@@ -1,28 +1,47 @@
 //! Prints each part of a report, with the words behind its counts.
 
 use std::io::{Result, Write};
-use stet_bilingual::{Exclusion, Lengths, Report, Switch, Switches, Utterance, Verdict, Word};
+use stet_bilingual::{
+    Exclusion, Fullness, Lengths, Report, Switch, Switches, Utterance, Verdict, Word,
+};
 
 pub fn utterances(out: &mut impl Write, utterances: &[Utterance]) -> Result<()> {
     writeln!(out, "Utterances: {}", utterances.len())?;
-    for utterance in utterances {
-        let verdict = match &utterance.verdict {
-            Verdict::Counted(speech) => &format!("length {}", speech.words.len()),
-            Verdict::Excluded(Exclusion::OutsideSections) => "excluded: outside the sections",
-            Verdict::Excluded(Exclusion::PastSize) => "excluded: past the size",
-            Verdict::Excluded(Exclusion::LeftOut) => "excluded: left out by a code",
-            Verdict::Excluded(Exclusion::Imitation) => "excluded: imitation",
-            Verdict::Excluded(Exclusion::Unclear) => "excluded: unclear",
-            Verdict::Excluded(Exclusion::FalseStart) => "excluded: false start",
-            Verdict::Excluded(Exclusion::NoWords) => "excluded: no words",
-        };
+    let verdicts: Vec<_> = utterances.iter().map(verdict).collect();
+    let width = verdicts.iter().map(String::len).fold(22, usize::max);
+    for (utterance, verdict) in utterances.iter().zip(verdicts) {
         writeln!(
             out,
-            "  line {:<4} {verdict:<22} {}",
+            "  line {:<4} {verdict:<width$} {}",
             utterance.line, utterance.passage
         )?;
     }
     Ok(())
+}
+
+fn verdict(utterance: &Utterance) -> String {
+    let reason = match &utterance.verdict {
+        Verdict::Counted(speech) => return format!("length {}", speech.words.len()),
+        Verdict::Excluded(Exclusion::OutsideSections) => "outside the sections",
+        Verdict::Excluded(Exclusion::PastSize) => "past the size",
+        Verdict::Excluded(Exclusion::LeftOut) => "left out by a code",
+        Verdict::Excluded(Exclusion::Imitation) => "imitation",
+        Verdict::Excluded(Exclusion::Unclear) => "unclear",
+        Verdict::Excluded(Exclusion::FalseStart) => "false start",
+        Verdict::Excluded(Exclusion::NoWords) => "no words",
+    };
+    format!("excluded: {reason}")
+}
+
+pub fn fullness(out: &mut impl Write, report: &Report) -> Result<()> {
+    let counted = report.lengths.overall.utterances.len();
+    match report.fullness {
+        Fullness::NoSize => Ok(()),
+        Fullness::Full => writeln!(out, "\nSample: full ({counted} counted)"),
+        Fullness::ShortBy(missing) => {
+            writeln!(out, "\nSample: {missing} short ({counted} counted)")
+        }
+    }
 }
 
 pub fn lengths(out: &mut impl Write, lengths: &Lengths, [first, second]: [&str; 2]) -> Result<()> {
