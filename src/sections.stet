@@ -24,11 +24,11 @@ pub fn mark_of(tier: Str) -> Mark? {
   seen = visible(try tier.strip_prefix("@"))
   (label, after) = unicode.split_prefix_where(seen, is_in_label)
   rest = unicode.trim(after)
-  name = key(rest.trim_prefix(":"))
+  name = rest.trim_prefix(":")
   mark: Mark = match label.lower_ascii() {
-    "bg" => :begin(name)
-    "eg" => :end(name)
-    "g" => :next(name)
+    "bg" => :begin(key(name))
+    "eg" => :end(key(name))
+    "g" => :next(key(name))
     // A second word makes it another header, such as "@End of tape".
     "end" if unicode.split_prefix_where(rest, is_in_label).0.is_empty() => return :session_end
     else => return none
