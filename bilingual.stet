@@ -9,7 +9,7 @@ import ./src/markup
 import ./src/sections { Opening }
 import ./src/switching { Switches }
 import ./src/tagging { Tagger }
-import ./src/transcript { BadTranscript }
+import ./src/transcript { BadTranscript, Turn }
 import ./src/utterance { Codes, Place, Utterance, Word }
 import ./src/vocabulary { Vocabulary }
 
@@ -169,8 +169,78 @@ export fn score(text: Str, lexicon: Lexicon, conventions: Conventions) -> Report
 
   parsed = transcript.parse(text, conventions.child)
   chosen = Extent(sections.openings(parsed.section_headers, conventions.sections))
+  utterances = judge_each(parsed.turns, chosen, lexicon, conventions)
+
+  // This comes last, since a line that's at fault is given first.
+  if sections.first_unopened(conventions.sections, chosen.openings) is some(index) {
+    fail :missing_section(index + 1)
+  }
+
+  lengths = length.measure(utterances)
+  report = Report {
+    fullness: fullness(conventions.size, lengths.overall.utterances.size),
+    lengths,
+    switches: switching.measure(counted_words(utterances), utterances, chosen),
+    vocabulary: vocabulary.measure(utterances, lexicon),
+    utterances,
+  }
+
+  proof vocabulary.exact_words_lead_back(report.vocabulary, report.utterances, lexicon)
+  proof switching.switches_lead_back(report.switches, report.utterances, chosen.openings)
+  report
+}
+
+fn judge_each(
+  turns: [Turn],
+  chosen: Extent,
+  lexicon: Lexicon,
+  conventions: Conventions,
+) -> List<Utterance> fails BadTranscript {
+  claim if succeeds { result.size == turns.size }
+  claim if succeeds {
+    every at, said in result {
+      said.line == turns[at].line
+        and said.passage == turns[at].text
+        and utterance.is_traceable(said, at)
+    }
+  }
+
+  claim if succeeds {
+    every at, said in result {
+      markup.parse(said.passage) succeeds
+        and utterance.is_fair(
+          said.verdict,
+          markup.parse(said.passage),
+          place_of(said.line, result[..at], chosen.openings, conventions.size),
+          conventions.codes(),
+        )
+    }
+  }
+
+  claim if succeeds {
+    every at, said in result {
+      tagger = Tagger { lexicon, declared: turns[at].languages }
+      utterance.has_languages(said.verdict, markup.parse(said.passage), tagger)
+        and utterance.heeds_transcriber(said.verdict, markup.parse(said.passage), tagger)
+    }
+  }
+
+  claim if succeeds and conventions.size is some(size) { counted_in(result) <= size }
+
   var utterances = List<Utterance>(), counted: Size = 0
-  for index, turn in parsed.turns {
+  for index, turn in turns {
+    invariant utterances.size == index and counted == counted_in(utterances)
+    invariant if conventions.size is some(size) { counted <= size }
+    invariant every at, said in utterances {
+      markup.parse(said.passage) succeeds
+        and utterance.is_fair(
+          said.verdict,
+          markup.parse(said.passage),
+          place_of(said.line, utterances[..at], chosen.openings, conventions.size),
+          conventions.codes(),
+        )
+    }
+
     tagger = Tagger { lexicon, declared: turn.languages }
     place: Place = if not chosen.spans(turn.line, turn.line) {
       :outside_sections
@@ -188,22 +258,7 @@ export fn score(text: Str, lexicon: Lexicon, conventions: Conventions) -> Report
     utterances.push(judged)
   }
 
-  // This comes last, since a line that's at fault is given first.
-  if sections.first_unopened(conventions.sections, chosen.openings) is some(index) {
-    fail :missing_section(index + 1)
-  }
-
-  report = Report {
-    fullness: fullness(conventions.size, counted),
-    lengths: length.measure(utterances),
-    switches: switching.measure(counted_words(utterances), utterances, chosen),
-    vocabulary: vocabulary.measure(utterances, lexicon),
-    utterances,
-  }
-
-  proof vocabulary.exact_words_lead_back(report.vocabulary, report.utterances, lexicon)
-  proof switching.switches_lead_back(report.switches, report.utterances, chosen.openings)
-  report
+  utterances
 }
 
 fn fullness(size: SampleSize?, counted: Size) -> Fullness {
@@ -223,7 +278,11 @@ spec fn place_of(
 ) -> Place {
   if not extent.one_spans(openings, line, line) { return :outside_sections }
   wanted = size else return :inside
-  if earlier.count(said => said.verdict is :counted(_)) < wanted { :inside } else { :past_size }
+  if counted_in(earlier) < wanted { :inside } else { :past_size }
+}
+
+spec fn counted_in(utterances: [Utterance]) -> Int {
+  utterances.count(said => said.verdict is :counted(_))
 }
 
 fn counted_words(utterances: [Utterance]) -> List<Word> {

@@ -4,13 +4,21 @@ import ./sections { Opening }
 
 pub type Extent {
   pub readonly openings: List<Opening>,
-  // Those that are within no other, in order. So one that begins later also ends later.
+  // The same in order, without those that are within an earlier one. So their ends are in order
+  // too.
   outermost: List<Opening>,
 }
+  claim are_in_order(@outermost)
+  claim are_within(@openings, @outermost) and are_within(@outermost, @openings)
 
 pub fn Extent.new(take openings: List<Opening>) -> Extent {
   var outermost = List<Opening>()
-  for opening in openings.sorted_by(opening => opening.after) {
+  sorted = openings.sorted_by(opening => opening.after)
+  for at, opening in sorted {
+    invariant are_in_order(outermost)
+    invariant are_within(sorted[..at], outermost)
+    invariant every kept in outermost { sorted[..at].has(kept) }
+
     if outermost.last() is some(last) and opening.before <= last.before { continue }
     outermost.push(opening)
   }
@@ -20,6 +28,8 @@ pub fn Extent.new(take openings: List<Opening>) -> Extent {
 
 // Some one opening has all of the lines from `first` to `last`.
 pub fn Extent.spans(self, first: Size, last: Size) -> Bool {
+  claim result == one_spans(@openings, first, last)
+
   begun = @outermost.partition_point(opening => opening.after < first)
   begun > 0 and last < @outermost[begun - 1].before
 }
@@ -27,4 +37,20 @@ pub fn Extent.spans(self, first: Size, last: Size) -> Bool {
 // What `spans` means.
 pub spec fn one_spans(openings: [Opening], first: Int, last: Int) -> Bool {
   any opening in openings { opening.after < first and last < opening.before }
+}
+
+spec fn are_in_order(openings: [Opening]) -> Bool {
+  every at, later in openings {
+    every earlier in openings[..at] {
+      earlier.after <= later.after and earlier.before <= later.before
+    }
+  }
+}
+
+spec fn are_within(inner: [Opening], outer: [Opening]) -> Bool {
+  every opening in inner {
+    any around in outer {
+      around.after <= opening.after and opening.before <= around.before
+    }
+  }
 }

@@ -17,28 +17,35 @@ pub data Switches {
 
 // `words` has all of the sample's counted words, in order.
 pub fn measure(words: [Word], utterances: [Utterance], chosen: Extent) -> Switches {
+  proved require every word in words { word.utterance < utterances.size }
   claim every switch in result.within { is_real(switch) }
   claim every switch in result.between { is_real(switch) }
   claim result.within.size + result.between.size
-    == change_count(unambiguous(words)) - parted_count(words, utterances, chosen.openings)
+    == change_count(unambiguous(words))
+      - parted_count(changes_in(unambiguous(words)), utterances, chosen.openings)
   claim lists_each_change(result, words, utterances, chosen.openings)
 
   // A word of either language or of neither can't make a switch, and doesn't hide one.
   all = changes(words.filter(word => word.membership is :only(_)))
-  within = all.filter(switch => switch.is_within())
-  between = all.filter(
-    switch => not switch.is_within()
-      and chosen.spans(line_of(switch.before, utterances), line_of(switch.after, utterances))
-  )
+  var within = List<Switch>(), between = List<Switch>()
+  for at, switch in all {
+    invariant between == between_in(all[..at], utterances, chosen.openings)
+
+    if switch.is_within() {
+      within.push(switch)
+    } else if chosen.spans(
+      utterances[switch.before.utterance].line,
+      utterances[switch.after.utterance].line,
+    ) {
+      between.push(switch)
+    }
+  }
+
+  proof changes_add_up(all, utterances, chosen.openings)
   Switches { within, between }
 }
 
 fn Switch.is_within(self) -> Bool { @before.utterance == @after.utterance }
-
-fn line_of(word: Word, utterances: [Utterance]) -> Size {
-  said = utterances.get(word.utterance) else panic("a counted word has its utterance")
-  said.line
-}
 
 fn changes(words: [Word]) -> List<Switch> {
   proved require every word in words { word.membership is :only(_) }
@@ -73,10 +80,14 @@ pub spec fn lists_each_change(
 ) -> Bool {
   all = changes_in(unambiguous(words))
   found.within == all.filter(switch => switch.before.utterance == switch.after.utterance)
-    and found.between == all.filter(
-      switch => switch.before.utterance != switch.after.utterance
-        and is_in_one_opening(switch, utterances, openings)
-    )
+    and found.between == between_in(all, utterances, openings)
+}
+
+spec fn between_in(all: [Switch], utterances: [Utterance], openings: [Opening]) -> [Switch] {
+  all.filter(switch => {
+    switch.before.utterance != switch.after.utterance
+      and is_in_one_opening(switch, utterances, openings)
+  })
 }
 
 pub spec fn is_in_one_opening(
@@ -90,8 +101,8 @@ pub spec fn is_in_one_opening(
 }
 
 // How many changes of language are no switch, since they go from one opening to another.
-spec fn parted_count(words: [Word], utterances: [Utterance], openings: [Opening]) -> Int {
-  changes_in(unambiguous(words)).count(switch => {
+spec fn parted_count(all: [Switch], utterances: [Utterance], openings: [Opening]) -> Int {
+  all.count(switch => {
     switch.before.utterance != switch.after.utterance
       and not is_in_one_opening(switch, utterances, openings)
   })
@@ -114,6 +125,15 @@ spec fn change_count(words: [Word]) -> Int {
     + if words[last - 1].membership != words[last].membership { 1 } else { 0 }
 }
 
+proof fn changes_add_up(all: [Switch], utterances: [Utterance], openings: [Opening]) {
+  claim all.size
+    == all.count(switch => switch.before.utterance == switch.after.utterance)
+      + between_in(all, utterances, openings).size
+      + parted_count(all, utterances, openings)
+
+  if all.size > 0 { changes_add_up(all[..all.size - 1], utterances, openings) }
+}
+
 // Wherever a word of either language, or of neither, is put in, the switches stay the same.
 pub proof fn ambiguous_word_changes_nothing(
   shorter: [Word],
@@ -125,6 +145,7 @@ pub proof fn ambiguous_word_changes_nothing(
 ) {
   require at <= shorter.size and longer == shorter[..at] + [word] + shorter[at..]
   require word.membership is :either | :neither
+  require every said in shorter + [word] { said.utterance < utterances.size }
   claim measure(longer, utterances, chosen) == measure(shorter, utterances, chosen)
 }
 

@@ -79,6 +79,7 @@ pub fn Utterance.words(self) -> [Word] {
 pub fn judge(turn: Turn, index: Size, place: Place, tagger: Tagger, codes: Codes) -> Utterance {
   claim if succeeds { result.line == turn.line and result.passage == turn.text }
   claim if succeeds { is_traceable(result, index) }
+  claim if succeeds { markup.parse(turn.text) succeeds }
   claim if succeeds {
     is_fair(result.verdict, markup.parse(turn.text), place, codes)
   }
