@@ -98,6 +98,57 @@ export fn score(text: Str, lexicon: Lexicon, conventions: Conventions) -> Report
     }
   }
 
+  // Nothing counts that the lab didn't want.
+  claim if succeeds {
+    every said in result.utterances {
+      if said.verdict is :counted(_) {
+        extent.one_spans(openings_in(text, conventions), said.line, said.line)
+          and not utterance.has_postcode(markup.parse(said.passage), conventions.leave_out_codes)
+      }
+    }
+  }
+
+  // No sample is over its size, and one that's under it says by how much.
+  claim if succeeds {
+    count = result.lengths.overall.utterances.size
+    match result.fullness {
+      :no_size => conventions.size is none
+      :full => conventions.size is some(size) and count == size
+      :short_by(missing) =>
+        conventions.size is some(size) and missing > 0 and count + missing == size
+    }
+  }
+
+  // No utterance is turned away from a sample that has room, or in favor of a later one.
+  claim if succeeds {
+    every index, said in result.utterances {
+      if said.verdict is :excluded(:past_size) {
+        result.fullness == :full
+          and every later in result.utterances[index..] { later.verdict is :excluded(_) }
+      }
+    }
+  }
+
+  // A choice that the lab didn't make excludes nothing, and parts no two utterances.
+  claim if succeeds {
+    every said in result.utterances {
+      match said.verdict {
+        :excluded(:outside_sections) => conventions.sections.size > 0
+        :excluded(:past_size) => conventions.size is not none
+        :excluded(:left_out) => conventions.leave_out_codes.size > 0
+        else => true
+      }
+    }
+  }
+
+  claim if succeeds and conventions.sections.size == 0 {
+    every earlier in result.utterances {
+      every later in result.utterances {
+        extent.one_spans(openings_in(text, conventions), earlier.line, later.line)
+      }
+    }
+  }
+
   // No shared word is credited to a language that its line is said not to be in.
   claim if succeeds {
     every index, said in result.utterances {
@@ -135,6 +186,13 @@ export fn score(text: Str, lexicon: Lexicon, conventions: Conventions) -> Report
       result.utterances,
       openings_in(text, conventions),
     )
+  }
+
+  // Going from one task to another is never the child's switch.
+  claim if succeeds {
+    every switch in result.switches.between {
+      switching.is_in_one_opening(switch, result.utterances, openings_in(text, conventions))
+    }
   }
 
   // Each vocabulary has the concepts of its counted words, once each, and no others.

@@ -138,7 +138,7 @@ pub spec fn is_fair(verdict: Verdict, marked: Markup, place: Place, codes: Codes
   }
 }
 
-spec fn has_postcode(marked: Markup, codes: [Text]) -> Bool {
+pub spec fn has_postcode(marked: Markup, codes: [Text]) -> Bool {
   any code in marked.postcodes {
     any known in codes { unicode.name_key(known) == unicode.name_key(code) }
   }
