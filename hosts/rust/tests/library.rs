@@ -152,3 +152,19 @@ fn scores_a_corpus_in_which_every_concept_is_named_in_both_languages() {
     assert_eq!(report.vocabulary.second.len(), SIZE);
     assert_eq!(report.vocabulary.combined.len(), SIZE + 1); // "No" is in neither language's.
 }
+
+#[test]
+fn scores_a_corpus_in_which_a_section_opens_many_times() {
+    const SIZE: usize = 100_000;
+    let conventions = Conventions {
+        sections: strings("page"),
+        size: Some(SIZE + 1),
+        ..Conventions::with_defaults()
+    };
+    let transcript = "@Bg: page\n*CHI: el dog .\n@Eg: page\n".repeat(SIZE);
+    let report = score(&transcript, &lexicon(), &conventions).unwrap();
+
+    assert_eq!(report.fullness, Fullness::ShortBy(1));
+    assert_eq!(report.switches.within.len(), SIZE);
+    assert!(report.switches.between.is_empty());
+}
