@@ -143,21 +143,23 @@ These hold for every report that `score` returns, and every lexicon that `Lexico
 | Each line of the text that begins with the child's label is in the report once, in order, and no other line is. | An utterance whose label is missing or damaged isn't such a line. Refusing those is only tested, and a mistyped code such as `*CIH:` passes for another speaker's unless a `@Participants` header is above it. |
 | Each speaker's line has a code that's in the nearest `@Participants` header above it, if there's one. | Telling that header by its label, and reading its codes, are only tested. |
 | A passage is made from the child's line and its continuations alone. | Taking out its links to a recording, and evening its spaces, are only tested. |
-| An utterance is counted exactly when it has a word that counts and isn't an imitation, unclear or broken off. Otherwise it has the first reason that applies. A counted one lists each piece as a word or as set aside. | This is given how the passage's markup was read, which is only tested. |
+| An utterance is counted exactly when it has a word that counts and isn't outside the sections, past the size, left out by a code, an imitation, unclear or broken off. Otherwise it has the first reason that applies. A counted one lists each piece as a word or as set aside. | Reading the passage's markup, and finding where the chosen sections open and close, are only tested. |
+| With a size, an utterance in the sections is past it just when that many have counted before it. No more than that ever count, and a report with fewer says exactly how many it's short by. | Refusing a size of zero is only tested. |
+| A choice that the lab didn't make excludes no utterance, and with no section chosen, no switch is dropped. | That section headers then cause no refusal is only tested. |
 | A lexicon puts a word in just the languages whose list or column has it, and gives it the meaning of its row. | Which written forms are the same word is only tested. |
 | A word's language follows its tag, or else the lists, unless it's a letter or its line is in a third language. An untagged word that's in both lists is never put in just one, and an untagged letter is in neither, so it's in no switch or concept. An utterance's language follows its words, or else its precode. But it's undetermined where that would credit a shared word to a language that the line is said not to be in. | Reading the tags, a letter's suffix and the precode, and finding the line's `@Languages`, are only tested. |
 | Each length, overall and by language, lists just its counted utterances, with their total and their mean. The four groups add up to the whole. | |
-| The switches are just the neighboring words of different languages, once those of either or neither are taken out, and each is rightly listed as within or between utterances. So adding a word of either language, or of neither, to those that are searched changes none. | A word is of either language only if both lists or its tag say so. |
+| The switches are just the neighboring words of different languages, once those of either or neither are taken out, that are in one utterance or one opening of a chosen section, if any was chosen. Each is rightly listed as within or between utterances. So adding a word of either language, or of neither, to those that are searched changes none. | A word is of either language only if both lists or its tag say so. Finding the openings is only tested. |
 | Each vocabulary has the concepts that its counted words name, once each, and no others. Each concept lists just those words, in order. The combined vocabulary has all of either language's concepts, so it's never the smaller. | The order of the concepts is only tested. |
 | A word of uncertain meaning adds a concept only if it can't mean the same as another that's counted, and is left out only if it can. The unsettled and unlisted words are all listed. | Which of two such words is chosen is only tested. |
 | Each word behind a concept or a switch is a counted word, at the place that it gives. So none was excluded or set aside. | |
 
 ## What's only tested
-- **Which inputs are accepted.** The proofs above would let a good transcript or table be refused.
+- **Which inputs are accepted.** The proofs above would let a good transcript or table be refused. Refusing a faulty section header, a name that never opens or a postcode with a code among its parts is only tested too.
 - **That reading a line's markup ends.** The proofs are about the calls that return.
-- **What an error holds.** It may quote a code or a suffix from the child's line, or a language code from `@Languages`. On generated transcripts, no report or error changes with a link, another speaker's line, a comment tier or another header, apart from which codes `@Participants` lists.
-- **The Rust caller,** with threads that share a lexicon, and a corpus of 100,000 utterances.
+- **What an error holds.** It may quote a code or a suffix from the child's line, or a language code from `@Languages`. On generated transcripts, no report or error changes with a link, another speaker's line, a comment tier or another header, apart from which codes `@Participants` lists and the headers that bear on chosen sections. Examples check that no section's name is quoted.
+- **The Rust caller,** with threads that share a lexicon, a corpus of 100,000 utterances, and one with as many openings.
 
-tests/model.tests compares each part of a report with a plain model, on generated lexicons, headers, precodes, tags, letters and replacements. tests/layout.tests varies the tiers, their wrapping and their line endings, and damages their labels. tests/damaged.tests adds invisible characters, suffixes and precodes to lines, and moves their spaces. tests/slips.tests has examples of a transcriber's slips, and generates speakers and postcodes. src/markup.tests has an example of each mark.
+tests/model.tests compares each part of a report with a plain model, on generated lexicons, headers, precodes, tags, letters and replacements. tests/choices_model.tests does so for generated sections, codes to leave out and sizes, and tests/choices.tests has examples of them. tests/layout.tests varies the tiers, their wrapping and their line endings, and damages their labels. tests/damaged.tests adds invisible characters, suffixes and precodes to lines, and moves their spaces. tests/slips.tests has examples of a transcriber's slips, and generates speakers and postcodes. src/markup.tests has an example of each mark.
 
 Three things are checked at run time, and only a bug could fail them: that a speaker's line has its colon, that a total of words fits, and that a spelling which was grouped has its group. Rust would get the panic as an error.
