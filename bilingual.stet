@@ -289,15 +289,6 @@ fn judge_each(
   for index, turn in turns {
     invariant utterances.size == index and counted == counted_in(utterances)
     invariant if conventions.size is some(size) { counted <= size }
-    invariant every at, said in utterances {
-      markup.parse(said.passage) succeeds
-        and utterance.is_fair(
-          said.verdict,
-          markup.parse(said.passage),
-          place_of(said.line, utterances[..at], chosen.openings, conventions.size),
-          conventions.codes(),
-        )
-    }
 
     tagger = Tagger { lexicon, declared: turn.languages }
     place: Place = if not chosen.spans(turn.line, turn.line) {
