@@ -1,7 +1,7 @@
 # Notes
 
 ## Open questions
-- **Should a postcode that's listed whole as one kind of code be refused for a part of the other kind?** Today each list is checked by itself. So `[+ self imit]` is still refused for its "imit" when "self imit" is a code to leave out, unless the lab lists it as an imitation code too.
+- **Should a letter be credited with the unlisted words?** The choice was asked for "every untagged word that's reported as unlisted", and the `b@l` of `the b@l` is one. But rule 9 says that it never adds a concept, so it stays unlisted. A lab can tag it, as in `b@l@s:eng`.
 
 ## Rules that must always hold
 1. Every child utterance is either counted or excluded with a reason.
@@ -17,23 +17,28 @@
 11. With a size, just the first that many utterances that could count do, and a sample with fewer always says so.
 12. With no section, code to leave out or size chosen, the rules for those choices change no score and refuse no transcript.
 13. No report or error quotes a section's name.
+14. Crediting unlisted words takes no concept out of any vocabulary.
+15. Crediting them changes no length or switch, and no utterance's language or reason for exclusion.
+16. Unless the lab chooses to credit them, no unlisted word adds to any vocabulary.
 
 ## Other rules
 - If several reasons exclude an utterance, the first of these is given: outside the sections, past the size, left out by a code, imitation, unclear, false start, no words.
 - An utterance with no words but false starts is excluded as a false start. One that trails off (`+...`) or that someone else interrupts (`+/.`) is counted.
 - A best guess (`[?]`) counts, and a word with `[x 3]` counts once.
-- A postcode that isn't an imitation code is refused if it has one among its parts, split at spaces and commas, even in an utterance that would be excluded. The same goes for the codes to leave out. Any other postcode does nothing.
+- A postcode that's listed whole, as an imitation code or a code to leave out, is never refused for its parts. Any other is refused if it has a code of either kind among its parts, split at spaces and commas, even in an utterance that would be excluded. Otherwise it does nothing.
 - An unknown suffix is refused even in a replacement, in what's set aside or in an excluded utterance, but not in a `[% comment]`. The empty suffix of `pie@` is unknown.
 - A replacement takes the language tag of what it replaces, unless it has its own. If a group's tags differ, only a word that keeps its spelling keeps its tag. A replacement doesn't replace what's set aside, so `<xxx dog> [: big dog]` is unclear.
 - A pause, an ellipsis, `, ; ? !` and a mark such as `&=` end a word even with no space. A single period doesn't.
 - Words match whatever their case, but accents and apostrophes count. A list's "ice cream" doesn't match two separate words. A word in single quotes keeps them as apostrophes, and a capital I is never the Turkish ı, so such words show up as unlisted.
 - A word in the table belongs to its column's language, even if the word list lacks it.
-- An untagged word in neither list adds to length, but to no vocabulary and no switch. So does speech that's tagged as a third language, which `@Languages` has to name beside the other two. Any other language code in counted speech is refused, as is a bare `@s` with no precode or header.
+- An untagged word in neither list adds to length, but to no switch, and to no vocabulary unless it's credited.
+- If the lab chooses, such a word is credited to its utterance's language, where that's just one of the two and the line isn't in another. Each spelling is one concept. Only a language tag counts as a tag, so `woof@o` is credited too.
+- Speech that's tagged as a third language adds only to length, and `@Languages` has to name that language beside the other two. Any other language code in counted speech is refused, as is a bare `@s` with no precode or header.
 - A `@Languages` header holds for the lines below it, until the next.
 - A bare `@s` is the first language in `@Languages` that the line isn't in, or the lexicon's other one if the header has none.
 - A word's own tag overrides the lists, so a tagged shared word can make a switch. A precode never makes one.
 - An utterance's language is that of its words that belong to just one. Its precode decides only if it has no such word.
-- An utterance with a shared word is undetermined if its other words are from a language that the line isn't in, as in `[- spa] pie big@s`. With no precode, a line is in the first language of `@Languages`, unless an untagged word that isn't a letter shows otherwise.
+- An utterance with a shared word is undetermined if its other words are from a language that the line isn't in, as in `[- spa] pie big@s`. With no precode, a line is in the first language of `@Languages`, unless an untagged word that isn't a letter shows otherwise. With no header either, it's in the language of its words.
 - A switch is found across shared words, excluded utterances and other speakers' turns. With sections chosen, both of its utterances have to be in the same opening of one.
 - A shared word adds to the vocabulary of its utterance's language. In a mixed or undetermined utterance it's listed as unsettled, and can add only to the combined vocabulary.
 - A shared word that isn't in the table is one concept. If the table gives it different rows, or a row in only one language, it has two meanings, as "pie" does. Unsettled, it then adds a concept only if neither meaning may have been counted already. Such words are taken in alphabetical order.
@@ -48,4 +53,4 @@
 - A `@G` and a `@Bg` of one name are separate openings, and `@Eg` closes only the `@Bg`.
 - A fault in the section headers is given before any in the child's markup. Of several `@Bg` that are left open, the first is given.
 - Of several chosen names that never open, the first is given, by its place from 1. A blank name never opens, and a name may be chosen twice. A transcript with no line of the child's is refused for that instead.
-- The small caller takes its options before, between or after the files. A second `--size` gets the usage message.
+- The small caller takes its options before, between or after the files. A second `--size` gets the usage message, and a second `--credit-unlisted` does nothing.
