@@ -210,15 +210,7 @@ fn verdict_of(marked: Markup, index: Size, place: Place, tagger: Tagger, codes: 
   claim if succeeds { has_languages(result, marked, tagger) }
   claim if succeeds { heeds_transcriber(result, marked, tagger) }
 
-  for postcode in marked.postcodes {
-    if part_among(postcode, codes.imitation) is some(part) {
-      fail BadMarkup.partial_imitation(part)
-    }
-
-    if part_among(postcode, codes.leave_out) is some(part) {
-      fail BadMarkup.partial_leave_out(part)
-    }
-  }
+  for postcode in marked.postcodes { check_parts(postcode, codes) }
 
   match exclusion(marked, place, codes) {
     some(reason) => :excluded(reason)
@@ -226,12 +218,17 @@ fn verdict_of(marked: Markup, index: Size, place: Place, tagger: Tagger, codes: 
   }
 }
 
-// Returns a part of the postcode that's one of these codes, unless the whole of it is one.
+// Refuses a postcode with a code among its parts, unless the lab has listed the whole of it.
 // "[+ imit bch]" may be two codes or one of the lab's own, and a wrong guess changes the score.
-fn part_among(postcode: Str, codes: [Text]) -> Text? {
-  if codes.is_empty() { return none }
+fn check_parts(postcode: Str, codes: Codes) {
   parts = unicode.split_where(postcode, c => c.is_space() or is_comma(c))
-  if parts.size == 1 or is_among(postcode, codes) { return none }
+  if parts.size == 1 { return }
+  if is_among(postcode, codes.imitation) or is_among(postcode, codes.leave_out) { return }
+  if part_among(parts, codes.imitation) is some(part) { fail BadMarkup.partial_imitation(part) }
+  if part_among(parts, codes.leave_out) is some(part) { fail BadMarkup.partial_leave_out(part) }
+}
+
+fn part_among(parts: [Str], codes: [Text]) -> Text? {
   for part in parts {
     if not part.is_empty() and is_among(part, codes) { return part }
   }

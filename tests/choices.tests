@@ -44,14 +44,21 @@ test "a postcode with a code to leave out among its parts is refused, unless it'
     == "2:left_out"
 }
 
-test "each list of codes is checked against a postcode's parts by itself" {
+test "a code to leave out isn't refused for an imitation code among its parts" {
   lines = ["*CHI: dog . [+ self imit]"]
   whole = Conventions { leave_out_codes: ["self imit"] }
   both = Conventions { ..whole, imitation_codes: ["imit", "self imit"] }
-  part = Conventions { ..both, leave_out_codes: ["self"] }
-  expect report_of(lines, whole) fails :bad_markup(2, :partial_imitation("imit"))
-  expect report_of(lines, part) fails :bad_markup(2, :partial_leave_out("self"))
-  expect verdicts(report_of(lines, both)) == "2:left_out"
+  expect verdicts(report_of(lines, each(whole, both))) == "2:left_out"
+  expect report_of(["*CHI: dog . [+ imit bch]"], whole) fails :bad_markup(
+    2,
+    :partial_imitation("imit"),
+  )
+}
+
+test "an imitation code isn't refused for a code to leave out among its parts" {
+  (whole, part) = each(("imit bch", "bch"), ("self imit", "self"))
+  conventions = Conventions { imitation_codes: [whole], leave_out_codes: [part] }
+  expect verdicts(report_of(["*CHI: dog . [+ {whole}]"], conventions)) == "2:imitation"
 }
 
 const frog_story = """

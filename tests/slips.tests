@@ -140,6 +140,30 @@ test "no utterance counts if a postcode, or a part of one, is an imitation code"
   }
 }
 
+test "a postcode is refused for its parts just if it's listed whole as neither kind of code" (
+  postcode: Postcode,
+  imitation: List<Part>,
+  leave_out: List<Part>,
+) {
+  whole = postcode.parts().join(" ")
+  conventions = Conventions {
+    imitation_codes: imitation.map(part => "{part}") + [each("echo", whole)],
+    leave_out_codes: leave_out.map(part => "{part}") + [each("rote", whole)],
+  }
+
+  line = "*CHI: dog . [+ {whole.upper_ascii()}]"
+  codes = conventions.imitation_codes + conventions.leave_out_codes
+  if conventions.leave_out_codes.has(whole) {
+    expect report_of([line], conventions).utterances[0].verdict == :excluded(:left_out)
+  } else if conventions.imitation_codes.has(whole) {
+    expect report_of([line], conventions).utterances[0].verdict == :excluded(:imitation)
+  } else if postcode.parts().any(part => codes.has(part)) {
+    expect report_of([line], conventions) fails :bad_markup(2, _)
+  } else {
+    expect report_of([line], conventions).utterances[0].verdict is :counted(_)
+  }
+}
+
 // Returns the language, words and switches of a child's one line, and then its concepts in English,
 // in Spanish and combined.
 fn measures(said: Str) -> (Spoken, Int, Int, [Int; 3]) {
