@@ -128,6 +128,30 @@ test "a line in a third language isn't looked up in the lists of the other two" 
   expect membership("[- ita] grande@s:spa", "eng, spa, ita") == :only(:second)
 }
 
+fn creditable(line: Str, languages: Str) -> Text {
+  words = speech_of(line, languages).words
+  words.filter(word => word.is_creditable).map(word => word.spelling).join(" ")
+}
+
+test creditable {
+  "the no frog", "eng, spa"              => "frog"
+  "el sapo", "eng, spa"                  => "sapo"
+  "[- spa] rana", "eng, spa"             => "rana"
+  "frog big@s:eng", "eng, spa"           => "frog"
+  "rana el@s:spa", ""                    => "rana"
+  "the woof@o", "eng, spa"               => "woof"
+  "the b@l [: bee]", "eng, spa"          => "bee"
+  "the b@l bs@ls abc@k", "eng, spa"      => ""
+  "frog", "eng, spa"                     => ""
+  "el sapo big", "eng, spa"              => ""
+  "[- spa] the frog", "eng, spa"         => ""
+  "frog el@s:spa", "eng, spa"            => ""
+  "el [/] frog perro@s", "eng, spa"      => ""
+  "the cane@s:ita", "eng, spa, ita"      => ""
+  "[- ita] gatto big@s", "eng, spa, ita" => ""
+  "gatto big@s", "ita, eng, spa"         => ""
+}
+
 test "broken markup is refused with its line, but only if it's the child's" {
   expect report_of(["dog .", "<big dog ."]) fails :bad_markup(3, :unmatched('<'))
   expect score("*MOT: <big\n*CHI: dog", english_spanish(), Conventions {}).utterances.size == 1

@@ -54,6 +54,9 @@ pub data Word {
   // The word as it's looked up: in lower case, without marks, and with _ inside a compound.
   spelling: Text,
   membership: Membership,
+  // It's in no list, and has no tag or letter's suffix, but its utterance shows its language. So it
+  // adds to that vocabulary if the lab chooses to credit unlisted words.
+  is_creditable: Bool = false,
 }
 
 // A piece of a counted utterance that isn't one of its words.
@@ -276,7 +279,13 @@ fn speech(marked: Markup, utterance: Size, tagger: Tagger) -> Speech {
       set_aside.push(SetAside { written: token.written, reason })
     } else {
       membership = tagger.membership(token, marked.precode)
-      words.push(Word { utterance, position: words.size, spelling: token.key, membership })
+      words.push(Word {
+        utterance,
+        position: words.size,
+        spelling: token.key,
+        membership,
+        is_creditable: membership == :neither and token.tag is none and not token.is_letter,
+      })
     }
   }
 
@@ -289,7 +298,17 @@ fn speech(marked: Markup, utterance: Size, tagger: Tagger) -> Speech {
     language = :undetermined
   }
 
+  // An unlisted word takes its language from the utterance only where a shared word would.
+  has_unlisted = words.any(word => word.is_creditable)
+  if has_unlisted and not is_lines_own(language, marked, tagger) {
+    for edit word in words { word.is_creditable = false }
+  }
+
   Speech { language, words, set_aside }
+}
+
+fn is_lines_own(language: Spoken, marked: Markup, tagger: Tagger) -> Bool {
+  language is :only(its) and not is_borrowed(its, marked, tagger)
 }
 
 // The line's words of this language were put into a line of another, by its precode or their tags.

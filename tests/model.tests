@@ -106,6 +106,13 @@ fn Sample.verdict(self, line: Line, utterance: Size) -> Verdict {
     else => :undetermined
   }
 
+  if language is :only(one) and (own is none or own == code_of(one)) {
+    for position, said in line.pieces().flat_map(counted) {
+      is_absent = Language.all.all(listing => @entries.of(said.term, listing) == :absent)
+      words[position].is_creditable = is_absent and said.tag is none and said.letter is none
+    }
+  }
+
   :counted(Speech { language, words, set_aside: line.pieces().flat_map(set_aside) })
 }
 
