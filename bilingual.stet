@@ -25,6 +25,8 @@ pub data Conventions {
   leave_out_codes: List<Text> = [],
   // How many utterances count. Those after them are past the size.
   size: SampleSize? = none,
+  // Whether a word that's in no list adds to the vocabulary of its utterance's language.
+  credit_unlisted: Bool = false,
 }
 
 pub type SampleSize = Size where it >= 1, "a sample's size has to be one or more"
@@ -202,13 +204,19 @@ export fn score(text: Str, lexicon: Lexicon, conventions: Conventions) -> Report
   }
 
   claim if succeeds {
-    vocabulary.is_exact(result.vocabulary.first, result.utterances, :first, lexicon)
-      and vocabulary.is_exact(result.vocabulary.second, result.utterances, :second, lexicon)
-      and vocabulary.is_exact(result.vocabulary.combined, result.utterances, none, lexicon)
+    vocabulary.is_exact(
+      result.vocabulary.first, result.utterances, :first, lexicon, conventions.credit_unlisted,
+    )
+      and vocabulary.is_exact(
+        result.vocabulary.second, result.utterances, :second, lexicon, conventions.credit_unlisted,
+      )
+      and vocabulary.is_exact(
+        result.vocabulary.combined, result.utterances, none, lexicon, conventions.credit_unlisted,
+      )
   }
 
   claim if succeeds {
-    vocabulary.lists_the_rest(result.vocabulary, result.utterances)
+    vocabulary.lists_the_rest(result.vocabulary, result.utterances, conventions.credit_unlisted)
   }
 
   claim if succeeds { vocabulary.gives_no_false_credit(result.vocabulary, lexicon) }
@@ -239,11 +247,13 @@ export fn score(text: Str, lexicon: Lexicon, conventions: Conventions) -> Report
     fullness: fullness(conventions.size, lengths.overall.utterances.size),
     lengths,
     switches: switching.measure(counted_words(utterances), utterances, chosen),
-    vocabulary: vocabulary.measure(utterances, lexicon),
+    vocabulary: vocabulary.measure(utterances, lexicon, conventions.credit_unlisted),
     utterances,
   }
 
-  proof vocabulary.exact_words_lead_back(report.vocabulary, report.utterances, lexicon)
+  proof vocabulary.exact_words_lead_back(
+    report.vocabulary, report.utterances, lexicon, conventions.credit_unlisted,
+  )
   proof switching.switches_lead_back(report.switches, report.utterances, chosen.openings)
   report
 }

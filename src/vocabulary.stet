@@ -2,7 +2,7 @@
 
 part vocabulary_rules, vocabulary_proofs
 
-import ./lexicon { Language, Lexicon, Meaning, Membership }
+import ./lexicon { Language, Lexicon, Meaning }
 import ./utterance { Spoken, Utterance, Word }
 
 // One idea, with each time that the child named it.
@@ -16,7 +16,7 @@ pub data Vocabulary {
   // Words of either language that their utterance doesn't settle. They count in neither language's
   // vocabulary, but may in the combined one.
   unsettled: List<Word>,
-  // Words of neither language, such as names, which count in no vocabulary.
+  // Words of neither language that aren't credited, and so count in no vocabulary.
   unlisted: List<Word>,
 }
 
@@ -24,19 +24,20 @@ pub data Vocabulary {
 data Mention { word: Word, meaning: Meaning, language: Language? }
   where meaning is not :uncertain(_)
 
-pub fn measure(utterances: [Utterance], lexicon: Lexicon) -> Vocabulary {
+// `credits` is the lab's choice to credit unlisted words.
+pub fn measure(utterances: [Utterance], lexicon: Lexicon, credits: Bool) -> Vocabulary {
   claim counts_once(result)
   claim misses_nothing(result, utterances, lexicon)
-  claim is_exact(result.first, utterances, :first, lexicon)
-  claim is_exact(result.second, utterances, :second, lexicon)
-  claim is_exact(result.combined, utterances, none, lexicon)
-  claim lists_the_rest(result, utterances)
+  claim is_exact(result.first, utterances, :first, lexicon, credits)
+  claim is_exact(result.second, utterances, :second, lexicon, credits)
+  claim is_exact(result.combined, utterances, none, lexicon, credits)
+  claim lists_the_rest(result, utterances, credits)
   claim gives_no_false_credit(result, lexicon)
 
   var unsettled = List<Word>(), unlisted = List<Word>()
   for index, said in utterances {
     invariant unsettled == unsettled_words(utterances[..index])
-    invariant unlisted == unlisted_words(utterances[..index])
+    invariant unlisted == unlisted_words(utterances[..index], credits)
 
     :counted(speech) = said.verdict else continue
     for at, word in speech.words {
@@ -44,30 +45,27 @@ pub fn measure(utterances: [Utterance], lexicon: Lexicon) -> Vocabulary {
         == unsettled_words(utterances[..index])
           + speech.words[..at].filter(each => is_unsettled(each, said))
       invariant unlisted
-        == unlisted_words(utterances[..index])
-          + speech.words[..at].filter(each => each.membership == :neither)
+        == unlisted_words(utterances[..index], credits)
+          + speech.words[..at].filter(each => is_unlisted(each, said, credits))
 
-      if word.membership == :neither {
-        unlisted.push(word)
-      } else if credited_language(word.membership, speech.language) is none {
-        unsettled.push(word)
-      }
+      if credited_language(word, speech.language, credits) is not none { continue }
+      if word.membership == :neither { unlisted.push(word) } else { unsettled.push(word) }
     }
   }
 
-  mentions = all_mentions(utterances, lexicon)
+  mentions = all_mentions(utterances, lexicon, credits)
   certain = concepts(mentions)
   prove every meaning: Meaning {
     mentioned(meaning, mentions, none)
       == mentions.filter(mention => mention.meaning == meaning).map(mention => mention.word)
   }
 
-  prove is_exact(certain, utterances, none, lexicon)
+  prove is_exact(certain, utterances, none, lexicon, credits)
   prove every spelling: Text {
-    words_for(:uncertain(spelling), utterances, none, lexicon)
+    words_for(:uncertain(spelling), utterances, none, lexicon, credits)
       == unsettled.filter(word => word.spelling == spelling)
   } by {
-    uncertain_words(spelling, utterances, lexicon)
+    uncertain_words(spelling, utterances, lexicon, credits)
   }
 
   Vocabulary {
@@ -80,42 +78,47 @@ pub fn measure(utterances: [Utterance], lexicon: Lexicon) -> Vocabulary {
 }
 
 // Returns the language whose vocabulary a word adds to. "Pie" is Spanish in "me duele el pie".
-fn credited_language(membership: Membership, context: Spoken) -> Language? {
-  match (membership, context) {
+fn credited_language(word: Word, context: Spoken, credits: Bool) -> Language? {
+  match (word.membership, context) {
     (:only(language), _) | (:either, :only(language)) => language
+    (:neither, :only(language)) if credits and word.is_creditable => language
     else => none
   }
 }
 
-fn all_mentions(utterances: [Utterance], lexicon: Lexicon) -> List<Mention> {
+fn all_mentions(utterances: [Utterance], lexicon: Lexicon, credits: Bool) -> List<Mention> {
   claim every said in utterances {
     every word in said.words() { is_mentioned(word, result, lexicon) }
   }
 
-  claim has_just(result, utterances, lexicon)
+  claim has_just(result, utterances, lexicon, credits)
 
   var mentions = List<Mention>()
   for index, said in utterances {
-    invariant has_just(mentions, utterances[..index], lexicon)
+    invariant has_just(mentions, utterances[..index], lexicon, credits)
 
     :counted(speech) = said.verdict else continue
     for at, word in speech.words {
       invariant every meaning: Meaning, language: Language? {
         meaning is :uncertain(_)
           or mentioned(meaning, mentions, language)
-            == words_for(meaning, utterances[..index], language, lexicon)
-              + speech.words[..at].filter(each => names(each, said, meaning, language, lexicon))
+            == words_for(meaning, utterances[..index], language, lexicon, credits)
+              + speech.words[..at].filter(
+                each => names(each, said, meaning, language, lexicon, credits)
+              )
       }
 
-      if mention_of(word, speech.language, lexicon) is some(mention) { mentions.push(mention) }
+      if mention_of(word, speech.language, lexicon, credits) is some(mention) {
+        mentions.push(mention)
+      }
     }
   }
 
   mentions
 }
 
-fn mention_of(word: Word, context: Spoken, lexicon: Lexicon) -> Mention? {
-  if credited_language(word.membership, context) is some(language) {
+fn mention_of(word: Word, context: Spoken, lexicon: Lexicon, credits: Bool) -> Mention? {
+  if credited_language(word, context, credits) is some(language) {
     return Mention { word, meaning: lexicon.meaning(word.spelling, language), language }
   }
 

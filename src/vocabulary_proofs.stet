@@ -2,10 +2,16 @@
 
 part of vocabulary
 
-spec fn has_just(mentions: [Mention], utterances: [Utterance], lexicon: Lexicon) -> Bool {
+spec fn has_just(
+  mentions: [Mention],
+  utterances: [Utterance],
+  lexicon: Lexicon,
+  credits: Bool,
+) -> Bool {
   every meaning: Meaning, language: Language? {
     meaning is :uncertain(_)
-      or mentioned(meaning, mentions, language) == words_for(meaning, utterances, language, lexicon)
+      or mentioned(meaning, mentions, language)
+        == words_for(meaning, utterances, language, lexicon, credits)
   }
 }
 
@@ -32,14 +38,14 @@ spec fn lists_spelling(concept: Concept, unsettled: [Word]) -> Bool {
     and concept.words == unsettled.filter(word => word.spelling == spelling)
 }
 
-proof fn uncertain_words(spelling: Text, utterances: [Utterance], lexicon: Lexicon) {
-  claim words_for(:uncertain(spelling), utterances, none, lexicon)
+proof fn uncertain_words(spelling: Text, utterances: [Utterance], lexicon: Lexicon, credits: Bool) {
+  claim words_for(:uncertain(spelling), utterances, none, lexicon, credits)
     == unsettled_words(utterances).filter(word => word.spelling == spelling)
 
   if utterances.last() is some(said) {
     earlier = utterances[..utterances.size - 1]
-    uncertain_words(spelling, earlier, lexicon)
-    uncertain_words_of(said, said.words(), spelling, lexicon)
+    uncertain_words(spelling, earlier, lexicon, credits)
+    uncertain_words_of(said, said.words(), spelling, lexicon, credits)
     filter_join(
       unsettled_words(earlier),
       said.words().filter(word => is_unsettled(word, said)),
@@ -48,21 +54,32 @@ proof fn uncertain_words(spelling: Text, utterances: [Utterance], lexicon: Lexic
   }
 }
 
-proof fn uncertain_words_of(said: Utterance, words: [Word], spelling: Text, lexicon: Lexicon) {
-  claim words.filter(word => names(word, said, :uncertain(spelling), none, lexicon))
+proof fn uncertain_words_of(
+  said: Utterance,
+  words: [Word],
+  spelling: Text,
+  lexicon: Lexicon,
+  credits: Bool,
+) {
+  claim words.filter(word => names(word, said, :uncertain(spelling), none, lexicon, credits))
     == words.filter(word => is_unsettled(word, said)).filter(word => word.spelling == spelling)
 }
 
-pub proof fn exact_words_lead_back(found: Vocabulary, utterances: [Utterance], lexicon: Lexicon) {
+pub proof fn exact_words_lead_back(
+  found: Vocabulary,
+  utterances: [Utterance],
+  lexicon: Lexicon,
+  credits: Bool,
+) {
   require every index, said in utterances { utterance.is_traceable(said, index) }
-  require is_exact(found.first, utterances, :first, lexicon)
-  require is_exact(found.second, utterances, :second, lexicon)
-  require is_exact(found.combined, utterances, none, lexicon)
-  require lists_the_rest(found, utterances)
+  require is_exact(found.first, utterances, :first, lexicon, credits)
+  require is_exact(found.second, utterances, :second, lexicon, credits)
+  require is_exact(found.combined, utterances, none, lexicon, credits)
+  require lists_the_rest(found, utterances, credits)
   claim cites_counted_words(found, utterances)
 
   prove every said in utterances { lead_back(said.words(), utterances) }
   prove every meaning: Meaning, language: Language? {
-    lead_back(words_for(meaning, utterances, language, lexicon), utterances)
+    lead_back(words_for(meaning, utterances, language, lexicon, credits), utterances)
   }
 }

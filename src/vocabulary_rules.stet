@@ -31,16 +31,17 @@ pub spec fn is_exact(
   utterances: [Utterance],
   language: Language?,
   lexicon: Lexicon,
+  credits: Bool,
 ) -> Bool {
   is_backed = every concept in all {
     concept.words.size > 0
-      and concept.words == words_for(concept.meaning, utterances, language, lexicon)
+      and concept.words == words_for(concept.meaning, utterances, language, lexicon, credits)
   }
 
   is_backed and every meaning: Meaning {
     meaning is :uncertain(_)
       or includes(all, meaning)
-      or words_for(meaning, utterances, language, lexicon).size == 0
+      or words_for(meaning, utterances, language, lexicon, credits).size == 0
   }
 }
 
@@ -76,16 +77,17 @@ spec fn can_mean(spelling: Str, meaning: Meaning, lexicon: Lexicon) -> Bool {
 }
 
 // The words that count in neither language's vocabulary are all listed, in order.
-pub spec fn lists_the_rest(found: Vocabulary, utterances: [Utterance]) -> Bool {
-  found.unsettled == unsettled_words(utterances) and found.unlisted == unlisted_words(utterances)
+pub spec fn lists_the_rest(found: Vocabulary, utterances: [Utterance], credits: Bool) -> Bool {
+  found.unsettled == unsettled_words(utterances)
+    and found.unlisted == unlisted_words(utterances, credits)
 }
 
 spec fn unsettled_words(utterances: [Utterance]) -> [Word] {
   utterances.flat_map(said => said.words().filter(word => is_unsettled(word, said)))
 }
 
-spec fn unlisted_words(utterances: [Utterance]) -> [Word] {
-  utterances.flat_map(said => said.words().filter(word => word.membership == :neither))
+spec fn unlisted_words(utterances: [Utterance], credits: Bool) -> [Word] {
+  utterances.flat_map(said => said.words().filter(word => is_unlisted(word, said, credits)))
 }
 
 // The counted words that name a meaning in one language, or with none, in any.
@@ -94,9 +96,10 @@ spec fn words_for(
   utterances: [Utterance],
   language: Language?,
   lexicon: Lexicon,
+  credits: Bool,
 ) -> [Word] {
   utterances.flat_map(
-    said => said.words().filter(word => names(word, said, meaning, language, lexicon))
+    said => said.words().filter(word => names(word, said, meaning, language, lexicon, credits))
   )
 }
 
@@ -106,6 +109,7 @@ spec fn names(
   meaning: Meaning,
   language: Language?,
   lexicon: Lexicon,
+  credits: Bool,
 ) -> Bool {
   if meaning is :uncertain(spelling) {
     return language is none and is_unsettled(word, said) and word.spelling == spelling
@@ -113,9 +117,23 @@ spec fn names(
 
   as_first = lexicon.meaning(word.spelling, :first) == meaning
   as_second = lexicon.meaning(word.spelling, :second) == meaning
-  (as_first and is_in(word, said, :first) and language != :second)
-    or (as_second and is_in(word, said, :second) and language != :first)
+  (as_first and adds_to(word, said, :first, credits) and language != :second)
+    or (as_second and adds_to(word, said, :second, credits) and language != :first)
     or (as_first and as_second and is_unsettled(word, said) and language is none)
+}
+
+spec fn adds_to(word: Word, said: Utterance, language: Language, credits: Bool) -> Bool {
+  if word.membership != :neither { return is_in(word, said, language) }
+  credits
+    and word.is_creditable
+    and said.verdict is :counted(speech)
+    and speech.language == :only(language)
+}
+
+spec fn is_unlisted(word: Word, said: Utterance, credits: Bool) -> Bool {
+  word.membership == :neither
+    and not adds_to(word, said, :first, credits)
+    and not adds_to(word, said, :second, credits)
 }
 
 spec fn is_in(word: Word, said: Utterance, language: Language) -> Bool {

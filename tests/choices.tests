@@ -46,7 +46,7 @@ test "a postcode with a code to leave out among its parts is refused, unless it'
 
 test "a code to leave out isn't refused for an imitation code among its parts" {
   lines = ["*CHI: dog . [+ self imit]"]
-  whole = Conventions { leave_out_codes: ["self imit"] }
+  whole = Conventions { leave_out_codes: ["self imit"], credit_unlisted: each(false, true) }
   both = Conventions { ..whole, imitation_codes: ["imit", "self imit"] }
   expect verdicts(report_of(lines, each(whole, both))) == "2:left_out"
   expect report_of(["*CHI: dog . [+ imit bch]"], whole) fails :bad_markup(
@@ -57,7 +57,12 @@ test "a code to leave out isn't refused for an imitation code among its parts" {
 
 test "an imitation code isn't refused for a code to leave out among its parts" {
   (whole, part) = each(("imit bch", "bch"), ("self imit", "self"))
-  conventions = Conventions { imitation_codes: [whole], leave_out_codes: [part] }
+  conventions = Conventions {
+    imitation_codes: [whole],
+    leave_out_codes: [part],
+    credit_unlisted: each(false, true),
+  }
+
   expect verdicts(report_of(["*CHI: dog . [+ {whole}]"], conventions)) == "2:imitation"
 }
 

@@ -12,7 +12,7 @@ import ../src/utterance { Exclusion, SetAside, Speech, Spoken, Utterance, Verdic
 import ../src/vocabulary { Concept }
 import ./drawn { Code, Entries, Header, Letter, Line, Piece, Said, Term, transcript_of }
 
-data Sample { entries: Entries, header: Header, lines: List<Line> }
+data Sample { entries: Entries, header: Header, lines: List<Line>, credit_unlisted: Bool }
 
 fn counted(piece: Piece) -> List<Said> {
   match piece {
@@ -127,7 +127,9 @@ fn Sample.mended(self) -> Sample {
 }
 
 fn Sample.scored(self) -> Report {
-  score(transcript_of(@header, @lines), @entries.lexicon(), Conventions {})
+  score(transcript_of(@header, @lines), @entries.lexicon(), Conventions {
+    credit_unlisted: @credit_unlisted,
+  })
 }
 
 fn Sample.speeches(self) -> List<Speech> {
@@ -162,8 +164,9 @@ test "untagged letters make no switch and name no concept, whatever the lists ha
   letters: List<(Term, Letter)>,
 ) {
   pieces = letters.map(((term, letter)) => Piece.letter(term, letter, none))
+  credit_unlisted = each(false, true)
   line = Line.marked(each(none, some(Code.eng), some(Code.spa)), pieces, :stop)
-  report = Sample { entries, header: :usual, lines: [line, line] }.scored()
+  report = Sample { entries, header: :usual, lines: [line, line], credit_unlisted }.scored()
   expect report.switches.within.is_empty() and report.switches.between.is_empty()
   expect report.vocabulary.combined.is_empty()
   expect report.vocabulary.unlisted.size == 2 * letters.size
@@ -233,6 +236,10 @@ fn Sample.meaning(self, spelling: Str, language: Language) -> Meaning {
   if @entries.of(term, language).row() is some(row) { :row(row) } else { :word(spelling) }
 }
 
+fn Sample.is_unlisted(self, word: Word) -> Bool {
+  word.membership == :neither and not (@credit_unlisted and word.is_creditable)
+}
+
 type Ideas = Map<Meaning, List<Word>>
 
 fn concepts(ideas: Ideas) -> List<Concept> {
@@ -247,7 +254,7 @@ test "vocabularies agree with the model" (drawn: Sample) {
     for word in speech.words {
       in_english = sample.meaning(word.spelling, :first)
       in_spanish = sample.meaning(word.spelling, :second)
-      if word.membership == :neither {
+      if sample.is_unlisted(word) {
         unlisted.push(word)
       } else if word.membership == :only(:first) or speech.language == :only(:first) {
         english.get_or_insert(in_english, []).push(word)
@@ -279,6 +286,28 @@ test "vocabularies agree with the model" (drawn: Sample) {
   expect found.unlisted == unlisted
 }
 
+test "crediting unlisted words only adds concepts, and changes nothing else" (
+  drawn: Sample,
+  lacking: Term,
+) {
+  var sample = drawn.mended()
+  sample.entries.english[Int(lacking)] = :absent
+  sample.entries.spanish[Int(lacking)] = :absent
+  off = Sample { ..sample, credit_unlisted: false }.scored()
+  on = Sample { ..sample, credit_unlisted: true }.scored()
+  expect Report { ..on, vocabulary: off.vocabulary } == off
+  expect on.vocabulary.unsettled == off.vocabulary.unsettled
+  expect has_all(on.vocabulary.first, off.vocabulary.first)
+  expect has_all(on.vocabulary.second, off.vocabulary.second)
+  expect has_all(on.vocabulary.combined, off.vocabulary.combined)
+}
+
+fn has_all(larger: [Concept], smaller: [Concept]) -> Bool {
+  smaller.all(concept => larger.any(kept => {
+    kept.meaning == concept.meaning and concept.words.all(word => kept.words.has(word))
+  }))
+}
+
 // Returns the fewest ideas that the child can have named, by trying each reading of each term that
 // was said where its language can't be told.
 fn Sample.fewest_ideas(self) -> Int {
@@ -287,9 +316,9 @@ fn Sample.fewest_ideas(self) -> Int {
     var ideas = Set<Meaning>()
     for speech in @speeches() {
       for word in speech.words {
+        if @is_unlisted(word) { continue }
         term = Term.from_name(word.spelling) else panic("each word is a term")
         language: Language = match (word.membership, speech.language) {
-          (:neither, _) => continue
           (:only(known), _) | (_, :only(known)) => known
           else => if ((choices >> Int(term)) & 1) == 0 { :first } else { :second }
         }
@@ -318,6 +347,6 @@ test "with pie and pastel, a child is credited with each idea that must have bee
     spanish: [:absent, :in_row(1), :in_row(2), :listed, :in_row(0)],
   }
 
-  sample = Sample { entries, header, lines }.mended()
+  sample = Sample { entries, header, lines, credit_unlisted: each(false, true) }.mended()
   expect sample.scored().vocabulary.combined.size == sample.fewest_ideas()
 }
