@@ -47,7 +47,7 @@ A row of the table is one concept. Nothing is stemmed, so put a word's forms in 
 | `fullness` | Whether the sample is `Full`, is `ShortBy` some utterances, or has `NoSize` |
 | `lengths` | Mean words per utterance: overall, in each language, and for mixed and undetermined utterances |
 | `switches` | The two words of each switch, within utterances and between them |
-| `vocabulary` | The concepts in each language and in both combined, with every mention. Look at `unlisted` for words that your lists lack, since they count in no vocabulary |
+| `vocabulary` | The concepts in each language and in both combined, with every mention. Look at `unlisted` for words that your lists lack and that aren't [credited](#credit-unlisted-words), since they count in no vocabulary |
 
 ## Transcripts
 They're in CHAT, the format of CHILDES, with one utterance on each `*CHI:` line. `Conventions` sets another speaker code, or other codes for an imitation.
@@ -120,6 +120,28 @@ let conventions = Conventions {
 - A switch between utterances is found only if both are in the same opening of some chosen section.
 
 A chosen name's `@Bg` and `@Eg` have to pair up before the next `@End`, and it can't have a second `@Bg` while one is open. While any section is chosen, every `@Bg`, `@Eg` or `@G` with a name needs its colon. These errors give the header's line. If no line is at fault, a chosen name that never opens is refused by its place in your list, counting from 1. No report or error quotes a section's name.
+
+## Credit unlisted words
+No word list is complete. Set `credit_unlisted: true` in `Conventions`, and an untagged word that's in neither list adds to the vocabulary of its utterance's language, and to the combined one. It's then no longer `unlisted`. No length, switch or utterance changes.
+
+```sh
+cargo run -- --credit-unlisted eng.txt spa.txt meanings.tsv snack.cha
+```
+
+The "Elmo" of `more milk , Elmo .` is now English, so there are 7 concepts in English and 13 combined, where there were 6 and 12.
+
+| Utterance, under `@Languages: eng, spa, ita` | Its unlisted word |
+|-|-|
+| `el sapo .`, `[- spa] rana .` | Is credited to Spanish |
+| `el sapo big .`, `no Elmo .` | Stays unlisted, since the utterance is mixed or undetermined |
+| `[- spa] rana big@s .`, `frog perro@s .` | Stays unlisted, since the line isn't in the language of its other words |
+| `the cane@s:ita .`, `the b@l .` | Stays unlisted, since it's in a third language or is a letter |
+
+A word's `is_creditable` says whether the choice credits it, even in a report with the choice off. Its `membership` stays `Neither`.
+
+The choice has limits, which can overstate a vocabulary:
+- Names and misspellings are credited too.
+- Each form of a word is a concept of its own, so "jump" and "jumped" are two. So are "frog" and "rana". Put them in one row of the table to count them once.
 
 ## Limits
 - Only CHAT is read, and length is in words, not morphemes.

@@ -11,7 +11,7 @@ type Result<T> = std::result::Result<T, Box<dyn Error>>;
 const COMMAS: [char; 4] = [',', '，', '、', '،'];
 
 const USAGE: &str = "usage: score-sample [--section NAME]... [--leave-out CODE]... [--size N] \
-                     CODE.txt CODE.txt MEANINGS.tsv TRANSCRIPT.cha";
+                     [--credit-unlisted] CODE.txt CODE.txt MEANINGS.tsv TRANSCRIPT.cha";
 
 fn main() -> ExitCode {
     let Some((paths, conventions)) = arguments() else {
@@ -39,6 +39,7 @@ fn arguments() -> Option<([PathBuf; 4], Conventions)> {
             Some("--leave-out") => conventions.leave_out_codes.push(value()?),
             Some("--size") if conventions.size.is_some() => return None,
             Some("--size") => conventions.size = Some(value()?.parse().ok()?),
+            Some("--credit-unlisted") => conventions.credit_unlisted = true,
             _ => paths.push(PathBuf::from(arg)),
         }
     }

@@ -140,6 +140,21 @@ fn prints_a_shortfall() {
 }
 
 #[test]
+fn credits_the_unlisted_word_of_the_sample() {
+    let report = include_str!("../sample/snack.report")
+        .replace("words: 1\n  elmo (line 17)\n", "words: 0\n")
+        .replace("milk (line 17)\n", "milk (line 17)\n  elmo (line 17)\n")
+        .replace("Concepts, combined: 12", "Concepts, combined: 13")
+        .replace("Concepts, eng: 6", "Concepts, eng: 7");
+    for args in [
+        "snack.cha --credit-unlisted",
+        "--credit-unlisted snack.cha --credit-unlisted",
+    ] {
+        assert_eq!(report_of(args), report);
+    }
+}
+
+#[test]
 fn refuses_a_size_of_zero() {
     let (code, report, errors) = run("--size 0 eng.txt spa.txt meanings.tsv snack.cha");
     assert_eq!((code, report.as_str()), (Some(1), ""));
@@ -156,6 +171,7 @@ fn a_bad_option_gets_the_usage() {
         "--section",
         "--leave-out",
         "--sections story",
+        "--credit-unlisted no",
     ] {
         let (code, report, errors) =
             run(&format!("eng.txt spa.txt meanings.tsv snack.cha {option}"));

@@ -168,3 +168,18 @@ fn scores_a_corpus_in_which_a_section_opens_many_times() {
     assert_eq!(report.switches.within.len(), SIZE);
     assert!(report.switches.between.is_empty());
 }
+
+#[test]
+fn credits_a_corpus_of_words_that_the_lists_lack() {
+    const SIZE: usize = 100_000;
+    let conventions = Conventions {
+        credit_unlisted: true,
+        ..Conventions::with_defaults()
+    };
+    let transcript: String = (0..SIZE).map(|n| format!("*CHI: el ñ{n} .\n")).collect();
+    let report = score(&transcript, &lexicon(), &conventions).unwrap();
+
+    assert!(report.vocabulary.first.is_empty() && report.vocabulary.unlisted.is_empty());
+    assert_eq!(report.vocabulary.second.len(), SIZE + 1);
+    assert_eq!(report.vocabulary.combined.len(), SIZE + 1);
+}
