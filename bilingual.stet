@@ -161,6 +161,16 @@ export fn score(text: Str, lexicon: Lexicon, conventions: Conventions) -> Report
     }
   }
 
+  // Only an untagged word that the lists lack can be credited, and only to its own line's language.
+  claim if succeeds {
+    every index, said in result.utterances {
+      utterance.marks_creditable(said.verdict, markup.parse(said.passage), Tagger {
+        lexicon,
+        declared: transcript.parse(text, conventions.child).turns[index].languages,
+      })
+    }
+  }
+
   // The lengths are those of the counted utterances, overall and in each group.
   claim if succeeds { length.accounts_for(result.lengths, result.utterances) }
   claim if succeeds {
@@ -221,6 +231,11 @@ export fn score(text: Str, lexicon: Lexicon, conventions: Conventions) -> Report
 
   claim if succeeds { vocabulary.gives_no_false_credit(result.vocabulary, lexicon) }
 
+  // A lab that didn't ask for it gets no credit for an unlisted word.
+  claim if succeeds and not conventions.credit_unlisted {
+    vocabulary.has_no_unlisted_word(result.vocabulary)
+  }
+
   // Nothing that was excluded or set aside is behind a count.
   claim if succeeds {
     vocabulary.cites_counted_words(result.vocabulary, result.utterances)
@@ -252,6 +267,9 @@ export fn score(text: Str, lexicon: Lexicon, conventions: Conventions) -> Report
   }
 
   proof vocabulary.exact_words_lead_back(
+    report.vocabulary, report.utterances, lexicon, conventions.credit_unlisted,
+  )
+  proof vocabulary.no_credit_unasked(
     report.vocabulary, report.utterances, lexicon, conventions.credit_unlisted,
   )
   proof switching.switches_lead_back(report.switches, report.utterances, chosen.openings)
@@ -290,6 +308,7 @@ fn judge_each(
       tagger = Tagger { lexicon, declared: turns[at].languages }
       utterance.has_languages(said.verdict, markup.parse(said.passage), tagger)
         and utterance.heeds_transcriber(said.verdict, markup.parse(said.passage), tagger)
+        and utterance.marks_creditable(said.verdict, markup.parse(said.passage), tagger)
     }
   }
 

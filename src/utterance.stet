@@ -95,6 +95,10 @@ pub fn judge(turn: Turn, index: Size, place: Place, tagger: Tagger, codes: Codes
     heeds_transcriber(result.verdict, markup.parse(turn.text), tagger)
   }
 
+  claim if succeeds {
+    marks_creditable(result.verdict, markup.parse(turn.text), tagger)
+  }
+
   verdict = verdict_of(markup.parse(turn.text), index, place, tagger, codes)
   Utterance { line: turn.line, passage: turn.text, verdict }
 }
@@ -183,8 +187,27 @@ pub spec fn heeds_transcriber(verdict: Verdict, marked: Markup, tagger: Tagger) 
   may_be_in(found, language, marked, tagger)
 }
 
-// With no precode, only an untagged word can overrule the header.
+// A word can be credited just if it's untagged, isn't a letter and is in no list, and its utterance
+// and its line are in the same one of the two languages.
+pub spec fn marks_creditable(verdict: Verdict, marked: Markup, tagger: Tagger) -> Bool {
+  :counted(found) = verdict else return true
+  kept = marked.tokens.filter(token => token.aside is none)
+  is_shown = found.language is :only(language) and line_is_in(language, marked, tagger)
+  found.words.size == kept.size and every at, token in kept {
+    found.words[at].is_creditable
+      == (is_shown
+        and token.tag is none
+        and not token.is_letter
+        and tagger.lexicon.membership(token.key) == :neither)
+  }
+}
+
 spec fn may_be_in(found: Speech, language: Language, marked: Markup, tagger: Tagger) -> Bool {
+  line_is_in(language, marked, tagger) or every word in found.words { word.membership != :either }
+}
+
+// With no precode, only an untagged word can overrule the header.
+spec fn line_is_in(language: Language, marked: Markup, tagger: Tagger) -> Bool {
   stated = (marked.precode else tagger.declared.first()) else return true
   has_untagged_word = any token in marked.tokens {
     token.aside is none
@@ -193,9 +216,7 @@ spec fn may_be_in(found: Speech, language: Language, marked: Markup, tagger: Tag
       and tagger.lexicon.membership(token.key) == :only(language)
   }
 
-  stated == tagger.lexicon.code(language)
-    or every word in found.words { word.membership != :either }
-    or (marked.precode is none and has_untagged_word)
+  stated == tagger.lexicon.code(language) or (marked.precode is none and has_untagged_word)
 }
 
 spec fn are_tagged(words: [Word], tokens: [Token], precode: Text?, tagger: Tagger) -> Bool {
@@ -212,6 +233,7 @@ fn verdict_of(marked: Markup, index: Size, place: Place, tagger: Tagger, codes: 
   claim if succeeds { is_fair(result, marked, place, codes) }
   claim if succeeds { has_languages(result, marked, tagger) }
   claim if succeeds { heeds_transcriber(result, marked, tagger) }
+  claim if succeeds { marks_creditable(result, marked, tagger) }
 
   for postcode in marked.postcodes { check_parts(postcode, codes) }
 
@@ -261,6 +283,7 @@ fn speech(marked: Markup, utterance: Size, tagger: Tagger) -> Speech {
 
   claim if succeeds { has_languages(:counted(result), marked, tagger) }
   claim if succeeds { heeds_transcriber(:counted(result), marked, tagger) }
+  claim if succeeds { marks_creditable(:counted(result), marked, tagger) }
   claim if succeeds {
     every position, word in result.words {
       word.utterance == utterance and word.position == position
@@ -271,6 +294,11 @@ fn speech(marked: Markup, utterance: Size, tagger: Tagger) -> Speech {
   for at, token in marked.tokens {
     invariant lists_each_token(words, set_aside, marked.tokens[..at])
     invariant are_tagged(words, marked.tokens[..at], marked.precode, tagger)
+    invariant every position, kept in marked.tokens[..at].filter(each => each.aside is none) {
+      words[position].is_creditable
+        == (words[position].membership == :neither and kept.tag is none and not kept.is_letter)
+    }
+
     invariant every position, word in words {
       word.utterance == utterance and word.position == position
     }

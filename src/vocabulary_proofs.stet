@@ -83,3 +83,19 @@ pub proof fn exact_words_lead_back(
     lead_back(words_for(meaning, utterances, language, lexicon, credits), utterances)
   }
 }
+
+pub proof fn no_credit_unasked(
+  found: Vocabulary,
+  utterances: [Utterance],
+  lexicon: Lexicon,
+  credits: Bool,
+) {
+  require is_exact(found.first, utterances, :first, lexicon, credits)
+  require is_exact(found.second, utterances, :second, lexicon, credits)
+  require is_exact(found.combined, utterances, none, lexicon, credits)
+  claim credits or has_no_unlisted_word(found)
+
+  prove every meaning: Meaning, language: Language? {
+    credits or are_listed(words_for(meaning, utterances, language, lexicon, credits))
+  }
+}

@@ -147,6 +147,16 @@ spec fn is_unsettled(word: Word, said: Utterance) -> Bool {
   word.membership == :either and not is_in(word, said, :first) and not is_in(word, said, :second)
 }
 
+pub spec fn has_no_unlisted_word(found: Vocabulary) -> Bool {
+  every concept in found.combined { are_listed(concept.words) }
+    and every concept in found.first { are_listed(concept.words) }
+    and every concept in found.second { are_listed(concept.words) }
+}
+
+spec fn are_listed(words: [Word]) -> Bool {
+  every word in words { word.membership != :neither }
+}
+
 // Each listed word leads back to its passage, so none was excluded or set aside.
 pub spec fn cites_counted_words(found: Vocabulary, utterances: [Utterance]) -> Bool {
   lead_back(found.unsettled, utterances)
