@@ -250,7 +250,7 @@ export fn score(text: Str, lexicon: Lexicon, conventions: Conventions) -> Report
 
   parsed = transcript.parse(text, conventions.child)
   chosen = Extent(sections.openings(parsed.section_headers, conventions.sections))
-  utterances = judge_each(parsed.turns, chosen, lexicon, conventions)
+  utterances = judge_each(parsed.turns, chosen, lexicon, conventions.codes(), conventions.size)
 
   // This comes last, since a line that's at fault is given first.
   if sections.first_unopened(conventions.sections, chosen.openings) is some(index) {
@@ -276,11 +276,31 @@ export fn score(text: Str, lexicon: Lexicon, conventions: Conventions) -> Report
   report
 }
 
+// Crediting unlisted words changes no utterance, length or switch, and no vocabulary loses a
+// concept whose meaning is known.
+pub proof fn credit_only_adds(text: Str, lexicon: Lexicon, off: Conventions, on: Conventions) {
+  require not off.credit_unlisted and on == Conventions { ..off, credit_unlisted: true }
+  require score(text, lexicon, off) succeeds and score(text, lexicon, on) succeeds
+
+  spec plain = score(text, lexicon, off)
+  spec credited = score(text, lexicon, on)
+
+  claim credited.utterances == plain.utterances
+  claim identical(credited.lengths, plain.lengths) and credited.switches == plain.switches
+  claim vocabulary.keeps_concepts(credited.vocabulary, plain.vocabulary)
+
+  (more, fewer) = (credited.vocabulary, plain.vocabulary)
+  vocabulary.credit_keeps(more.first, fewer.first, plain.utterances, :first, lexicon)
+  vocabulary.credit_keeps(more.second, fewer.second, plain.utterances, :second, lexicon)
+  vocabulary.credit_keeps(more.combined, fewer.combined, plain.utterances, none, lexicon)
+}
+
 fn judge_each(
   turns: [Turn],
   chosen: Extent,
   lexicon: Lexicon,
-  conventions: Conventions,
+  codes: Codes,
+  size: SampleSize?,
 ) -> List<Utterance> fails BadTranscript {
   claim if succeeds { result.size == turns.size }
   claim if succeeds {
@@ -297,8 +317,8 @@ fn judge_each(
         and utterance.is_fair(
           said.verdict,
           markup.parse(said.passage),
-          place_of(said.line, result[..at], chosen.openings, conventions.size),
-          conventions.codes(),
+          place_of(said.line, result[..at], chosen.openings, size),
+          codes,
         )
     }
   }
@@ -312,23 +332,23 @@ fn judge_each(
     }
   }
 
-  claim if succeeds and conventions.size is some(size) { counted_in(result) <= size }
+  claim if succeeds and size is some(wanted) { counted_in(result) <= wanted }
 
   var utterances = List<Utterance>(), counted: Size = 0
   for index, turn in turns {
     invariant utterances.size == index and counted == counted_in(utterances)
-    invariant if conventions.size is some(size) { counted <= size }
+    invariant if size is some(wanted) { counted <= wanted }
 
     tagger = Tagger { lexicon, declared: turn.languages }
     place: Place = if not chosen.spans(turn.line, turn.line) {
       :outside_sections
-    } else if fullness(conventions.size, counted) == :full {
+    } else if fullness(size, counted) == :full {
       :past_size
     } else {
       :inside
     }
 
-    judged = utterance.judge(turn, index, place, tagger, conventions.codes()) catch problem {
+    judged = utterance.judge(turn, index, place, tagger, codes) catch problem {
       fail :bad_markup(turn.line, problem)
     }
 

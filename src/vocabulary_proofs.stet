@@ -99,3 +99,36 @@ pub proof fn no_credit_unasked(
     credits or are_listed(words_for(meaning, utterances, language, lexicon, credits))
   }
 }
+
+pub proof fn credit_keeps(
+  on: [Concept],
+  off: [Concept],
+  utterances: [Utterance],
+  language: Language?,
+  lexicon: Lexicon,
+) {
+  require is_exact(on, utterances, language, lexicon, true)
+  require is_exact(off, utterances, language, lexicon, false)
+  claim keeps(on, off)
+
+  prove every meaning: Meaning {
+    words_for(meaning, utterances, language, lexicon, true).size
+      >= words_for(meaning, utterances, language, lexicon, false).size
+  } by {
+    credit_adds_words(meaning, utterances, language, lexicon)
+  }
+}
+
+proof fn credit_adds_words(
+  meaning: Meaning,
+  utterances: [Utterance],
+  language: Language?,
+  lexicon: Lexicon,
+) {
+  claim words_for(meaning, utterances, language, lexicon, true).size
+    >= words_for(meaning, utterances, language, lexicon, false).size
+
+  if utterances.size > 0 {
+    credit_adds_words(meaning, utterances[..utterances.size - 1], language, lexicon)
+  }
+}

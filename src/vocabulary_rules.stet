@@ -157,6 +157,19 @@ spec fn are_listed(words: [Word]) -> Bool {
   every word in words { word.membership != :neither }
 }
 
+// Each vocabulary has all of the earlier one's concepts, leaving aside those of uncertain meaning.
+pub spec fn keeps_concepts(found: Vocabulary, earlier: Vocabulary) -> Bool {
+  keeps(found.combined, earlier.combined)
+    and keeps(found.first, earlier.first)
+    and keeps(found.second, earlier.second)
+}
+
+spec fn keeps(all: [Concept], earlier: [Concept]) -> Bool {
+  every concept in earlier {
+    concept.meaning is :uncertain(_) or includes(all, concept.meaning)
+  }
+}
+
 // Each listed word leads back to its passage, so none was excluded or set aside.
 pub spec fn cites_counted_words(found: Vocabulary, utterances: [Utterance]) -> Bool {
   lead_back(found.unsettled, utterances)
