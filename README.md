@@ -174,14 +174,16 @@ These hold for every report that `score` returns, and every lexicon that `Lexico
 | The switches are just the neighboring words of different languages, once those of either or neither are taken out, that are in one utterance or one opening of a chosen section, if any was chosen. Each is rightly listed as within or between utterances. So adding a word of either language, or of neither, to those that are searched changes none. | A word is of either language only if both lists or its tag say so. Finding the openings is only tested. |
 | Each vocabulary has the concepts that its counted words name, once each, and no others. Each concept lists just those words, in order. The combined vocabulary has all of either language's concepts, so it's never the smaller. | The order of the concepts is only tested. |
 | A word of uncertain meaning adds a concept only if it can't mean the same as another that's counted, and is left out only if it can. The unsettled and unlisted words are all listed. | Which of two such words is chosen is only tested. |
+| With `credit_unlisted`, an unlisted word is credited just if it's untagged, isn't a letter and is in no list, and its utterance and its line are in the same one of the two languages. Without it, no unlisted word is behind any concept. | Reading the tags, a letter's suffix and the precode, and finding the line's `@Languages`, are only tested. |
+| Turning that choice on changes no utterance, length or switch, and takes no concept of known meaning out of any vocabulary. | That a word of uncertain meaning stays a concept, and that the same transcripts are accepted, are only tested. |
 | Each word behind a concept or a switch is a counted word, at the place that it gives. So none was excluded or set aside. | |
 
 ## What's only tested
 - **Which inputs are accepted.** The proofs above would let a good transcript or table be refused. Refusing a faulty section header, a name that never opens or a postcode with a code among its parts is only tested too.
 - **That reading a line's markup ends.** The proofs are about the calls that return.
 - **What an error holds.** It may quote a code or a suffix from the child's line, or a language code from `@Languages`. On generated transcripts, no report or error changes with a link, another speaker's line, a comment tier or another header, apart from which codes `@Participants` lists and the headers that bear on chosen sections. Examples check that no section's name is quoted.
-- **The Rust caller,** with threads that share a lexicon, a corpus of 100,000 utterances, and one with as many openings.
+- **The Rust caller,** with threads that share a lexicon, a corpus of 100,000 utterances, one with as many openings, and one with as many credited words.
 
-tests/model.tests compares each part of a report with a plain model, on generated lexicons, headers, precodes, tags, letters and replacements. tests/choices_model.tests does so for generated sections, codes to leave out and sizes, and tests/choices.tests has examples of them. tests/layout.tests varies the tiers, their wrapping and their line endings, and damages their labels. tests/damaged.tests adds invisible characters, suffixes and precodes to lines, and moves their spaces. tests/slips.tests has examples of a transcriber's slips, and generates speakers and postcodes. src/markup.tests has an example of each mark.
+tests/model.tests compares each part of a report with a plain model, on generated lexicons, headers, precodes, tags, letters and replacements, with and without credit for unlisted words. tests/credit.tests has examples of that credit. tests/choices_model.tests has a model for generated sections, codes to leave out and sizes, and tests/choices.tests has examples of them. tests/layout.tests varies the tiers, their wrapping and their line endings, and damages their labels. tests/damaged.tests adds invisible characters, suffixes and precodes to lines, and moves their spaces. tests/slips.tests has examples of a transcriber's slips, and generates speakers and postcodes. src/markup.tests has an example of each mark.
 
 Three things are checked at run time, and only a bug could fail them: that a speaker's line has its colon, that a total of words fits, and that a spelling which was grouped has its group. Rust would get the panic as an error.

@@ -2,7 +2,7 @@
 
 import ../bilingual { Conventions, Report, score }
 import ../src/lexicon { Lexicon }
-import ../src/samples { list, row }
+import ../src/samples { english_spanish, list, row }
 
 const on = Conventions { credit_unlisted: true }
 const off = Conventions {}
@@ -76,6 +76,13 @@ test "only a word that counts is credited" {
 test "a letter isn't credited" {
   report = report_of(["the b@{each("l", "ls", "k")} fell ."], on)
   expect in_english(report) == "the fell" and unlisted(report) == "b"
+}
+
+test "a word of uncertain meaning stays a concept, even beside an unlisted word of its spelling" {
+  said = each("the pastel@l .", "the pastel@s:ita .", "[- ita] pastel the@s:eng .")
+  text = "@Languages: eng, spa, ita\n*CHI: pastel .\n*CHI: {said}\n*CHI: the frog ."
+  expect score(text, english_spanish(), on).vocabulary.combined.map(concept => concept.meaning)
+    == [:word("the"), :word("frog"), :uncertain("pastel")]
 }
 
 test "a name, a misspelling and each form of a word are concepts of their own" {
