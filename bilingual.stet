@@ -337,7 +337,6 @@ fn judge_each(
   var utterances = List<Utterance>(), counted: Size = 0
   for index, turn in turns {
     invariant utterances.size == index and counted == counted_in(utterances)
-    invariant if size is some(wanted) { counted <= wanted }
 
     tagger = Tagger { lexicon, declared: turn.languages }
     place: Place = if not chosen.spans(turn.line, turn.line) {

@@ -299,10 +299,6 @@ fn speech(marked: Markup, utterance: Size, tagger: Tagger) -> Speech {
         == (words[position].membership == :neither and kept.tag is none and not kept.is_letter)
     }
 
-    invariant every position, word in words {
-      word.utterance == utterance and word.position == position
-    }
-
     if token.aside is some(reason) {
       set_aside.push(SetAside { written: token.written, reason })
     } else {

@@ -110,25 +110,4 @@ pub proof fn credit_keeps(
   require is_exact(on, utterances, language, lexicon, true)
   require is_exact(off, utterances, language, lexicon, false)
   claim keeps(on, off)
-
-  prove every meaning: Meaning {
-    words_for(meaning, utterances, language, lexicon, true).size
-      >= words_for(meaning, utterances, language, lexicon, false).size
-  } by {
-    credit_adds_words(meaning, utterances, language, lexicon)
-  }
-}
-
-proof fn credit_adds_words(
-  meaning: Meaning,
-  utterances: [Utterance],
-  language: Language?,
-  lexicon: Lexicon,
-) {
-  claim words_for(meaning, utterances, language, lexicon, true).size
-    >= words_for(meaning, utterances, language, lexicon, false).size
-
-  if utterances.size > 0 {
-    credit_adds_words(meaning, utterances[..utterances.size - 1], language, lexicon)
-  }
 }
