@@ -160,26 +160,52 @@ The choice has limits, which can overstate a vocabulary:
 ## What's proved
 These hold for every report that `score` returns, and every lexicon that `Lexicon::new` returns.
 
-| What's proved | Where the proof stops |
-|-|-|
-| Each line of the text that begins with the child's label is in the report once, in order, and no other line is. | An utterance whose label is missing or damaged isn't such a line. Refusing those is only tested, and a mistyped code such as `*CIH:` passes for another speaker's unless a `@Participants` header is above it. |
-| Each speaker's line has a code that's in the nearest `@Participants` header above it, if there's one. | Telling that header by its label, and reading its codes, are only tested. |
-| A passage is made from the child's line and its continuations alone. | Taking out its links to a recording, and evening its spaces, are only tested. |
-| An utterance is counted exactly when it has a word that counts and isn't outside the sections, past the size, left out by a code, an imitation, unclear or broken off. Otherwise it has the first reason that applies. A counted one lists each piece as a word or as set aside. | Reading the passage's markup, and finding where the chosen sections open and close, are only tested. |
-| With a size, an utterance in the sections is past it just when that many have counted before it. No more than that ever count, and a report with fewer says exactly how many it's short by. | Refusing a size of zero is only tested. |
-| A choice that the lab didn't make excludes no utterance, and with no section chosen, no switch is dropped. | That section headers then cause no refusal is only tested. |
-| A lexicon puts a word in just the languages whose list or column has it, and gives it the meaning of its row. | Which written forms are the same word is only tested. |
-| A word's language follows its tag, or else the lists, unless it's a letter or its line is in a third language. An untagged word that's in both lists is never put in just one, and an untagged letter is in neither, so it's in no switch or concept. An utterance's language follows its words, or else its precode. But it's undetermined where that would credit a shared word to a language that the line is said not to be in. | Reading the tags, a letter's suffix and the precode, and finding the line's `@Languages`, are only tested. |
-| Each length, overall and by language, lists just its counted utterances, with their total and their mean. The four groups add up to the whole. | |
-| The switches are just the neighboring words of different languages, once those of either or neither are taken out, that are in one utterance or one opening of a chosen section, if any was chosen. Each is rightly listed as within or between utterances. So adding a word of either language, or of neither, to those that are searched changes none. | A word is of either language only if both lists or its tag say so. Finding the openings is only tested. |
-| Each vocabulary has the concepts that its counted words name, once each, and no others. Each concept lists just those words, in order. The combined vocabulary has all of either language's concepts, so it's never the smaller. | The order of the concepts is only tested. |
-| A word of uncertain meaning adds a concept only if it can't mean the same as another that's counted, and is left out only if it can. The unsettled and unlisted words are all listed. | Which of two such words is chosen is only tested. |
-| With `credit_unlisted`, an unlisted word is credited just if it's untagged, isn't a letter and is in no list, and its utterance and its line are in the same one of the two languages. Without it, no unlisted word is behind any concept. | Reading the tags, a letter's suffix and the precode, and finding the line's `@Languages`, are only tested. |
-| Turning that choice on changes no utterance, length or switch, and takes no concept of known meaning out of any vocabulary. | That a word of uncertain meaning stays a concept, and that the same transcripts are accepted, are only tested. |
-| Each word behind a concept or a switch is a counted word, at the place that it gives. So none was excluded or set aside. | |
+They share one gap: they take the transcript as the library has read it, and most of that reading is only tested. That covers splitting a line into words, reading its marks, tags and codes, telling which words a code applies to and which written forms are the same word, reading headers, and finding where sections open and close. [REVIEWS.md](REVIEWS.md) has inputs that were misread.
+
+**The child's lines**
+- Each line that begins with the child's label, such as `*CHI:`, is in the report once, in order, and no other line is. Refusing a line whose label is missing or damaged is only tested, and some, such as `%CHI:`, are passed over.
+- Each speaker's code is in the nearest `@Participants` header above it. With no such header, a mistyped `*CIH:` passes for another speaker.
+- A passage comes from the child's line and its continuations alone. Taking out its links to a recording, and evening its spaces, are only tested.
+
+**Which utterances count**
+- An utterance counts unless it's outside the sections, past the size, left out by a code, an imitation, unclear or a false start, or has no word that counts. An excluded one has the first of those reasons that applies.
+- Each piece of a counted utterance is listed, as a word or as set aside.
+- With a size, the first that many utterances that could count do, and no more. A report with fewer says exactly how many it's short by.
+- A choice that the lab didn't make excludes no utterance.
+
+**Languages**
+- A lexicon puts a word in just the languages whose list or column has it, and gives it the meaning of its row.
+- A tagged word is in the language of its tag. A bare `@s` means a language other than the precode's, or with no precode, other than the first in `@Languages`, whatever the rest of the line is in.
+- An untagged word is in the languages that the lexicon gives it. But it's in neither if it's a letter, or if its line's precode names a third language. A word that the lexicon or its tag puts in both is *shared*.
+- An utterance's language is that of its words that belong to just one, or with no such word, that of its precode. But one with a shared word is undetermined if that language isn't its line's.
+
+Here and below, a line's language is that of its precode. With no precode, it's the first in `@Languages`, unless even one untagged word belongs only to another. With no header either, it's that of its words.
+
+**Length**
+- Each length, overall and by language, lists just its counted utterances, with their total and their mean.
+- The utterances and words of the two languages, the mixed ones and the undetermined ones add up to the whole.
+
+**Switches**
+- The switches are just the changes from a word of one language to a word of the other, passing over words that are shared or in neither. So such a word never makes a switch, or hides one.
+- With sections chosen, a change between utterances is a switch only if both are in one opening of a chosen section.
+- Each switch is rightly listed as within an utterance or between two.
+
+**Vocabulary**
+- Each vocabulary has the concepts that its counted words name, once each, and no others. So a concept named in both languages counts once in the combined vocabulary, and once in each language. The order of the concepts is only tested.
+- The combined vocabulary has all of either language's concepts, so it's never the smaller.
+- A shared word adds to its utterance's language. In a mixed or undetermined utterance, it's listed as unsettled.
+- An unsettled word with two meanings, such as a lone "pie", adds a combined concept unless it could mean the same as one that's counted. Which of two such words is counted is only tested.
+- Each concept lists just the words that name it, in order, and the unlisted words are all reported.
+- Each word behind a concept or a switch is a counted word, at the place that it gives. So none was excluded or set aside.
+
+**Credit for unlisted words**
+- Without `credit_unlisted`, no unlisted word is behind any concept.
+- With it, a word in no list is credited exactly when it's untagged and isn't a letter, and its utterance and its line are in the same one of the two languages. That may not be the word's real language: all of `frog jumped over perro .` goes to Spanish.
+- Turning it on changes no utterance, length or switch.
+- Turning it on takes no concept out of any vocabulary. For an unsettled word with two meanings, that's only tested.
 
 ## What's only tested
-- **Which inputs are accepted.** The proofs above would let a good transcript or table be refused. Refusing a faulty section header, a name that never opens or a postcode with a code among its parts is only tested too.
+- **Which inputs are accepted.** The proofs above would let a good transcript or table be refused. Refusing a size of zero, a faulty section header, a name that never opens or a postcode with a code among its parts is only tested too. Tests also check that section headers cause no refusal unless a section is chosen, and that `credit_unlisted` causes none.
 - **That reading a line's markup ends.** The proofs are about the calls that return.
 - **What an error holds.** It may quote a code or a suffix from the child's line, or a language code from `@Languages`. On generated transcripts, no report or error changes with a link, another speaker's line, a comment tier or another header, apart from which codes `@Participants` lists and the headers that bear on chosen sections. Examples check that no section's name is quoted.
 - **The Rust caller,** with threads that share a lexicon, a corpus of 100,000 utterances, one with as many openings, and one with as many credited words.
