@@ -1,0 +1,66 @@
+// Markup and labels that are easy to misread, each of which has to be read rightly or refused.
+
+import ../bilingual { Conventions, Report, score }
+import ../src/lexicon { Lexicon }
+import ../src/samples { list, row }
+
+// These are the small caller's sample lists and table.
+fn sample_lexicon() -> Lexicon {
+  english = list("eng", "I a big is more the want")
+  spanish = list("spa", "a duele el grande más me quiero")
+  rows = [
+    row("dog dogs doggy", "perro perros"),
+    row("milk", "leche"),
+    row("ice_cream", "helado"),
+    row("big", "grande"),
+    row("more", "más"),
+    row("want", "quiero"),
+    row("no", "no"),
+    row("foot", "pie"),
+    row("pie", "tarta"),
+    row("cat", "gato"),
+  ]
+  Lexicon(english, spanish, rows) catch _ { panic("no word is in two rows") }
+}
+
+// The first of these lines is line 2 of the transcript.
+fn report_of(lines: [Str], conventions: Conventions = Conventions {}) -> Report {
+  score("@Languages:\teng, spa\n" + lines.join("\n"), sample_lexicon(), conventions)
+}
+
+// Shows the language, words and switches of a child's one line, or why it's excluded.
+fn reading(said: Str) -> Text {
+  report = report_of(["*CHI:\t{said}"])
+  match report.utterances[0].verdict {
+    :excluded(reason) => "{reason}"
+    :counted(speech) => {
+      language = match speech.language {
+        :only(:first) => "English"
+        :only(:second) => "Spanish"
+        else => "{speech.language}"
+      }
+
+      words = speech.words.map(word => word.spelling)
+      switches = report.switches.within.map(at => "({at.before.spelling}>{at.after.spelling})")
+      "{language}: {(words + switches).join(" ")}"
+    }
+  }
+}
+
+test "a bare @s is refused if it gives the language that the rest of its line is in" {
+  line = "*CHI:\t{each("el perro big@s .", "el sapo frog@s .", "el no@s .", "el perro@s big@s .")}"
+  conventions = Conventions { credit_unlisted: each(false, true) }
+  expect report_of([line], conventions) fails :bad_markup(2, _)
+
+  swapped = "@Languages:\tspa, eng\n*CHI:\tthe dog grande@s ."
+  expect score(swapped, sample_lexicon(), conventions) fails :bad_markup(2, _)
+}
+
+test "a bare @s is accepted where nothing says that it's wrong, or where it doesn't count" {
+  expect reading(each("[- spa] el perro big@s .", "el perro big@s:eng ."))
+    == "mixed: el perro big (perro>big)"
+  expect reading(each("el perro@s .", "el big@s [//] perro .")) == "Spanish: el perro"
+  expect reading("el [//] rana@s .") == "Spanish: rana"
+  expect reading("I want me rana@s .") == "mixed: i want me rana (want>me)"
+  expect reading("el perro big@s . [+ imit]") == "imitation"
+}
