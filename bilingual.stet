@@ -161,6 +161,13 @@ export fn score(text: Str, lexicon: Lexicon, conventions: Conventions) -> Report
     }
   }
 
+  // A bare @s never hides a switch by putting its word in the language of the rest of its line.
+  claim if succeeds {
+    every said in result.utterances {
+      utterance.guesses_no_tag(said.verdict, markup.parse(said.passage), lexicon)
+    }
+  }
+
   // Only an untagged word that the lists lack can be credited, and only to its own line's language.
   claim if succeeds {
     every index, said in result.utterances {

@@ -33,6 +33,8 @@ pub type BadMarkup =
   | different_precodes
   // This code to leave out is only a part of a postcode, as in [+ bch rote].
   | partial_leave_out(Text)
+  // By the header, a bare @s gives the very language that the line's untagged words are in.
+  | doubtful_tag
 
 pub BadMarkup is Shown {
   fn text(self) -> Text {
@@ -46,6 +48,8 @@ pub BadMarkup is Shown {
       :partial_imitation(code) => "the imitation code [+ {code}] needs brackets of its own"
       :different_precodes => "two precodes name different languages"
       :partial_leave_out(code) => "the code to leave out [+ {code}] needs brackets of its own"
+      :doubtful_tag =>
+        "a bare @s gives the untagged words' language, so it needs a precode or a named language"
     }
   }
 }

@@ -1,7 +1,7 @@
 // Decides whether each of the child's utterances counts, and which of its words do.
 
 import unicode
-import ./lexicon { Language, Membership }
+import ./lexicon { Language, Lexicon, Membership, membership_of }
 import ./markup { Aside, BadMarkup, Markup, Token }
 import ./spacing { is_comma }
 import ./tagging { Tagger }
@@ -187,6 +187,23 @@ pub spec fn heeds_transcriber(verdict: Verdict, marked: Markup, tagger: Tagger) 
   may_be_in(found, language, marked, tagger)
 }
 
+// With no precode, a word with a bare @s is in the one language that the untagged words show only
+// if the lexicon has it in just that language.
+pub spec fn guesses_no_tag(verdict: Verdict, marked: Markup, lexicon: Lexicon) -> Bool {
+  :counted(found) = verdict else return true
+  kept = marked.tokens.filter(token => token.aside is none)
+  shown = membership_of(
+    has_untagged_word(:first, marked, lexicon),
+    has_untagged_word(:second, marked, lexicon),
+  )
+
+  found.words.size == kept.size and every at, token in kept {
+    if marked.precode is none and token.tag is some(:other) and shown is :only(_) {
+      found.words[at].membership != shown or lexicon.membership(token.key) == shown
+    }
+  }
+}
+
 // A word can be credited just if it's untagged, isn't a letter and is in no list, and its utterance
 // and its line are in the same one of the two languages.
 pub spec fn marks_creditable(verdict: Verdict, marked: Markup, tagger: Tagger) -> Bool {
@@ -209,14 +226,17 @@ spec fn may_be_in(found: Speech, language: Language, marked: Markup, tagger: Tag
 // With no precode, only an untagged word can overrule the header.
 spec fn line_is_in(language: Language, marked: Markup, tagger: Tagger) -> Bool {
   stated = (marked.precode else tagger.declared.first()) else return true
-  has_untagged_word = any token in marked.tokens {
+  stated == tagger.lexicon.code(language)
+    or (marked.precode is none and has_untagged_word(language, marked, tagger.lexicon))
+}
+
+spec fn has_untagged_word(language: Language, marked: Markup, lexicon: Lexicon) -> Bool {
+  any token in marked.tokens {
     token.aside is none
       and token.tag is none
       and not token.is_letter
-      and tagger.lexicon.membership(token.key) == :only(language)
+      and lexicon.membership(token.key) == :only(language)
   }
-
-  stated == tagger.lexicon.code(language) or (marked.precode is none and has_untagged_word)
 }
 
 spec fn are_tagged(words: [Word], tokens: [Token], precode: Text?, tagger: Tagger) -> Bool {

@@ -83,6 +83,19 @@ fn code_of(language: Language) -> Code {
   if language == :first { :eng } else { :spa }
 }
 
+fn Sample.check_bare_tags(self, line: Line) {
+  all = line.pieces().flat_map(counted)
+  untagged = all.filter(said => said.tag is none).map(said => @membership(said, none))
+  shown = untagged.filter(membership => membership is :only(_))
+  for said in all.filter(said => said.tag == :bare) {
+    given = @membership(said, none)
+    listed = @membership(Said { term: said.term, tag: none }, none)
+    if shown.has(given) and shown.all(other => other == given) and listed != given {
+      fail BadMarkup.doubtful_tag
+    }
+  }
+}
+
 fn Sample.verdict(self, line: Line, utterance: Size) -> Verdict {
   if exclusion(line) is some(reason) { return :excluded(reason) }
   var words = List<Word>(), languages = Set<Language>()
@@ -95,7 +108,7 @@ fn Sample.verdict(self, line: Line, utterance: Size) -> Verdict {
     if said.tag is none and line.precode() is none { own = code_of(language) }
   }
 
-  if line.precode() is some(code) { @check_code(code) }
+  if line.precode() is some(code) { @check_code(code) } else { @check_bare_tags(line) }
   has_shared = words.any(word => word.membership == :either)
   language: Spoken = match (languages.keys(), line.precode()) {
     ([_, _, ..], _) => :mixed
@@ -156,6 +169,23 @@ test "verdicts agree with the model" (drawn: Sample) {
   for index, line in sample.lines {
     verdict = sample.verdict(line, index)
     expect found[index] == Utterance { line: 2 * index + 3, passage: line.chat(), verdict }
+  }
+}
+
+test "a line with a bare @s is refused just where the model refuses it" (
+  entries: Entries,
+  pieces: List<Piece>,
+  untagged: Term,
+  tagged: Term,
+) {
+  header = each(Header.usual, :listing([:spa]), :all_three(:ita, :spa), :all_three(:eng, :ita))
+  precode = each(none, some(Code.eng))
+  line = Line.marked(precode, pieces + [:plain(untagged), :tagged(tagged, :bare)], :stop)
+  sample = Sample { entries, header, lines: [line], credit_unlisted: false }
+  if sample.refusal(line) is some(expected) {
+    expect sample.scored() fails BadTranscript.bad_markup(3, expected)
+  } else {
+    expect sample.scored().utterances[0].verdict == sample.verdict(line, 0)
   }
 }
 
