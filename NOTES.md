@@ -35,7 +35,8 @@
 - If the lab chooses, such a word is credited to its utterance's language, where that's just one of the two and the line isn't in another. Each spelling is one concept. Only a language tag counts as a tag, so `woof@o` is credited too.
 - Speech that's tagged as a third language adds only to length, and `@Languages` has to name that language beside the other two. Any other language code in counted speech is refused, as is a bare `@s` with no precode or header.
 - A `@Languages` header holds for the lines below it, until the next.
-- A bare `@s` is the first language in `@Languages` that the line isn't in, or the lexicon's other one if the header has none.
+- A bare `@s` is the first language in `@Languages` that the line isn't in, or the lexicon's other one if the header has none. For this, a line with no precode is in the header's first language.
+- Only a word that counts can have its bare `@s` refused for giving the untagged words' language. A word with a named language, or a letter, shows no language for that rule.
 - A word's own tag overrides the lists, so a tagged shared word can make a switch. A precode never makes one.
 - An utterance's language is that of its words that belong to just one. Its precode decides only if it has no such word.
 - An utterance with a shared word is undetermined if its other words are from a language that the line isn't in, as in `[- spa] pie big@s`. With no precode, a line is in the first language of `@Languages`, unless an untagged word that isn't a letter shows otherwise. With no header either, it's in the language of its words.

@@ -67,7 +67,10 @@ They're in CHAT, the format of CHILDES, with one utterance on each `*CHI:` line.
 
 Besides the language tags, the known suffixes after an `@` are a, b, c, d, e, f, fp, fs, g, i, k, l, ls, n, nv, o, p, q, sas, si, sl, t, u, wp, x, and `z:` with a lab's own code.
 
-Pauses, overlaps, comments and error codes are passed over. An unknown code or suffix, an unmatched bracket, an `@s` that's on no word, two different precodes or a postcode such as `[+ imit bch]` in a child's line is an error that names the line. So is a speaker who isn't in the nearest `@Participants` header above, and a header or dependent tier that holds the child's label. But a postcode that you list whole, as an imitation code or a code to leave out, is never refused for its parts. [NOTES.md](NOTES.md) has the finer rules, and the open questions.
+Pauses, overlaps, comments and error codes are passed over. An unknown code or suffix, an unmatched bracket, an `@s` that's on no word, two different precodes or a postcode such as `[+ imit bch]` in a child's line is an error that names the line. So is a speaker who isn't in the nearest `@Participants` header above, and a header or dependent tier that holds the child's label. But a postcode that you list whole, as an imitation code or a code to leave out, is never refused for its parts. [NOTES.md](NOTES.md) has the finer rules.
+
+These are refused by their line too, since a guess could change the score:
+- A bare `@s` in a counted utterance with no precode, if the untagged words show the language that it gives, and none shows the other. Under `@Languages: eng, spa`, write `el perro big@s .` as `[- spa] el perro big@s .` or `el perro big@s:eng .`. It's accepted if your lists or table have each such tagged word in just that language, as in `el perro@s .`.
 
 ## Choose the sample
 To compare children on the same task and the same number of utterances, set any of these in `Conventions`. Every utterance of the child's is still listed, with its line and passage.
@@ -175,7 +178,8 @@ They share one gap: they take the transcript as the library has read it, and mos
 
 **Languages**
 - A lexicon puts a word in just the languages whose list or column has it, and gives it the meaning of its row.
-- A tagged word is in the language of its tag. A bare `@s` means a language other than the precode's, or with no precode, other than the first in `@Languages`, whatever the rest of the line is in.
+- A tagged word is in the language of its tag. A bare `@s` means a language other than the precode's, or with no precode, other than the first in `@Languages`.
+- With no precode, if an utterance's untagged words show just one language, a bare `@s` puts a word in that language only where the lexicon has it in that one alone.
 - An untagged word is in the languages that the lexicon gives it. But it's in neither if it's a letter, or if its line's precode names a third language. A word that the lexicon or its tag puts in both is *shared*.
 - An utterance's language is that of its words that belong to just one, or with no such word, that of its precode. But one with a shared word is undetermined if that language isn't its line's.
 

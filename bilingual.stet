@@ -335,11 +335,21 @@ fn judge_each(
       tagger = Tagger { lexicon, declared: turns[at].languages }
       utterance.has_languages(said.verdict, markup.parse(said.passage), tagger)
         and utterance.heeds_transcriber(said.verdict, markup.parse(said.passage), tagger)
+        and utterance.guesses_no_tag(said.verdict, markup.parse(said.passage), lexicon)
         and utterance.marks_creditable(said.verdict, markup.parse(said.passage), tagger)
     }
   }
 
   claim if succeeds and size is some(wanted) { counted_in(result) <= wanted }
+  claim if succeeds {
+    every at, said in result {
+      if said.verdict is :excluded(:past_size) {
+        size is some(wanted)
+          and counted_in(result) == wanted
+          and every later in result[at..] { later.verdict is :excluded(_) }
+      }
+    }
+  }
 
   var utterances = List<Utterance>(), counted: Size = 0
   for index, turn in turns {

@@ -158,4 +158,6 @@ test "each problem has a message that names it" {
   expect "{BadMarkup.partial_imitation("imit")}"
     == "the imitation code [+ imit] needs brackets of its own"
   expect "{BadMarkup.different_precodes}" == "two precodes name different languages"
+  expect "{BadMarkup.doubtful_tag}"
+    == "a bare @s gives the untagged words' language, so it needs a precode or a named language"
 }

@@ -96,6 +96,10 @@ pub fn judge(turn: Turn, index: Size, place: Place, tagger: Tagger, codes: Codes
   }
 
   claim if succeeds {
+    guesses_no_tag(result.verdict, markup.parse(turn.text), tagger.lexicon)
+  }
+
+  claim if succeeds {
     marks_creditable(result.verdict, markup.parse(turn.text), tagger)
   }
 
@@ -253,14 +257,15 @@ fn verdict_of(marked: Markup, index: Size, place: Place, tagger: Tagger, codes: 
   claim if succeeds { is_fair(result, marked, place, codes) }
   claim if succeeds { has_languages(result, marked, tagger) }
   claim if succeeds { heeds_transcriber(result, marked, tagger) }
+  claim if succeeds { guesses_no_tag(result, marked, tagger.lexicon) }
   claim if succeeds { marks_creditable(result, marked, tagger) }
 
   for postcode in marked.postcodes { check_parts(postcode, codes) }
 
-  match exclusion(marked, place, codes) {
-    some(reason) => :excluded(reason)
-    none => :counted(speech(marked, index, tagger))
-  }
+  if exclusion(marked, place, codes) is some(reason) { return :excluded(reason) }
+  found = speech(marked, index, tagger)
+  if marked.precode is none { check_bare_tags(marked, tagger) }
+  :counted(found)
 }
 
 // Refuses a postcode with a code among its parts, unless the lab has listed the whole of it.
@@ -351,6 +356,21 @@ fn speech(marked: Markup, utterance: Size, tagger: Tagger) -> Speech {
   Speech { language, words, set_aside }
 }
 
+// In "el perro big@s", the header may say that "big" is Spanish, and the line says that it isn't.
+// Either guess could hide a switch or make one, unless the lexicon agrees with the header.
+fn check_bare_tags(marked: Markup, tagger: Tagger) {
+  tagged = marked.tokens.first_where(counts_with_bare_tag) else return
+  given = tagger.membership(tagged, none)
+  shown = membership_of(shows(:first, marked, tagger), shows(:second, marked, tagger))
+  are_listed = marked.tokens.all(token => {
+    not counts_with_bare_tag(token) or tagger.lexicon.membership(token.key) == given
+  })
+
+  if given is :only(_) and given == shown and not are_listed { fail BadMarkup.doubtful_tag }
+}
+
+fn counts_with_bare_tag(token: Token) -> Bool { token.aside is none and token.tag is some(:other) }
+
 fn is_lines_own(language: Spoken, marked: Markup, tagger: Tagger) -> Bool {
   language is :only(its) and not is_borrowed(its, marked, tagger)
 }
@@ -360,7 +380,12 @@ fn is_borrowed(language: Language, marked: Markup, tagger: Tagger) -> Bool {
   code = tagger.lexicon.code(language)
   if marked.precode is some(precode) { return precode != code }
   main = tagger.declared.first() else return false
-  main != code and not marked.tokens.any(token => {
+  main != code and not shows(language, marked, tagger)
+}
+
+// An untagged word that counts belongs to this language alone.
+fn shows(language: Language, marked: Markup, tagger: Tagger) -> Bool {
+  marked.tokens.any(token => {
     token.aside is none
       and token.tag is none
       and not token.is_letter
