@@ -64,3 +64,22 @@ test "a bare @s is accepted where nothing says that it's wrong, or where it does
   expect reading("I want me rana@s .") == "mixed: i want me rana (want>me)"
   expect reading("el perro big@s . [+ imit]") == "imitation"
 }
+
+test "a code passes over events and interjections, to the word or the group before them" {
+  said = each(
+    "perro &=laughs [//] dog .",
+    "perro &*MOT:mhm [//] dog .",
+    `&{l=laughs perro &}l=laughs [//] dog .`,
+    "<el perro> &=laughs &=coughs [//] dog .",
+    "doggo &=laughs [: dog] .",
+    "&=laughs [//] dog .",
+  )
+  expect reading(said) == "English: dog"
+  expect report_of(["*CHI:\t{said}"]).vocabulary.second.is_empty()
+  expect reading("the perro &=laughs [e] .") == "English: the"
+}
+
+test "a filler, a fragment, an omitted word or a group takes a code itself" {
+  expect reading("the {each("&-um", "&+pe", "0is", "<&=laughs>")} {each("[/]", "[//]")} dog .")
+    == "English: the dog"
+}
