@@ -74,6 +74,51 @@ test "a mark that begins with & needs no space before it" (first: Piece) {
   expect markup.parse(first.chat() + mark) == markup.parse("{first.chat()} {mark}")
 }
 
+// What may happen while the child speaks, and is none of the child's speech.
+table Event       | chat: Str {
+  laugh           | "&=laughs"
+  long_start      | `&{l=laughs`
+  long_end        | `&}n=bang`
+  interjection    | "&*MOT:¿perro?"
+  others_laugh    | "&*MOT:&=laughs"
+  others_filler   | "&*TÍA:¿&-eh?"
+  others_fragment | "&*MOT:&+pe"
+}
+
+// The codes that apply to what's before them.
+table Scoped | chat: Str {
+  repeated   | "[/]"
+  retraced   | "[//]"
+  reworded   | "[///]"
+  broken_off | "[/-]"
+  unsure     | "[/?]"
+  struck_out | "[e]"
+  replaced   | "[: big dog]"
+  stressed   | "[!]"
+}
+
+test "events before a code are listed as unspoken, and change nothing else" (
+  coded: List<(Piece, List<(List<Event>, Scoped)>)>,
+) {
+  var plain = "", eventful = "", event_count = 0
+  for (piece, codes) in coded {
+    // With no word before it, an event would take the code.
+    plain.add(" no {piece.chat()}")
+    eventful.add(" no {piece.chat()}")
+    for (events, code) in codes {
+      plain.add(" {code.chat}")
+      eventful.add(" {events.map(event => event.chat).join(" ")} {code.chat}")
+      event_count += events.size
+    }
+  }
+
+  (found, expected) = (markup.parse(eventful).tokens, markup.parse(plain).tokens)
+  expect spoken(found) == spoken(expected)
+  expect found.size == expected.size + event_count
+}
+
+fn spoken(tokens: [Token]) -> List<Token> { tokens.filter(token => token.aside != :unspoken) }
+
 test "a suffix that's come apart from its word is refused, or still applies" (line: Line) {
   apart = line.chat().replace("@", each(" @", ",@", "?@", " .@", "”@", " [!]@"))
   found = markup.parse(apart) catch _ { return }
