@@ -20,6 +20,7 @@
 14. Crediting unlisted words takes no concept out of any vocabulary.
 15. Crediting them changes no length or switch, and no utterance's language or reason for exclusion.
 16. Unless the lab chooses to credit them, no unlisted word adds to any vocabulary.
+17. An event or an interjection between a word and its code changes no length, switch or vocabulary.
 
 ## Other rules
 - If several reasons exclude an utterance, the first of these is given: outside the sections, past the size, left out by a code, imitation, unclear, false start, no words.
@@ -28,7 +29,8 @@
 - A postcode that's listed whole, as an imitation code or a code to leave out, is never refused for its parts. Any other is refused if it has a code of either kind among its parts, split at spaces and commas, even in an utterance that would be excluded. Otherwise it does nothing.
 - An unknown suffix is refused even in a replacement, in what's set aside or in an excluded utterance, but not in a `[% comment]`. The empty suffix of `pie@` is unknown.
 - A replacement takes the language tag of what it replaces, unless it has its own. If a group's tags differ, only a word that keeps its spelling keeps its tag. A replacement doesn't replace what's set aside, so `<xxx dog> [: big dog]` is unclear.
-- A pause, an ellipsis, `, ; ? !` and a mark such as `&=` end a word even with no space. A single period doesn't.
+- An event or an interjection that a code passes over is still listed as unspoken. With no word before it in its line or group, the first one takes the code.
+- A pause, an ellipsis, `, ; ? !` and a mark such as `&=` end a word even with no space. A single period doesn't. But an ellipsis, `?` or `!` doesn't end an interjection's plain word, and `&*MOT:&-um` is one interjection.
 - Words match whatever their case, but accents and apostrophes count. A list's "ice cream" doesn't match two separate words. A word in single quotes keeps them as apostrophes, and a capital I is never the Turkish ı, so such words show up as unlisted.
 - A word in the table belongs to its column's language, even if the word list lacks it.
 - An untagged word in neither list adds to length, but to no switch, and to no vocabulary unless it's credited.

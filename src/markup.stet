@@ -103,6 +103,7 @@ pub fn parse(line: Str) -> Markup {
   }
 
   if not reader.open_groups.is_empty() { fail BadMarkup.unmatched('<') }
+  reader.end_scope()
   reader.markup
 }
 
@@ -114,6 +115,8 @@ type Reader {
   open_groups: List<Size> = [],
   // A code applies to the tokens from this index on, which are the last word or the last group.
   scope: Size? = none,
+  // The events and interjections since that word or group, which wait here out of a code's reach.
+  passed_over: List<Token> = [],
 }
   // A code never reaches outside the group that it's in, or past the last token.
   claim every start in @open_groups { start <= (@scope else @markup.tokens.size) }
@@ -123,19 +126,30 @@ type Reader {
   }
 
 fn Reader.open_group(edit self) {
+  @end_scope()
   @open_groups.push(@markup.tokens.size)
-  @scope = none
 }
 
 fn Reader.close_group(edit self) {
+  @end_scope()
   @scope = some(@open_groups.pop() else fail BadMarkup.unmatched('>'))
 }
 
 fn Reader.add_word(edit self, written: Str) {
   if written.contains("+//") { @markup.is_abandoned = true }
   token = read_token(written) else return
-  @scope = @markup.tokens.size
-  @markup.tokens.push(token)
+  if is_event(written) and @scope is not none {
+    @passed_over.push(token)
+  } else {
+    @end_scope()
+    @scope = @markup.tokens.size
+    @markup.tokens.push(token)
+  }
+}
+
+fn Reader.end_scope(edit self) {
+  @markup.tokens.append(replace(edit @passed_over, []))
+  @scope = none
 }
 
 // Applies what stood between square brackets.
@@ -267,13 +281,17 @@ fn aside_of(stem: Str, key: Str, suffixes: [Text]) -> Aside? {
   marked = unicode.split_prefix_where(stem, c => c != '&' and unicode.is_punctuation_or_symbol(c)).1
   match marked.bytes {
     ['&', '+', ..] => :false_start
-    ['&', '=' | '*' | '{' | '}', ..] | ['0', ..] => :unspoken
+    ['0', ..] => :unspoken
+    _ if is_event(marked) => :unspoken
     ['&', ..] => :filler
     _ if is_unclear(key) => :unclear
     _ if suffixes.has("b") or suffixes.has("fp") => :filler
     else => none
   }
 }
+
+// It's an event, an edge of a long one, or another speaker's interjection.
+fn is_event(written: Str) -> Bool { written.bytes is ['&', '=' | '{' | '}' | '*', ..] }
 
 // The short forms have to stand alone, since they can be part of a real word, as in "siglo_XX".
 fn is_unclear(key: Str) -> Bool {

@@ -4,17 +4,20 @@ import unicode
 
 // Splits speech at its spaces, separators and pauses. A piece may be only punctuation.
 pub fn pieces(speech: Str) -> List<Text> {
-  var spaced = without_pauses(without_overlaps(speech)).replace("..", "…")
-  if spaced.has('&') {
-    for mark in opening_marks { spaced = spaced.replace(mark, " {mark}") }
-  }
+  spaced = without_pauses(without_overlaps(speech)).replace("..", "…")
+  var found = List<Text>(), piece = "", has_word = false, is_interjection = false
+  for (at, c) in unicode.char_indices(spaced) {
+    if c == '&' and spaced.get(at + 1) is some(mark) and opening_marks.has(mark) {
+      if not awaits_interjection(piece) { found.push(replace(edit piece, "")) }
+      has_word = false
+      is_interjection = mark == '*'
+    }
 
-  var found = List<Text>(), piece = "", has_word = false
-  for c in spaced.chars {
     // A stop mustn't part "&-¿eh?" from its mark, or split another speaker's interjection.
-    if is_gap(c) or (is_stop(c) and has_word and not piece.starts_with("&*")) {
+    if is_gap(c) or (is_stop(c) and has_word and not is_interjection) {
       found.push(replace(edit piece, ""))
       has_word = false
+      is_interjection = false
     } else {
       piece.push_char(c)
       has_word = has_word or not (c == '0' or unicode.is_punctuation_or_symbol(c))
@@ -25,8 +28,14 @@ pub fn pieces(speech: Str) -> List<Text> {
   found
 }
 
-// A bare & isn't among these, since it may be inside a word, as in "r&b".
-const opening_marks: List<Text> = ["&+", "&-", "&~", "&=", "&*", `&{`, `&}`]
+// An & begins a piece only before one of these, since it may be inside a word, as in "r&b".
+const opening_marks = ascii_set(`+-~=*{}`)
+
+// What's joined to "&*MOT:" is the mother's, even if it has a mark of its own, as "&-um" does.
+fn awaits_interjection(piece: Str) -> Bool {
+  said = (piece.strip_prefix("&*") else return false).cut(':').1 else return false
+  unicode.trim_where(said, c => c != '&' and unicode.is_punctuation_or_symbol(c)).is_empty()
+}
 
 fn is_gap(c: Char) -> Bool { c.is_space() or is_comma(c) or c is ';' | '；' | '؛' }
 
