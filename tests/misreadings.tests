@@ -83,3 +83,16 @@ test "a filler, a fragment, an omitted word or a group takes a code itself" {
   expect reading("the {each("&-um", "&+pe", "0is", "<&=laughs>")} {each("[/]", "[//]")} dog .")
     == "English: the dog"
 }
+
+const with_aunt = "@Participants:\tCHI Target_Child, MOT Mother, TÍA Aunt"
+
+test "an indented label with no mark is refused, and the error has only its line" {
+  line = each("TÍA:\tel perro .", "SI_1:\tel perro .", "com:\tAna lives here")
+  expect report_of([with_aunt, "*CHI:\tthe dog .", "\t{line}"]) fails :unknown_line(4)
+}
+
+test "wrapped speech may begin with a word and a colon, if no tab follows them" {
+  report =
+    report_of([with_aunt, each("*CHI:\tI want\n\tno: milk .", "*CHI:\tI\n\twant no:\tmilk .")])
+  expect report.utterances.map(said => said.words().size) == [4]
+}
