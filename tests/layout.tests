@@ -153,6 +153,40 @@ test "a speaker's line that has lost its star never joins the tier above" (above
   expect outcome("*CHI:\tmilk\n{above.chat("Ana")}{line}") is :refused(:unknown_line(_))
 }
 
+// Any string of these is a speaker's code or a tier's name.
+const code_parts: List<Text> = [
+  "M",
+  "com",
+  "Í",
+  "n\u{303}",
+  "बच्चा",
+  "狗",
+  "1",
+  "_",
+  "-",
+  "+",
+  "'",
+  ".",
+]
+
+type CodePart = Int where 0 <= it < code_parts.size
+
+data Code { first: CodePart, rest: List<CodePart> }
+
+fn Code.chat(self) -> Text { ([@first] + @rest).map(part => code_parts[part]).join("") }
+
+test "whatever is a label with its mark is refused without it, if it has its tab" (
+  above: Tier,
+  code: Code,
+) {
+  start = "*CHI:\tmilk\n{above.chat("Ana")}"
+  expect outcome("*CHI:\tmilk\n*{code.chat()}:\tAna") is :scored(_)
+
+  label = each("#:", "# :", "\u{200f}#\u{200f}:\u{200f}").replace("#", code.chat())
+  line = "{each(" ", "\t")}{label}\t{each("Ana", "\n\tAna")}"
+  expect outcome(start + line) == :refused(:unknown_line(start.count("\n") + 1))
+}
+
 test "wrapping the child's line never cuts its end off" (piece: Piece) {
   rest = "{each("", "@s ", "@s:spa ", "@fp ", "@ ", "% ", "* ")}{pieces[piece]} [+ imit]"
   :scored(report) = outcome("*CHI:\tmilk\n\t{rest}") else return
