@@ -48,7 +48,7 @@
 - A transcript with no line of the child's is refused, since the speaker code is probably wrong.
 - A speaker's line, even the child's, is refused if the nearest `@Participants` header above it lacks its code. The codes are the first word of each entry between commas of any script, in any case. The error quotes no code.
 - A speaker code with an invisible character, or with punctuation other than `_ - + ' .`, is refused, since it may be the child's mistyped.
-- An indented line is refused if it begins with half a label, such as `CHI:` and a tab, `@s` or a lone `%`.
+- An indented line is refused if it begins with half a label, such as `@s`, a lone `%`, or anything that could be a speaker's code and then a colon and a tab. Invisible characters, and spaces before the colon, don't hide that code.
 - Two lines that have run together are refused if the first is a speaker's, or the second's label has CHAT's tab after it. Speech may mention a label only in square brackets. A header or a dependent tier may quote another speaker's label, but is refused, by its first line, if it holds the child's.
 - A slip that's refused in an excluded utterance is refused outside the sample too, and one that's refused only in counted speech isn't. Headers outside the sample still hold.
 - `@Bg`, `@Eg`, `@G` and `@End` are read in any case, and invisible characters in them or in a section's name are ignored. A header with another word after `@End`, such as `@End of tape`, ends nothing.

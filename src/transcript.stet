@@ -163,7 +163,9 @@ fn tiers(lines: [Str]) -> List<Tier> {
     if content.is_empty() { continue }
     if runs_into_tier(content) { fail BadTranscript.joined_lines(index + 1) }
     is_indented = not written.starts_with(content)
-    if is_indented and has_half_a_label(content) { fail BadTranscript.unknown_line(index + 1) }
+    if is_indented and (lacks_name(content) or lacks_mark(written)) {
+      fail BadTranscript.unknown_line(index + 1)
+    }
 
     // A stray indent mustn't hide a tier inside the one above it.
     code = speaker(content)

@@ -5,21 +5,27 @@ part of transcript
 // An editor for a right-to-left script may put an invisible character before the mark. The plain
 // star has its own test for the proof that no speaker's line is lost.
 fn has_tier_mark(content: Str) -> Bool {
-  content.starts_with("*")
-    or visible(content.cut_text(media_bullet).0).trim().find_in(tier_marks) == 0
+  content.starts_with("*") or seen_before_links(content).trim().find_in(tier_marks) == 0
 }
 
-// A mark with no name may be wrapped speech, and a code with no star may be a speaker's line.
-fn has_half_a_label(content: Str) -> Bool {
+fn seen_before_links(line: Str) -> Text { visible(line.cut_text(media_bullet).0) }
+
+// A mark with no name may be wrapped speech.
+fn lacks_name(content: Str) -> Bool {
   (label, rest) = content.cut(':')
   match label.bytes {
     ['@', ..] => is_word_suffix(label)
     ['%', ..] => rest is none or label.trim().has(' ')
     ['*', ' ', 'a'..='z', ..] => true
-    ['A'..='Z', _, ..] =>
-      label.bytes.all(c => c is 'A'..='Z' | '0'..='9') and (rest else "").starts_with("\t")
     else => false
   }
+}
+
+// With a star, this would be a label. Only CHAT's tab tells it from wrapped speech, as "no: milk".
+fn lacks_mark(written: Str) -> Bool {
+  if not written.has(':') { return false }  // Most lines needn't be copied.
+  starred = "*{seen_before_links(written)}"
+  speaker(starred) is not none and starred.cut(':').1 is some(rest) and rest.starts_with("\t")
 }
 
 // A lost line break would hide an utterance, or put another tier's text in the child's passage.

@@ -60,6 +60,7 @@ fn Tier.chat(self, secret: Str) -> Text {
   for (gap, piece) in @content {
     text.add(match gap {
       :space => " "
+      :tab if text.ends_with("\n\tno:") or text.ends_with("\n  no:") => " \t"  // Or it's a label.
       :tab => "\t"
       :wrap => "\n\t"
       :wrap_after_blank => " \n \n  "
