@@ -96,3 +96,26 @@ test "wrapped speech may begin with a word and a colon, if no tab follows them" 
     report_of([with_aunt, each("*CHI:\tI want\n\tno: milk .", "*CHI:\tI\n\twant no:\tmilk .")])
   expect report.utterances.map(said => said.words().size) == [4]
 }
+
+// Returns the error's message, or none if the lines are scored.
+fn refusal(lines: [Str]) -> Text? {
+  _ = report_of(lines) catch problem { return "{problem}" }
+  none
+}
+
+test "the child's label is refused with another mark or an indent for its star" {
+  line = "{each("%CHI:\t", "@CHI:\t", "\tchi: ", "\tCHI:")}el perro ."
+  expect refusal(["*CHI:\tdog .", "*MOT:\tno .", line])
+    == "line 4 has the scored speaker's code, so it should begin with *"
+  expect report_of(["*CHI:\tdog .", "*MOT:\tno .", "\tchi:\tel perro ."]) fails :unknown_line(4)
+}
+
+test "a header or a dependent tier may resemble the child's label" {
+  expect report_of(["*CHI:\tdog .", "@Birth of CHI:\t01-JAN-2020"]).utterances.size == 1
+  expect report_of(["*TIM:\tdog .", "%tim:\t10:30"], Conventions { child: "TIM" }).utterances.size
+    == 1
+
+  story = Conventions { child: "G", sections: ["story"] }
+  expect report_of(["*G:\tmilk .", "@G:\tstory", "*G:\tdog ."], story).lengths.overall.utterances
+    == [1]
+}
