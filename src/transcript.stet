@@ -33,6 +33,8 @@ pub type BadTranscript =
   // The section at this place in the lab's list, counting from 1, never opens. Its name may hold a
   // participant's, so it isn't given here.
   | missing_section(place: Size)
+  // The child's code and a colon come after an indent, a % or an @.
+  | child_without_star(line: Size)
 
 pub BadTranscript is Shown {
   fn text(self) -> Text {
@@ -49,6 +51,8 @@ pub BadTranscript is Shown {
       :section_not_open(line) => "line {line} closes a section that has no @Bg open"
       :section_without_colon(line) => "line {line} needs a colon before its section's name"
       :missing_section(place) => "section {place} in the list of chosen sections never opens"
+      :child_without_star(line) =>
+        "line {line} has the scored speaker's code, so it should begin with *"
     }
   }
 }

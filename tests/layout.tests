@@ -97,9 +97,9 @@ test "the report has each of the child's tiers, whole, and no other" (layout: La
 
 type Outcome = scored(Report) | refused(BadTranscript)
 
-fn outcome(text: Str) -> Outcome {
+fn outcome(text: Str, conventions: Conventions = Conventions {}) -> Outcome {
   lexicon = english_spanish()
-  :scored(score(text, lexicon, Conventions {}) catch e { return :refused(e) })
+  :scored(score(text, lexicon, conventions) catch e { return :refused(e) })
 }
 
 test "no report or error depends on a link, or on a tier that isn't the child's" (layout: Layout) {
@@ -186,6 +186,43 @@ test "whatever is a label with its mark is refused without it, if it has its tab
   label = each("#:", "# :", "\u{200f}#\u{200f}:\u{200f}").replace("#", code.chat())
   line = "{each(" ", "\t")}{label}\t{each("Ana", "\n\tAna")}"
   expect outcome(start + line) == :refused(:unknown_line(start.count("\n") + 1))
+}
+
+test "whatever the child's code, its line is never lost or joined for want of a star" (
+  above: Tier,
+  code: Code,
+) {
+  child = code.chat()
+  capitals = unicode.upper(child)
+  label = each(" {child}", "\t{unicode.lower(child)}", "%{capitals}", "@{capitals}", "@ {capitals}")
+  start = "*{child}:\tmilk\n{above.chat("Ana")}"
+  text = "{start}{label}{each(":", " : ", "\u{200f}:\t")}perro ."
+  line = start.count("\n") + 1
+  found = outcome(text, Conventions { child })
+  expect found == :refused(:child_without_star(line)) or found == :refused(:unknown_line(line))
+}
+
+test "a header that the library reads is that header, even if it's the child's code" {
+  headers = """
+    @LANGUAGES: spa, eng
+    @PARTICIPANTS: #
+    @BG: a
+    *#: no@s
+    @EG: a
+    *#: dog
+    @G: a
+    *#: milk
+    @END:
+    *#: foot
+    """
+  child = each("Languages", "PARTICIPANTS", "BG", "EG", "g", "END")
+  conventions = Conventions { child, sections: ["a"] }
+  expect outcome(headers.replace("#", child), conventions)
+    == :scored(score(headers.replace("#", "CHI"), english_spanish(), Conventions {
+      sections: ["a"],
+    }))
+
+  expect outcome("%{unicode.upper(child)}: a", conventions) == :refused(:child_without_star(1))
 }
 
 test "wrapping the child's line never cuts its end off" (piece: Piece) {
