@@ -21,6 +21,7 @@
 15. Crediting them changes no length or switch, and no utterance's language or reason for exclusion.
 16. Unless the lab chooses to credit them, no unlisted word adds to any vocabulary.
 17. An event or an interjection between a word and its code changes no length, switch or vocabulary.
+18. A line whose label is damaged in one of these ways is never silently lost or counted, and the error quotes none of it: it's indented, with a tab but no mark, or it's the child's, with an indent for its star, or in capitals with a `%` or `@`.
 
 ## Other rules
 - If several reasons exclude an utterance, the first of these is given: outside the sections, past the size, left out by a code, imitation, unclear, false start, no words.
@@ -49,6 +50,7 @@
 - A speaker's line, even the child's, is refused if the nearest `@Participants` header above it lacks its code. The codes are the first word of each entry between commas of any script, in any case. The error quotes no code.
 - A speaker code with an invisible character, or with punctuation other than `_ - + ' .`, is refused, since it may be the child's mistyped.
 - An indented line is refused if it begins with half a label, such as `@s`, a lone `%`, or anything that could be a speaker's code and then a colon and a tab. Invisible characters, and spaces before the colon, don't hide that code.
+- The headers that the library reads are `@Languages`, `@Participants`, `@Bg`, `@Eg`, `@G` and `@End`. Any other that's the child's code in capitals is refused, as `@ID:` is for a child whose code is ID.
 - Two lines that have run together are refused if the first is a speaker's, or the second's label has CHAT's tab after it. Speech may mention a label only in square brackets. A header or a dependent tier may quote another speaker's label, but is refused, by its first line, if it holds the child's.
 - A slip that's refused in an excluded utterance is refused outside the sample too, and one that's refused only in counted speech isn't. Headers outside the sample still hold.
 - `@Bg`, `@Eg`, `@G` and `@End` are read in any case, and invisible characters in them or in a section's name are ignored. A header with another word after `@End`, such as `@End of tape`, ends nothing.

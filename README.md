@@ -74,6 +74,7 @@ Pauses, overlaps, comments and error codes are passed over. An unknown code or s
 These are refused by their line too, since a guess could change the score:
 - A bare `@s` in a counted utterance with no precode, if the untagged words show the language that it gives, and none shows the other. Under `@Languages: eng, spa`, write `el perro big@s .` as `[- spa] el perro big@s .` or `el perro big@s:eng .`. It's accepted if your lists or table have each such tagged word in just that language, as in `el perro@s .`.
 - An indented line that begins with any speaker's code or tier's name, with no mark before it, and then a colon and a tab, such as `TÍA:` or `com:`. The error quotes none of it.
+- The child's code and a colon after an indent, in any case, or after a leading `%` or `@`, in capitals. A header that the library reads, such as `@G:`, is still that header.
 
 ## Choose the sample
 To compare children on the same task and the same number of utterances, set any of these in `Conventions`. Every utterance of the child's is still listed, with its line and passage.
@@ -169,7 +170,7 @@ These hold for every report that `score` returns, and every lexicon that `Lexico
 They share one gap: they take the transcript as the library has read it, and most of that reading is only tested. That covers splitting a line into words, reading its marks, tags and codes, telling which words a code applies to and which written forms are the same word, reading headers, and finding where sections open and close. [REVIEWS.md](REVIEWS.md) has inputs that were misread.
 
 **The child's lines**
-- Each line that begins with the child's label, such as `*CHI:`, is in the report once, in order, and no other line is. Refusing a line whose label is missing or damaged is only tested, and some, such as `%CHI:`, are passed over.
+- Each line that begins with the child's label, such as `*CHI:`, is in the report once, in order, and no other line is. Refusing a line whose label is missing or damaged is only tested, and some, such as `%chi:`, are passed over.
 - Each speaker's code is in the nearest `@Participants` header above it. With no such header, a mistyped `*CIH:` passes for another speaker.
 - A passage comes from the child's line and its continuations alone. Taking out its links to a recording, and evening its spaces, are only tested.
 

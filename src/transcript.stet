@@ -81,7 +81,7 @@ pub fn parse(text: Str, child: Str) -> Transcript {
   claim if succeeds { lists_each_speaker(lines) }
 
   plain = text.trim_prefix("\u{feff}").replace("\r\n", "\n").replace("\r", "\n")
-  all = tiers(plain.lines())
+  all = tiers(plain.lines(), child)
   var languages = List<Text>(), participants: Set<Text>? = none, turns = List<Turn>()
   var section_headers = List<sections.Header>()
   for at, tier in all {
@@ -146,7 +146,7 @@ fn is_listed(code: Str, participants: Set<Text>) -> Bool {
 // A header, a speaker's line or a dependent tier, joined with its continuations.
 type Tier { line: Size, speaker: Text?, text: Text }
 
-fn tiers(lines: [Str]) -> List<Tier> {
+fn tiers(lines: [Str], child: Str) -> List<Tier> {
   claim if succeeds { has_each_speaker(result, lines) }
   claim if succeeds { has_each_tier(result, lines) }
 
@@ -169,6 +169,10 @@ fn tiers(lines: [Str]) -> List<Tier> {
     is_indented = not written.starts_with(content)
     if is_indented and (lacks_name(content) or lacks_mark(written)) {
       fail BadTranscript.unknown_line(index + 1)
+    }
+
+    if lacks_childs_star(child, content, is_indented) {
+      fail BadTranscript.child_without_star(index + 1)
     }
 
     // A stray indent mustn't hide a tier inside the one above it.

@@ -28,6 +28,26 @@ fn lacks_mark(written: Str) -> Bool {
   speaker(starred) is not none and starred.cut(':').1 is some(rest) and rest.starts_with("\t")
 }
 
+// The line has the child's label, with an indent, a % or an @ in place of its star. After a mark,
+// only capitals tell it from a dependent tier, such as the %tim of a child whose code is TIM.
+fn lacks_childs_star(child: Str, content: Str, is_indented: Bool) -> Bool {
+  (written, rest) = content.cut_text(media_bullet).0.cut(':')
+  if rest is none or content.starts_with("*") { return false }
+  seen = visible(written)
+  label = unicode.trim(seen)
+  if (label.strip_prefix("%") else label.strip_prefix("@")) is some(code) {
+    unicode.equals_no_case(unicode.trim(code), child)
+      and code == unicode.upper(code)
+      and not is_read_header(label)
+  } else {
+    is_indented and unicode.equals_no_case(label, child)
+  }
+}
+
+fn is_read_header(label: Str) -> Bool {
+  label.lower_ascii() is "@languages" | "@participants" | "@bg" | "@eg" | "@g" | "@end"
+}
+
 // A lost line break would hide an utterance, or put another tier's text in the child's passage.
 // A comment may mention "*MOT: more", so this looks only for a label with CHAT's tab after it.
 fn runs_into_tier(content: Str) -> Bool {

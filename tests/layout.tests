@@ -39,7 +39,7 @@ table Label    | chat: Str       | is_childs: Bool {
   longer_code  | "*CHI2"         | false
   shorter_code | "*CH"           | false
   comment      | "%com"          | false
-  child_tier   | "%CHI"          | false
+  child_tier   | "%chi"          | false
   participants | "@Participants" | false
   birth        | "@Birth of CHI" | false
 }
