@@ -119,3 +119,17 @@ test "a header or a dependent tier may resemble the child's label" {
   expect report_of(["*G:\tmilk .", "@G:\tstory", "*G:\tdog ."], story).lengths.overall.utterances
     == [1]
 }
+
+test "a mark with nothing joined to it is refused" {
+  said = each(
+    "the &*MOT: quiero dog .",
+    "the &+ el dog .",
+    "the &- um dog .",
+    "the &= laughs dog . [+ imit]",
+  )
+  expect report_of(["*CHI:\t{said}"]) fails :bad_markup(2, _)
+}
+
+test "a lone & is no mark, and a comment may hold anything" {
+  expect reading(each("the & dog .", "the dog [% &- dog@s: eng] .")) == "English: the dog"
+}
