@@ -35,6 +35,9 @@ pub type BadMarkup =
   | partial_leave_out(Text)
   // By the header, a bare @s gives the very language that the line's untagged words are in.
   | doubtful_tag
+  // A mark such as &- has nothing joined to it. Of &*MOT:, this has only the &*, since a speaker's
+  // code may be a name.
+  | lone_mark(Text)
 
 pub BadMarkup is Shown {
   fn text(self) -> Text {
@@ -50,6 +53,7 @@ pub BadMarkup is Shown {
       :partial_leave_out(code) => "the code to leave out [+ {code}] needs brackets of its own"
       :doubtful_tag =>
         "a bare @s gives the untagged words' language, so it needs a precode or a named language"
+      :lone_mark(mark) => "the mark {mark} needs a word joined to it"
     }
   }
 }

@@ -160,4 +160,5 @@ test "each problem has a message that names it" {
   expect "{BadMarkup.different_precodes}" == "two precodes name different languages"
   expect "{BadMarkup.doubtful_tag}"
     == "a bare @s gives the untagged words' language, so it needs a precode or a named language"
+  expect "{BadMarkup.lone_mark("&-")}" == "the mark &- needs a word joined to it"
 }

@@ -1,7 +1,7 @@
 // Scores jumbles of CHAT's marks, most of which no transcriber would write.
 
 import ../bilingual { Conventions, score }
-import ../src/markup { Token }
+import ../src/markup { BadMarkup, Token }
 import ../src/samples { english_spanish }
 import ./drawn { Code, Line, Piece, Said }
 
@@ -170,6 +170,22 @@ test "a suffix that's cut short or runs on is refused, whatever else is in its l
   word = "pie@{each("", "z", "z:", "spa", "s+cream", "l's", "c:toy")}"
   expect markup.parse("{line.chat()} {placed(word)}") fails :unknown_code(_)
   expect markup.parse("{line.chat()} [% {word}]") == markup.parse(line.chat())
+}
+
+test "a mark sets aside what's joined to it, and is refused if anything parts them" (said: Said) {
+  mark = each("&+", "&-", "&=", "&~", "&*", "&*MOT:", "&*TÍA_1:", "&*MOT:&-")
+  line = each("a #", "<a #> [/] a", "a [: b #]", "xxx # +//.")
+  joined = markup.parse(line.replace("#", mark + said.chat())).tokens
+  expect joined.any(token => token.written == mark + said.chat() and token.aside is not none)
+
+  quoted: Text = mark[..2]
+  for gap in [" ", "\u{a0}", "\u{200f} ", ",", "(.)", "... ", "¿ "] {
+    apart = mark + gap + said.chat()
+    expect markup.parse(line.replace("#", apart)) fails BadMarkup.lone_mark(quoted)
+    expect markup.parse("a [% {apart}]") == markup.parse("a")
+  }
+
+  expect markup.parse(line.replace("#", mark)) fails BadMarkup.lone_mark(quoted)
 }
 
 test "no precode is overruled by another, wherever they stand" (line: Line, later: List<Code>) {
