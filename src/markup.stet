@@ -191,7 +191,7 @@ fn Reader.set_aside(edit self, code: Str, aside: Aside) {
 
 // Reads "gonna [: going to]" as "going to". A language tag on what was said carries over.
 fn Reader.substitute(edit self, code: Str) {
-  var meant = spacing.pieces(code.trim_chars(":")).filter_map(piece => read_token(piece))
+  var meant = spacing.pieces(code.trim_start_chars(":")).filter_map(piece => read_token(piece))
   if meant.is_empty() { fail BadMarkup.unknown_code(code) }
   said = @take_scope(code)
 
@@ -224,6 +224,7 @@ fn Reader.take_scope(edit self, code: Str) -> List<Token> {
 // Returns none for punctuation.
 fn read_token(written: Str) -> Token? {
   (stem, after_stem) = written.cut('@')
+  if is_lone_mark(stem) { fail BadMarkup.lone_mark(stem.first_bytes(2)) }
   key = spelling.key(without_stutter(stem))
   suffixes = (after_stem else "").split('@').map(plain_suffix)
   if key.is_empty() {
@@ -243,6 +244,17 @@ fn read_token(written: Str) -> Token? {
     is_letter,
     aside: aside_of(stem, key, suffixes),
   }
+}
+
+// Punctuation alone doesn't join a mark to its word, as in "&+... el".
+fn is_lone_mark(stem: Str) -> Bool {
+  joined = match stem.bytes {
+    ['&', '*', ..] => stem.cut(':').1 else stem
+    ['&', '+' | '-' | '=' | '~', ..] => stem
+    else => return false
+  }
+
+  spelling.key(joined).is_empty()
 }
 
 // Turns "↫b-b↫boy" into "boy".
