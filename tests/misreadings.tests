@@ -130,6 +130,11 @@ test "a mark with nothing joined to it is refused" {
   expect report_of(["*CHI:\t{said}"]) fails :bad_markup(2, _)
 }
 
+test "a language tag with a code missing is refused" {
+  said = each("the dog@s: eng .", "the dog@s: .", "the dog@s:eng& spa .")
+  expect report_of(["*CHI:\t{said}{each("", " [+ imit]")}"]) fails :bad_markup(2, _)
+}
+
 test "a lone & is no mark, and a comment may hold anything" {
   expect reading(each("the & dog .", "the dog [% &- dog@s: eng] .")) == "English: the dog"
 }
