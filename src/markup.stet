@@ -38,6 +38,8 @@ pub type BadMarkup =
   // A mark such as &- has nothing joined to it. Of &*MOT:, this has only the &*, since a speaker's
   // code may be a name.
   | lone_mark(Text)
+  // A language tag lacks a code, as @s: and @s:eng& do.
+  | missing_language
 
 pub BadMarkup is Shown {
   fn text(self) -> Text {
@@ -54,6 +56,7 @@ pub BadMarkup is Shown {
       :doubtful_tag =>
         "a bare @s gives the untagged words' language, so it needs a precode or a named language"
       :lone_mark(mark) => "the mark {mark} needs a word joined to it"
+      :missing_language => "a language tag has a code missing"
     }
   }
 }

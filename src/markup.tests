@@ -161,4 +161,5 @@ test "each problem has a message that names it" {
   expect "{BadMarkup.doubtful_tag}"
     == "a bare @s gives the untagged words' language, so it needs a precode or a named language"
   expect "{BadMarkup.lone_mark("&-")}" == "the mark &- needs a word joined to it"
+  expect "{BadMarkup.missing_language}" == "a language tag has a code missing"
 }

@@ -188,6 +188,25 @@ test "a mark sets aside what's joined to it, and is refused if anything parts th
   expect markup.parse(line.replace("#", mark)) fails BadMarkup.lone_mark(quoted)
 }
 
+test "a language tag is refused just if one of its codes is missing" (
+  first: Code?,
+  rest: List<Code?>,
+) {
+  codes = ([first] + rest).map(code => if code is some(named) { "{named}" } else { "" })
+  tag = each("@s:", "@c@S:") + codes.join(each("&", "+"))
+  line = placed("pie#")
+  for after in ["", " spa", ":", "?", "”", "$n", "@l", "+...", "+..?", "+!?", "+/?", "+.", `+"/.`] {
+    chat = line.replace("#", tag + after)
+    if (tag + after).contains("&+") {
+      expect markup.parse(chat) fails :missing_language | :lone_mark("&+")
+    } else if codes.has("") {
+      expect markup.parse(chat) fails :missing_language
+    } else {
+      expect markup.parse(chat).tokens.any(token => token.tag == :named(codes))
+    }
+  }
+}
+
 test "no precode is overruled by another, wherever they stand" (line: Line, later: List<Code>) {
   chat = line.chat() + later.map(code => " [-{code.name.upper_ascii()} ] no").join("")
   var codes = Set.of(later)
