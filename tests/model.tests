@@ -320,9 +320,10 @@ test "crediting unlisted words only adds concepts, and changes nothing else" (
   drawn: Sample,
   lacking: Term,
 ) {
-  var sample = drawn.mended()
-  sample.entries.english[Int(lacking)] = :absent
-  sample.entries.spanish[Int(lacking)] = :absent
+  var entries = drawn.entries
+  entries.english[Int(lacking)] = :absent
+  entries.spanish[Int(lacking)] = :absent
+  sample = Sample { ..drawn, entries }.mended()
   off = Sample { ..sample, credit_unlisted: false }.scored()
   on = Sample { ..sample, credit_unlisted: true }.scored()
   expect Report { ..on, vocabulary: off.vocabulary } == off
