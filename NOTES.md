@@ -30,6 +30,7 @@
 - A postcode that's listed whole, as an imitation code or a code to leave out, is never refused for its parts. Any other is refused if it has a code of either kind among its parts, split at spaces and commas, even in an utterance that would be excluded. Otherwise it does nothing.
 - An unknown suffix is refused even in a replacement, in what's set aside or in an excluded utterance, but not in a `[% comment]`. The empty suffix of `pie@` is unknown.
 - A mark with only punctuation or symbols after it, as in `&+... el`, has nothing joined to it. The error quotes just the `&*` of `&*MOT:`.
+- A terminator that's joined to a tag, as in `dog@s:eng+...` or `dog@s:eng+.`, is no missing code.
 - A replacement takes the language tag of what it replaces, unless it has its own. If a group's tags differ, only a word that keeps its spelling keeps its tag. A replacement doesn't replace what's set aside, so `<xxx dog> [: big dog]` is unclear.
 - An event or an interjection that a code passes over is still listed as unspoken. With no word before it in its line or group, the first one takes the code.
 - A pause, an ellipsis, `, ; ? !` and a mark such as `&=` end a word even with no space. A single period doesn't. But an ellipsis, `?` or `!` doesn't end an interjection's plain word, and `&*MOT:&-um` is one interjection.

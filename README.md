@@ -76,6 +76,7 @@ These are refused by their line too, since a guess could change the score:
 - An indented line that begins with any speaker's code or tier's name, with no mark before it, and then a colon and a tab, such as `TÍA:` or `com:`. The error quotes none of it.
 - The child's code and a colon after an indent, in any case, or after a leading `%` or `@`, in capitals. A header that the library reads, such as `@G:`, is still that header.
 - `&+`, `&-`, `&=`, `&~`, `&*` or the like of `&*MOT:` with nothing joined to it, as in `&- um`. Like an unknown suffix, it's refused even in an excluded utterance, but not in a comment.
+- A language tag with a code missing, as in `dog@s: eng` or `dog@s:eng& spa`, in those same places.
 
 ## Choose the sample
 To compare children on the same task and the same number of utterances, set any of these in `Conventions`. Every utterance of the child's is still listed, with its line and passage.

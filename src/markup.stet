@@ -239,6 +239,7 @@ fn read_token(written: Str) -> Token? {
     fail BadMarkup.unknown_code("@{slip}")
   }
 
+  if (after_stem else "").split('@').any(lacks_language) { fail BadMarkup.missing_language }
   is_letter = suffixes.any(suffix => suffix is "l" | "ls" | "k")
   Token {
     written,
@@ -284,11 +285,23 @@ fn is_known(suffix: Str) -> Bool {
     or suffix.starts_with("z:")  // A lab's own code follows.
 }
 
+// This takes the suffix as it's written, since the colon of "s:" would pass for punctuation.
+fn lacks_language(suffix: Str) -> Bool {
+  tag = unicode.split_prefix_where(suffix.cut('$').0, unicode.is_punctuation_or_symbol).1
+  var codes = (tag.strip_prefix("s:") else tag.strip_prefix("S:")) else return false
+  for terminator in ["+.", "+/", `+".`, `+"/`] { codes = codes.cut_text(terminator).0 }
+  unicode.split_where(codes, is_between_codes).any(code => {
+    unicode.trim_where(code, unicode.is_punctuation_or_symbol).is_empty()
+  })
+}
+
+fn is_between_codes(c: Char) -> Bool { c is '&' | '+' }
+
 fn language_tag(suffixes: [Text]) -> LanguageTag? {
   for suffix in suffixes {
     if suffix == "s" { return :other }
     if suffix.strip_prefix("s:") is some(codes) {
-      return :named(unicode.split_where(codes, c => c is '&' | '+').map(code => copy code))
+      return :named(unicode.split_where(codes, is_between_codes).map(code => copy code))
     }
   }
 

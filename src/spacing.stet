@@ -15,6 +15,11 @@ pub fn pieces(speech: Str) -> List<Text> {
 
     // A stop mustn't part "&-¿eh?" from its mark, or split another speaker's interjection.
     if is_gap(c) or (is_stop(c) and has_word and not is_interjection) {
+      // The plus of +... or +!? would leave a tag looking as if it had lost its second code.
+      if c is '…' | '!' and piece.ends_with("+") and piece.lower_ascii().contains("@s:") {
+        _ = piece.pop()
+      }
+
       found.push(replace(edit piece, ""))
       has_word = false
       is_interjection = false

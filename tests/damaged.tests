@@ -159,8 +159,10 @@ test "of all suffixes of one or two letters, just the known ones are accepted" {
 }
 
 test "a known suffix is accepted in any case, and with punctuation or a part of speech after it" {
-  line = placed("pie@#{each("", "?", "”", ":", "$n")}")
+  after = each("", "?", "”", ":", "$n")
+  line = placed("pie@#{after}")
   for suffix in "{known_suffixes} s s:spa s:eng&spa z:toy".words().map(word => copy word) {
+    if suffix + after == "s:" { continue }  // That's a tag with its code missing.
     expect markup.parse(line.replace("#", suffix)) succeeds
     expect markup.parse(line.replace("#", suffix.upper_ascii())) succeeds
   }
@@ -197,7 +199,8 @@ test "a language tag is refused just if one of its codes is missing" (
   line = placed("pie#")
   for after in ["", " spa", ":", "?", "”", "$n", "@l", "+...", "+..?", "+!?", "+/?", "+.", `+"/.`] {
     chat = line.replace("#", tag + after)
-    if (tag + after).contains("&+") {
+    if chat.trim_prefix("&+").contains("&+") {
+      // The tag's last & and a terminator's plus make a mark, which is a fault too.
       expect markup.parse(chat) fails :missing_language | :lone_mark("&+")
     } else if codes.has("") {
       expect markup.parse(chat) fails :missing_language
