@@ -138,3 +138,17 @@ test "a language tag with a code missing is refused" {
 test "a lone & is no mark, and a comment may hold anything" {
   expect reading(each("the & dog .", "the dog [% &- dog@s: eng] .")) == "English: the dog"
 }
+
+test "a part of speech isn't part of a word's spelling" {
+  conventions = Conventions { credit_unlisted: each(false, true) }
+  found = report_of(["*CHI:\tthe dog$n .", "*CHI:\tthe dog ."], conventions).vocabulary
+  expect found.first.size == 2 and found.combined.size == 2 and found.unlisted.is_empty()
+
+  spanish = report_of(["*CHI:\tthe perro$n@s ."], conventions).vocabulary.second
+  expect spanish.map(concept => concept.meaning) == [:row(0)]
+  expect reading("the xxx$n .") == "unclear"
+}
+
+test "a $ that begins a word starts no part of speech" {
+  expect reading("the {each("$5", "¿$5?", "“$5”", "ˈ$5", "$$5", "↫f↫$5")} .") == "English: the 5"
+}
