@@ -210,6 +210,18 @@ test "a language tag is refused just if one of its codes is missing" (
   }
 }
 
+test "a part of speech changes no word, before its suffixes or after them" (said: Said) {
+  word = each("", "¿", "$", "&+", "0", "↫p-p↫", "ice+", "xxx_") + said.chat()
+  part = each("$n", "$v:PAST", "$n$pl", "$")
+  stem = word.cut('@').0
+  for written in [word + part, stem + part + word.trim_prefix(stem)] {
+    for line in ["# .", "# [/] a", "<# a@s> [: {stem} a]", "a [: #]"] {
+      found = markup.parse(line.replace("#", written)).tokens
+      expect readings(found) == readings(markup.parse(line.replace("#", word)).tokens)
+    }
+  }
+}
+
 test "no precode is overruled by another, wherever they stand" (line: Line, later: List<Code>) {
   chat = line.chat() + later.map(code => " [-{code.name.upper_ascii()} ] no").join("")
   var codes = Set.of(later)
