@@ -35,6 +35,7 @@
 - An event or an interjection that a code passes over is still listed as unspoken. With no word before it in its line or group, the first one takes the code.
 - A pause, an ellipsis, `, ; ? !` and a mark such as `&=` end a word even with no space. A single period doesn't. But an ellipsis, `?` or `!` doesn't end an interjection's plain word, and `&*MOT:&-um` is one interjection.
 - Words match whatever their case, but accents and apostrophes count. A list's "ice cream" doesn't match two separate words. A word in single quotes keeps them as apostrophes, and a capital I is never the Turkish ı, so such words show up as unlisted.
+- A `$` with only punctuation before it, as in `¿$5?`, begins its word. Any other in speech starts a part of speech, so `US$5` is "us".
 - A word in the table belongs to its column's language, even if the word list lacks it.
 - An untagged word in neither list adds to length, but to no switch, and to no vocabulary unless it's credited.
 - If the lab chooses, such a word is credited to its utterance's language, where that's just one of the two and the line isn't in another. Each spelling is one concept. Only a language tag counts as a tag, so `woof@o` is credited too.

@@ -61,6 +61,7 @@ They're in CHAT, the format of CHILDES, with one utterance on each `*CHI:` line.
 | `&+fr`, `&-um`, `&=laughs`, `ba@b`, `0is` | Is set aside |
 | `gonna [: going to]` | Counts as the replacement |
 | `ice+cream`, `ice_cream`, `ice-cream` | Is one word, which matches "ice cream" in a list |
+| `dog$n`, `dog@c$n` | Is "dog", without its part of speech. A `$` that begins a word starts none |
 | `pie@s:spa`, `pie@s`, `pie@s:eng&spa` | Puts the word in that language, in the one that the line isn't in, or in either |
 | `y@l`, `ys@ls`, `abc@k` | Is a letter or letters. With no language tag or replacement, it adds to length and is `unlisted`, whatever the lists have |
 | `[- spa]` | Gives the line's language, in place of the first in `@Languages` |
@@ -164,7 +165,7 @@ The choice has limits, which can overstate a vocabulary:
 - A code of several words isn't found inside a longer postcode. If your codes have "self imit" but not "imit", `[+ self imit bch]` does nothing, and its utterance counts.
 - A `@Participants` header that has lost its colon, or run into the header above with no tab, isn't seen as that header. So a `*CIH:` below it can pass for another speaker.
 - A section header that has run into a header or dependent tier above it, with no tab after its colon, isn't seen.
-- A lab's own code or a part of speech may hold anything, so `ice@z:toy+cream` and `ice@s$n+cream` are read as "ice".
+- A lab's own code or a part of speech may hold anything, so `ice@z:toy+cream` and `ice$n+cream` are read as "ice".
 
 ## What's proved
 These hold for every report that `score` returns, and every lexicon that `Lexicon::new` returns.

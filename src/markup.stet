@@ -228,7 +228,7 @@ fn Reader.take_scope(edit self, code: Str) -> List<Token> {
 fn read_token(written: Str) -> Token? {
   (stem, after_stem) = written.cut('@')
   if is_lone_mark(stem) { fail BadMarkup.lone_mark(stem.first_bytes(2)) }
-  key = spelling.key(without_stutter(stem))
+  key = spelling.key(spelling.without_part_of_speech(without_stutter(stem)))
   suffixes = (after_stem else "").split('@').map(plain_suffix)
   if key.is_empty() {
     if suffixes.any(suffix => not suffix.is_empty()) { fail BadMarkup.misplaced_code(written) }
