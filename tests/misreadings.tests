@@ -152,3 +152,24 @@ test "a part of speech isn't part of a word's spelling" {
 test "a $ that begins a word starts no part of speech" {
   expect reading("the {each("$5", "¿$5?", "“$5”", "ˈ$5", "$$5", "↫f↫$5")} .") == "English: the 5"
 }
+
+const link = "\u{15}1200_3400\u{15}"
+
+test "a link to a recording is no part of a section's name" {
+  story = Conventions { sections: ["story"] }
+  lines = [
+    "@G:\tstory",
+    "*CHI:\tdog .",
+    "@G:\tplay",
+    "*CHI:\tmilk .",
+    "@G:\tstory {link}",
+    "*CHI:\tel perro .",
+  ]
+  report = report_of(lines, story)
+  expect report.utterances.map(said => (said.line, said.words().size)) == [(3, 1), (5, 0), (7, 2)]
+  expect report.utterances[1].verdict == :excluded(:outside_sections)
+  expect report.switches.within.is_empty() and report.switches.between.is_empty()
+
+  paired = report_of(["@Bg:\tstory", "*CHI:\tdog .", "@Eg:\tstory {link}", "*CHI:\tmilk ."], story)
+  expect paired.lengths.overall.utterances == [0]
+}
