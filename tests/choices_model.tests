@@ -40,8 +40,10 @@ type SmallSize = Size where 1 <= it <= 8
 
 data Choices { names: List<Name>, leaves_out: Bool, size: SmallSize? }
 
-fn Choices.scored(self, lines: [Line]) -> Report {
-  score(lines.map(line => line.chat()).join("\n"), english_spanish(), Conventions {
+fn Choices.scored(self, lines: [Line]) -> Report { @scored_text(lines.map(line => line.chat())) }
+
+fn Choices.scored_text(self, lines: [Text]) -> Report {
+  score(lines.join("\n"), english_spanish(), Conventions {
     sections: @names.map(name => copy name.chosen),
     leave_out_codes: if @leaves_out { ["rote", "bch"] } else { [] },
     size: if @size is some(size) { size } else { none },
@@ -177,3 +179,18 @@ test "a chosen sample's report is that of one that's cut by hand" (
 
   expect choices.scored(lines) == expected
 }
+
+test "a link on any one line changes no sample" (choices: Choices, steps: FewSteps) {
+  lines = well_formed(steps).map(line => line.chat())
+  expected = choices.scored_text(lines)
+  link = "\u{15}{each("10_20", "%snd:\"ana\"_10_20")}\u{15}"
+  for index, line in lines {
+    for linked in [line + link, "{line} {link}", line.replace(" ", link)] {
+      var changed = copy lines
+      changed[index] = linked
+      expect choices.scored_text(changed) == expected
+    }
+  }
+}
+
+type FewSteps = List<(Move, Said?, Said?)> where it.size <= 8
