@@ -57,6 +57,7 @@
 - Two lines that have run together are refused if the first is a speaker's, or the second's label has CHAT's tab after it. Speech may mention a label only in square brackets. A header or a dependent tier may quote another speaker's label, but is refused, by its first line, if it holds the child's.
 - A slip that's refused in an excluded utterance is refused outside the sample too, and one that's refused only in counted speech isn't. Headers outside the sample still hold.
 - `@Bg`, `@Eg`, `@G` and `@End` are read in any case, and invisible characters in them or in a section's name are ignored. A header with another word after `@End`, such as `@End of tape`, ends nothing.
+- A link to a recording reads as a space in those four headers, and in a chosen name. One that isn't closed runs to the end of the header, and isn't refused.
 - A section header's colon has to come before its name, so `@Bg story: one` is refused as having none while any section is chosen.
 - A `@G` and a `@Bg` of one name are separate openings, and `@Eg` closes only the `@Bg`.
 - A fault in the section headers is given before any in the child's markup. Of several `@Bg` that are left open, the first is given.

@@ -126,7 +126,7 @@ let conventions = Conventions {
 
 - `@Bg: story` opens a section, and `@Eg: story` closes it. These may nest or overlap.
 - `@G: story` opens one that lasts until the next `@G`, named or not, the next `@End`, or the end of the text.
-- A name may open many times. Names match whole, whatever their case, with outer spaces ignored and a run of spaces as one. A header with no name is never chosen.
+- A name may open many times. Names match whole, whatever their case, with outer spaces ignored and a run of spaces as one. A link to a recording is no part of a name. A header with no name is never chosen.
 - A switch between utterances is found only if both are in the same opening of some chosen section.
 
 A chosen name's `@Bg` and `@Eg` have to pair up before the next `@End`, and it can't have a second `@Bg` while one is open. While any section is chosen, every `@Bg`, `@Eg` or `@G` with a name needs its colon. These errors give the header's line. If no line is at fault, a chosen name that never opens is refused by its place in your list, counting from 1. No report or error quotes a section's name.

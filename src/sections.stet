@@ -2,7 +2,7 @@
 
 import unicode
 import ./spelling { visible }
-import ./transcript { BadTranscript }
+import ./transcript { BadTranscript, outside_links }
 
 // What a header does. A name is empty if the header has none.
 pub type Mark =
@@ -21,8 +21,9 @@ pub data Header { line: Size, mark: Mark }
 
 // Returns none for a tier that has no bearing on sections.
 pub fn mark_of(tier: Str) -> Mark? {
-  seen = visible(try tier.strip_prefix("@"))
-  (label, after) = unicode.split_prefix_where(seen, is_in_label)
+  if not tier.starts_with("@") { return none }
+  seen = visible(outside_links(tier))
+  (label, after) = unicode.split_prefix_where(seen.trim_prefix("@"), is_in_label)
   rest = unicode.trim(after)
   name = rest.trim_prefix(":")
   mark: Mark = match label.lower_ascii() {
@@ -40,7 +41,9 @@ pub fn mark_of(tier: Str) -> Mark? {
 fn is_in_label(c: Char) -> Bool { unicode.is_letter(c) or c.is_digit() }
 
 // Returns the form by which a section's name is matched.
-fn key(name: Str) -> Text { unicode.name_key(unicode.words(visible(name)).join(" ")) }
+fn key(name: Str) -> Text {
+  unicode.name_key(unicode.words(visible(outside_links(name))).join(" "))
+}
 
 // The lines between the header that opens a section and the one that closes it.
 pub data Opening { name: Text, after: Size, before: Int }

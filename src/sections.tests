@@ -40,7 +40,7 @@ test "a name may be wrapped" {
 
 test "a link is no part of a name, even if it's the chosen name or the link isn't closed" {
   name = each("a b\n\t\u{15}1_\n\t2\u{15}", "a\u{15}1_2\u{15}b \u{15}2_3")
-  expect openings_of(["@G: {name}", "@G: a b"], [each(name, "a b")]) == [(1, 2), (2, 99)]
+  expect openings_of(["@G: a b", "@G: {name}"], [each(name, "a b")]) == [(1, 2), (2, 99)]
 }
 
 test "a header with no name is never chosen" {

@@ -210,11 +210,16 @@ const media_bullet = "\u{15}"
 
 // Returns none if a link isn't closed.
 fn without_media_links(speech: Str) -> Text? {
-  var words = List<Str>(), is_speech = false
-  for part in speech.split_text(media_bullet) {
-    is_speech = not is_speech
-    if is_speech { words.append(unicode.words(part)) }
+  if speech.count(media_bullet) % 2 == 0 { outside_links(speech) } else { none }
+}
+
+// Returns the other words, with a space between each two. A link that isn't closed runs to the end.
+pub fn outside_links(text: Str) -> Text {
+  var words = List<Str>(), is_outside = false
+  for part in text.split_text(media_bullet) {
+    is_outside = not is_outside
+    if is_outside { words.append(unicode.words(part)) }
   }
 
-  if is_speech { words.join(" ") } else { none }
+  words.join(" ")
 }
