@@ -114,6 +114,33 @@ fn a_size_of_zero_is_refused() {
     assert!(error.to_string().ends_with(message), "{error}");
 }
 
+/// Returns the verdict on one utterance, or the error's message.
+fn verdict(said: &str, leave_out: &[&str], imitation: &[&str]) -> Result<Verdict, String> {
+    let conventions = Conventions {
+        leave_out_codes: leave_out.iter().map(|&code| code.into()).collect(),
+        imitation_codes: imitation.iter().map(|&code| code.into()).collect(),
+        ..Conventions::with_defaults()
+    };
+    match score(&format!("*CHI:\t{said}"), &lexicon(), &conventions) {
+        Ok(mut report) => Ok(report.utterances.remove(0).verdict),
+        Err(error) => Err(error.to_string()),
+    }
+}
+
+#[test]
+fn a_code_has_to_be_given_alone() {
+    let said = "dog . [+ bch]";
+    for refused in [
+        verdict(said, &["[+ bch]"], &[]),
+        verdict(said, &["+bch"], &[]),
+        verdict(said, &[], &["[+ imit]"]),
+    ] {
+        assert!(refused.unwrap_err().contains("give the code alone"));
+    }
+    let left_out = Verdict::Excluded(Exclusion::LeftOut);
+    assert_eq!(verdict(said, &["bch"], &[]), Ok(left_out));
+}
+
 #[test]
 fn threads_share_one_lexicon() {
     let lexicon = &lexicon();
