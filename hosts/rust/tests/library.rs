@@ -142,6 +142,30 @@ fn a_code_has_to_be_given_alone() {
 }
 
 #[test]
+fn a_code_excludes_its_utterance_or_is_refused_whatever_markup_is_around_it() {
+    let starts = ["", " ", "+", "+ ", " +", "\u{a0}+", "\u{feff}+", "[", "[+ "];
+    for code in ["bch", "self rep", "a+b", "c+"] {
+        let said = format!("dog . [+ {code}]");
+        for start in starts {
+            for end in ["", " ", "]", "] [+ rote"] {
+                let given = format!("{start}{code}{end}");
+                let codes = ["other", &given];
+                for (found, reason) in [
+                    (verdict(&said, &codes, &[]), Exclusion::LeftOut),
+                    (verdict(&said, &[], &codes), Exclusion::Imitation),
+                ] {
+                    if given.trim() == code {
+                        assert_eq!(found, Ok(Verdict::Excluded(reason)), "{given:?}");
+                    } else {
+                        assert!(found.expect_err(&given).contains("give the code alone"));
+                    }
+                }
+            }
+        }
+    }
+}
+
+#[test]
 fn threads_share_one_lexicon() {
     let lexicon = &lexicon();
     std::thread::scope(|scope| {
