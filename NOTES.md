@@ -28,6 +28,7 @@
 - An utterance with no words but false starts is excluded as a false start. One that trails off (`+...`) or that someone else interrupts (`+/.`) is counted.
 - A best guess (`[?]`) counts, and a word with `[x 3]` counts once.
 - A postcode that's listed whole, as an imitation code or a code to leave out, is never refused for its parts. Any other is refused if it has a code of either kind among its parts, split at spaces and commas, even in an utterance that would be excluded. Otherwise it does nothing.
+- A lab's code is refused for a leading plus even if spaces or invisible characters come before it. That's given before any fault in the transcript.
 - An unknown suffix is refused even in a replacement, in what's set aside or in an excluded utterance, but not in a `[% comment]`. The empty suffix of `pie@` is unknown.
 - A mark with only punctuation or symbols after it, as in `&+... el`, has nothing joined to it. The error quotes just the `&*` of `&*MOT:`.
 - A terminator that's joined to a tag, as in `dog@s:eng+...` or `dog@s:eng+.`, is no missing code.

@@ -88,7 +88,9 @@ To compare children on the same task and the same number of utterances, set any 
 | `size` | `--size N` | Utterances count in order until this many have. An excluded one takes no place. Zero is refused as an invalid argument | `PastSize` |
 | `leave_out_codes` | `--leave-out CODE`, any number of times | These postcodes exclude an utterance, and match as imitation codes do | `LeftOut` |
 
-These reasons come before the others, in that order. A sample with too few utterances is still scored, and the report's `fullness` says how many it's short by.
+Give a code to leave out, or an imitation code, alone, as "bch". One that has a square bracket or begins with a plus is refused as an invalid argument.
+
+The table's reasons come before the others, in that order. A sample with too few utterances is still scored, and the report's `fullness` says how many it's short by.
 
 [story.cha](hosts/rust/sample/story.cha) has warm-up talk, a story and free play. To score the story's first two utterances, without backchannels:
 

@@ -2,11 +2,13 @@
 
 must only panic explicitly
 
+import unicode
 import ./src/extent { Extent }
 import ./src/length { Lengths }
 import ./src/lexicon { Lexicon }
 import ./src/markup
 import ./src/sections { Opening }
+import ./src/spelling
 import ./src/switching { Switches }
 import ./src/tagging { Tagger }
 import ./src/transcript { BadTranscript, Turn }
@@ -18,15 +20,24 @@ pub data Conventions {
   // The child's speaker code.
   child: Text = "CHI",
   // The postcodes that mark an imitation, such as the "imit" of [+ imit].
-  imitation_codes: List<Text> = ["imit", "imi", "i"],
+  imitation_codes: List<Postcode> = ["imit", "imi", "i"],
   // The sections to score, such as the "story" of "@Bg: story". With none, it's the whole text.
   sections: List<Text> = [],
   // Other postcodes that exclude an utterance, such as the "bch" of [+ bch].
-  leave_out_codes: List<Text> = [],
+  leave_out_codes: List<Postcode> = [],
   // How many utterances count. Those after them are past the size.
   size: SampleSize? = none,
   // Whether a word that's in no list adds to the vocabulary of its utterance's language.
   credit_unlisted: Bool = false,
+}
+
+// The "bch" of [+ bch]. With its brackets or its plus, it would match nothing.
+pub type Postcode = Text
+  where is_alone(it), "give the code alone, with no square bracket or leading plus"
+
+fn is_alone(code: Str) -> Bool {
+  seen = spelling.visible(code)
+  not (seen.has('[') or seen.has(']') or unicode.trim(seen).starts_with("+"))
 }
 
 pub type SampleSize = Size where it >= 1, "a sample's size has to be one or more"

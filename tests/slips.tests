@@ -130,7 +130,10 @@ test "no utterance counts if a postcode, or a part of one, is an imitation code"
   line = "*CHI: {each("the dog .", "xxx +//.")} {written}"
 
   // A blank line in a lab's list of codes mustn't match the gap between two parts.
-  conventions = Conventions { imitation_codes: codes + [""] }
+  conventions = Conventions {
+    imitation_codes: (codes + [""]).map(code => bilingual.Postcode(code)),
+  }
+
   others = postcodes.filter(code => not known.has(code))
   if others.any(code => code.parts().any(part => codes.has(part))) {
     expect report_of([line], conventions) fails :bad_markup(2, _)
