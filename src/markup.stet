@@ -289,7 +289,7 @@ fn is_known(suffix: Str) -> Bool {
 fn lacks_language(suffix: Str) -> Bool {
   tag = unicode.split_prefix_where(suffix.cut('$').0, unicode.is_punctuation_or_symbol).1
   var codes = (tag.strip_prefix("s:") else tag.strip_prefix("S:")) else return false
-  for terminator in ["+.", "+/", `+".`, `+"/`] { codes = codes.cut_text(terminator).0 }
+  for terminator in ["+.", "+…", "+!", "+/", `+".`, `+"/`] { codes = codes.cut_text(terminator).0 }
   unicode.split_where(codes, is_between_codes).any(code => {
     unicode.trim_where(code, unicode.is_punctuation_or_symbol).is_empty()
   })

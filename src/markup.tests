@@ -121,6 +121,11 @@ test "a word may have a language tag" {
   expect parse(each("a@s:eng&spa", "a@s:eng+spa")).tokens[0].tag == :named(["eng", "spa"])
 }
 
+test "a terminator that's joined to a tag is no missing code, even in an interjection" {
+  line = "{each("", "&*MOT:")}no@s:spa{each("+...", "+!?")}"
+  expect parse(line).tokens.map(token => token.tag) == [some(:named(["spa"]))]
+}
+
 test "codes for the whole line are kept" {
   markup = parse("{each("[- spa]", "[-SPA ]")} yo +//. [+ imit] [+ bch]")
   expect markup.precode == "spa" and markup.postcodes == ["imit", "bch"] and markup.is_abandoned

@@ -15,9 +15,9 @@ pub fn pieces(speech: Str) -> List<Text> {
 
     // A stop mustn't part "&-¿eh?" from its mark, or split another speaker's interjection.
     if is_gap(c) or (is_stop(c) and has_word and not is_interjection) {
-      // The plus of +... or +!? would leave a tag looking as if it had lost its second code.
-      if c is '…' | '!' and piece.ends_with("+") and piece.lower_ascii().contains("@s:") {
-        _ = piece.pop()
+      // Cut at its plus, "dog@s:eng+..." would look as if it had lost a second code.
+      if is_stop(c) and piece.ends_with("+") and piece.lower_ascii().contains("@s:") {
+        piece.push_char(c)
       }
 
       found.push(replace(edit piece, ""))
