@@ -1,6 +1,6 @@
 # Bilingual Speech Sample Scorer
 
-A library for Rust programs that measures a child's utterance length, vocabulary and language switching from a tagged transcript, and lists the words behind every count. It reads no files, and a report holds no headers, links to recordings or other speakers' lines. The child's own lines are quoted, with any names or comments in them.
+A library for Rust programs that measures a child's utterance length, vocabulary and language switching from a tagged transcript, and lists the words behind every count. It reads no files, and a report quotes only the child's own lines, without their links to recordings. Those are quoted with any names, comments or interjections in them, and with any other line that [a slip](#limits) has joined to them.
 
 ## Try it
 Build the crate, and run the small caller in hosts/rust on its sample:
@@ -55,7 +55,7 @@ They're in CHAT, the format of CHILDES, with one utterance on each `*CHI:` line.
 | Markup | What it does |
 |-|-|
 | `[+ imit]`, `[+ imi]`, `[+ i]` | Excludes the utterance as an imitation |
-| `xxx`, `yyy`, `www` | Excludes it as unclear, even inside a word such as `l'xxx`, unless that part is retraced or struck out |
+| `xxx`, `yyy`, `www` | Excludes it as unclear, even if an apostrophe, a hyphen, `+` or `_` joins it to a word, as in `l'xxx`, unless that part is retraced or struck out |
 | `+//.`, `+//?` | Excludes it as a false start |
 | `[/]`, `[//]`, `[///]`, `[/-]`, `[/?]`, `[e]` | Sets aside the word or the `<group of words>` before it |
 | `&+fr`, `&-um`, `&=laughs`, `ba@b`, `0is` | Is set aside |
@@ -70,7 +70,7 @@ Besides the language tags, the known suffixes after an `@` are a, b, c, d, e, f,
 
 A code that sets aside or replaces passes over events (`&=laughs`), the edges of long events (`&}l=laughs`) and other speakers' interjections (`&*MOT:mhm`). So `perro &=laughs [//] dog .` is the one word "dog". A filler, a fragment or an omitted word takes the code itself.
 
-Pauses, overlaps, comments and error codes are passed over. An unknown code or suffix, an unmatched bracket, an `@s` that's on no word, two different precodes or a postcode such as `[+ imit bch]` in a child's line is an error that names the line. So is a speaker who isn't in the nearest `@Participants` header above, and a header or dependent tier that holds the child's label. But a postcode that you list whole, as an imitation code or a code to leave out, is never refused for its parts. [NOTES.md](NOTES.md) has the finer rules.
+Pauses, overlaps, comments and error codes are passed over. An unknown code or suffix, an unmatched bracket, an `@s` that's on no word, two different precodes or a postcode such as `[+ imit bch]` in a child's line is an error that names the line. So is a speaker who isn't in the nearest `@Participants` header above, and a header or dependent tier that holds the child's label. But a postcode that you list whole and with single spaces, as an imitation code or a code to leave out, is never refused for its parts. [NOTES.md](NOTES.md) has the finer rules, and the open questions.
 
 These are refused by their line too, since a guess could change the score:
 - A bare `@s` in a counted utterance with no precode, if the untagged words show the language that it gives, and none shows the other. Under `@Languages: eng, spa`, write `el perro big@s .` as `[- spa] el perro big@s .` or `el perro big@s:eng .`. It's accepted if your lists or table have each such tagged word in just that language, as in `el perro@s .`.
@@ -131,7 +131,7 @@ let conventions = Conventions {
 - A name may open many times. Names match whole, whatever their case, with outer spaces ignored and a run of spaces as one. A link to a recording is no part of a name. A header with no name is never chosen.
 - A switch between utterances is found only if both are in the same opening of some chosen section.
 
-A chosen name's `@Bg` and `@Eg` have to pair up before the next `@End`, and it can't have a second `@Bg` while one is open. While any section is chosen, every `@Bg`, `@Eg` or `@G` with a name needs its colon. These errors give the header's line. If no line is at fault, a chosen name that never opens is refused by its place in your list, counting from 1. No report or error quotes a section's name.
+A chosen name's `@Bg` and `@Eg` have to pair up before the next `@End`, and it can't have a second `@Bg` while one is open. While any section is chosen, every `@Bg`, `@Eg` or `@G` with a name needs its colon. These errors give the header's line. If no line is at fault, a chosen name that never opens is refused by its place in your list, counting from 1. No report or error quotes a section's name, unless its header has run into the child's line unseen.
 
 ## Credit unlisted words
 No word list is complete. Set `credit_unlisted: true` in `Conventions`, and an untagged word that's in neither list adds to the vocabulary of its utterance's language, and to the combined one. It's then no longer `unlisted`. No length, switch or utterance changes.
@@ -147,32 +147,43 @@ The "Elmo" of `more milk , Elmo .` is now English, so there are 7 concepts in En
 | `el sapo .`, `[- spa] rana .` | Is credited to Spanish |
 | `el sapo big .`, `no Elmo .` | Stays unlisted, since the utterance is mixed or undetermined |
 | `[- spa] rana big@s .`, `frog perro@s .` | Stays unlisted, since the line isn't in the language of its other words |
-| `the cane@s:ita .`, `the b@l .` | Stays unlisted, since it's in a third language or is a letter |
+| `the cane@s:ita .`, `the b@l .` | Stays unlisted, since it's tagged as a third language or is a letter |
 
 A word's `is_creditable` says whether the choice credits it, even in a report with the choice off. Its `membership` stays `Neither`.
 
 The choice has limits, which can overstate a vocabulary:
-- Names and misspellings are credited too.
+- Names and misspellings are credited too, and so are slips such as `xxxx` or a listed word in single quotes.
+- An untagged borrowed word goes to the wrong language, so the "frog" of `el frog .` is a Spanish concept. Tag it, or add it to your lists.
 - Each form of a word is a concept of its own, so "jump" and "jumped" are two. So are "frog" and "rana". Put them in one row of the table to count them once.
 
 ## Limits
 - Only CHAT is read, and length is in words, not morphemes.
+- Only plain ASCII brackets are markup. `the dog . 【+ imit】` counts, with three words, and `perro ［//］ dog .` has a switch.
+- Another speaker's interjection, such as `&*MOT:mhm`, is quoted with the child's line. It ends at a space, a comma or a pause, so the "quiero" of `&*MOT:no,quiero` counts as the child's.
+- A tag ends there too, so `no@s:eng,spa` is an English "no" and the word "spa".
+- Unclear speech counts as a word if a dash or a slash joins it to one, as in `xxx—dog`.
+- A third language is known only by a tag or a precode, even if it's the first in `@Languages`.
 - Only a tag makes an imitation. An untagged repeat of an adult's words counts.
 - The clear words of a partly unclear utterance add nothing, even to the vocabulary.
 - A word in two rows of one column is refused, so choose either "finger" or "toe" for "dedo".
-- A name is looked up like any word, so "Rosa" is Spanish if only that list has "rosa". Write `Rosa@s:eng&spa` to keep it from making a switch.
+- A name is looked up like any word, so "Rosa" is Spanish if only that list has "rosa". Write `Rosa@s:eng&spa` to keep it from making a switch. If the table has "rosa", that name is still two concepts once it's said in both an English utterance and a Spanish one.
 - A precode doesn't settle the shared words of a mixed line. `[- spa] pie big@s` is undetermined, and its "pie" is in neither language's vocabulary unless you tag it.
 - A shared word whose row has it in only one column has two meanings. If "taxi" has just one, put it in both columns.
 - One text is one sample, however many sessions it holds. They share a vocabulary, and unless you choose sections, a switch is found from the end of one to the start of the next.
-- A code of several words isn't found inside a longer postcode. If your codes have "self imit" but not "imit", `[+ self imit bch]` does nothing, and its utterance counts.
+- A code of several words isn't found inside a longer postcode. If your codes have "self imit" but not "imit", `[+ self imit bch]` does nothing, and its utterance counts. So does `[+ imit.]`.
+- A code that you give with two spaces in a row matches no postcode.
+- An indented label with no mark joins the line above if it has no tab after its colon and isn't the child's, or if it has several words. Below the child's line, it's counted and quoted.
+- A speaker's code matches only if its accents are stored in the same way. With no `@Participants` header, a `*NIÑ:` whose Ñ is an N and a tilde can pass for another speaker.
 - A `@Participants` header that has lost its colon, or run into the header above with no tab, isn't seen as that header. So a `*CIH:` below it can pass for another speaker.
-- A section header that has run into a header or dependent tier above it, with no tab after its colon, isn't seen.
+- A section header that has run into a header or dependent tier above it, with no tab after its colon, isn't seen. Nor is a `@G`, an `@End` or a lower-case `@g: play` with no tab that has run into a speaker's line. In the child's line, its name may be counted and quoted.
+- `@End-of-tape` and `@End (side A)` are read as `@End`.
+- A stray period is part of a section's name, so `@G: story .` doesn't open "story". "Maße" and "Masse" are one name.
 - A lab's own code or a part of speech may hold anything, so `ice@z:toy+cream` and `ice$n+cream` are read as "ice".
 
 ## What's proved
 These hold for every report that `score` returns, and every lexicon that `Lexicon::new` returns.
 
-They share one gap: they take the transcript as the library has read it, and most of that reading is only tested. That covers splitting a line into words, reading its marks, tags and codes, telling which words a code applies to and which written forms are the same word, reading headers, and finding where sections open and close. [REVIEWS.md](REVIEWS.md) has inputs that were misread.
+They share one gap: they take the transcript as the library has read it, and most of that reading is only tested. That covers splitting a line into words, reading its marks, tags and codes, telling which words a code applies to and which written forms are the same word, reading headers, and finding where sections open and close. [REVIEWS.md](REVIEWS.md) has inputs that were misread. Its bugs 4, 5, 6 and 10 remain, as [limits](#limits).
 
 **The child's lines**
 - Each line that begins with the child's label, such as `*CHI:`, is in the report once, in order, and no other line is. Refusing a line whose label is missing or damaged is only tested, and some, such as `%chi:`, are passed over.
@@ -218,11 +229,11 @@ Here and below, a line's language is that of its precode. With no precode, it's 
 - Turning it on takes no concept out of any vocabulary. For an unsettled word with two meanings, that's only tested.
 
 ## What's only tested
-- **Which inputs are accepted.** The proofs above would let a good transcript or table be refused. Refusing a size of zero, a faulty section header, a name that never opens or a postcode with a code among its parts is only tested too. Tests also check that section headers cause no refusal unless a section is chosen, and that `credit_unlisted` causes none.
+- **Which inputs are accepted.** The proofs above would let a good transcript or table be refused. Refusing a size of zero, a code that isn't given alone, a mark with nothing joined to it, a tag with a code missing, a faulty section header, a name that never opens or a postcode with a code among its parts is only tested too. Tests also check that section headers cause no refusal unless a section is chosen, and that `credit_unlisted` causes none.
 - **That reading a line's markup ends.** The proofs are about the calls that return.
-- **What an error holds.** It may quote a code or a suffix from the child's line, or a language code from `@Languages`. On generated transcripts, no report or error changes with a link, another speaker's line, a comment tier or another header, apart from which codes `@Participants` lists and the headers that bear on chosen sections. Examples check that no section's name is quoted.
+- **What an error holds.** It may quote a code, a mark or a suffix from the child's line, or a language code from `@Languages`. On generated transcripts, no report or error changes with a link, another speaker's line, a comment tier or another header, apart from which codes `@Participants` lists and the headers that bear on chosen sections. Examples check that no section's name is quoted.
 - **The Rust caller,** with threads that share a lexicon, a corpus of 100,000 utterances, one with as many openings, and one with as many credited words.
 
-tests/model.tests compares each part of a report with a plain model, on generated lexicons, headers, precodes, tags, letters and replacements, with and without credit for unlisted words. tests/credit.tests has examples of that credit. tests/choices_model.tests has a model for generated sections, codes to leave out and sizes, and tests/choices.tests has examples of them. tests/layout.tests varies the tiers, their wrapping and their line endings, and damages their labels. tests/damaged.tests adds invisible characters, suffixes and precodes to lines, and moves their spaces. tests/slips.tests has examples of a transcriber's slips, and generates speakers and postcodes. src/markup.tests has an example of each mark.
+tests/model.tests compares each part of a report with a plain model, on generated lexicons, headers, precodes, tags, letters and replacements, with and without credit for unlisted words. tests/credit.tests has examples of that credit. tests/choices_model.tests has a model for generated sections, codes to leave out and sizes, and tests/choices.tests has examples of them. tests/layout.tests varies the tiers, their wrapping and their line endings, and damages their labels. tests/damaged.tests adds invisible characters, suffixes, parts of speech, events and precodes to lines, and moves their spaces. tests/slips.tests has examples of a transcriber's slips, and generates speakers and postcodes. tests/misreadings.tests has examples of markup and labels that are easy to misread. src/markup.tests has an example of each mark.
 
 Three things are checked at run time, and only a bug could fail them: that a speaker's line has its colon, that a total of words fits, and that a spelling which was grouped has its group. Rust would get the panic as an error.
