@@ -175,7 +175,7 @@ The choice has limits, which can overstate a vocabulary:
 - An indented label with no mark joins the line above if it has no tab after its colon and isn't the child's, or if it has several words. Below the child's line, it's counted and quoted.
 - A speaker's code matches only if its accents are stored in the same way. With no `@Participants` header, a `*NIÑ:` whose Ñ is an N and a tilde can pass for another speaker.
 - A `@Participants` header that has lost its colon, or run into the header above with no tab, isn't seen as that header. So a `*CIH:` below it can pass for another speaker.
-- A section header that has run into a header or dependent tier above it, with no tab after its colon, isn't seen. Nor is a `@G`, an `@End` or a lower-case `@g: play` with no tab that has run into a speaker's line. In the child's line, its name may be counted and quoted.
+- A section header that has run into a header or dependent tier above it, with no tab after its colon, isn't seen. A `@G`, an `@End` or a lower-case `@g: play` with no tab can be missed in a speaker's line too. In the child's line, its name may be counted and quoted.
 - `@End-of-tape` and `@End (side A)` are read as `@End`.
 - A stray period is part of a section's name, so `@G: story .` doesn't open "story". "Maße" and "Masse" are one name.
 - A lab's own code or a part of speech may hold anything, so `ice@z:toy+cream` and `ice$n+cream` are read as "ice".
