@@ -1,8 +1,5 @@
 # Notes
 
-## Open questions
-- **Should an indented header of several words be refused if it has lost its `@`?** `Birth of CHI:` and a tab is neither a speaker's code nor a tier's name, and looks like wrapped speech such as `I want no:`. So it joins the line above, and is counted and quoted if that's the child's. Refusing it would take a list of CHAT's headers.
-
 ## Rules that must always hold
 These are about a transcript as the library reads it. README.md's limits give the slips that it misreads.
 

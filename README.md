@@ -70,7 +70,7 @@ Besides the language tags, the known suffixes after an `@` are a, b, c, d, e, f,
 
 A code that sets aside or replaces passes over events (`&=laughs`), the edges of long events (`&}l=laughs`) and other speakers' interjections (`&*MOT:mhm`). So `perro &=laughs [//] dog .` is the one word "dog". A filler, a fragment or an omitted word takes the code itself.
 
-Pauses, overlaps, comments and error codes are passed over. An unknown code or suffix, an unmatched bracket, an `@s` that's on no word, two different precodes or a postcode such as `[+ imit bch]` in a child's line is an error that names the line. So is a speaker who isn't in the nearest `@Participants` header above, and a header or dependent tier that holds the child's label. But a postcode that you list whole and with single spaces, as an imitation code or a code to leave out, is never refused for its parts. [NOTES.md](NOTES.md) has the finer rules, and the open questions.
+Pauses, overlaps, comments and error codes are passed over. An unknown code or suffix, an unmatched bracket, an `@s` that's on no word, two different precodes or a postcode such as `[+ imit bch]` in a child's line is an error that names the line. So is a speaker who isn't in the nearest `@Participants` header above, and a header or dependent tier that holds the child's label. But a postcode that you list whole and with single spaces, as an imitation code or a code to leave out, is never refused for its parts. [NOTES.md](NOTES.md) has the finer rules.
 
 These are refused by their line too, since a guess could change the score:
 - A bare `@s` in a counted utterance with no precode, if the untagged words show the language that it gives, and none shows the other. Under `@Languages: eng, spa`, write `el perro big@s .` as `[- spa] el perro big@s .` or `el perro big@s:eng .`. It's accepted if your lists or table have each such tagged word in just that language, as in `el perro@s .`.
