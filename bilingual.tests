@@ -88,7 +88,7 @@ test "an utterance's language is that of its unambiguous words, or else its prec
 }
 
 test "a word's own tag overrides the lists, and a precode doesn't" {
-  expect membership(each("no@s:spa", "dog@s:spa", "gato@s:spa")) == :only(:second)
+  expect membership(each("no@s:spa", "dog@s:spa", "sapo@s:spa")) == :only(:second)
   expect membership("dog@s:eng&spa") == :either
   expect membership("[- spa] no") == :either
 }

@@ -12,13 +12,13 @@ test "the words of a row share a meaning, and any other word has its own" {
   lexicon = english_spanish()
   expect lexicon.meaning(each("dog", "dogs"), :first) == :row(0)
   expect lexicon.meaning("perro", :second) == :row(0)
-  expect lexicon.meaning("big", :first) == :word("big")
+  expect lexicon.meaning("the", :first) == :word("the")
 }
 
 test "one spelling can mean something else in each language" {
   lexicon = english_spanish()
-  expect lexicon.meaning("pie", :first) == :row(4)
-  expect lexicon.meaning("pie", :second) == :row(3)
+  expect lexicon.meaning("pie", :first) == :row(8)
+  expect lexicon.meaning("pie", :second) == :row(7)
 }
 
 test "a word can't be in two rows for one language" {

@@ -1,4 +1,4 @@
-// A small English and Spanish lexicon for the tests.
+// The English and Spanish lexicon that the example tests share.
 
 import ./lexicon { Lexicon, SameMeaning, WordList }
 
@@ -10,17 +10,23 @@ pub fn row(first: Str, second: Str) -> SameMeaning {
 
 fn split(words: Str) -> List<Text> { words.words().map(word => copy word) }
 
-// Both languages have "no" and "taxi" with one meaning, and "pie" and "pastel" with two.
-pub fn english_spanish() -> Lexicon {
-  Lexicon(
-    list("eng", "I want the big going to taxi pastel"),
-    list("spa", "yo quiero el grande taxi"),
-    [
-      row("dog dogs", "perro"),
-      row("milk", "leche"),
-      row("no", "no"),
-      row("foot", "pie"),
-      row("pie", "pastel"),
-    ],
-  )
+// These are the small caller's sample lists and table, and also "and", "la", "pastel", "taxi", "y"
+// and "yo". Both languages have "a", "no" and "taxi" with one meaning, and "pie" and "pastel" with
+// two.
+pub fn english_spanish(more_rows: [SameMeaning] = []) -> Lexicon {
+  english = list("eng", "I a big is more the want and pastel taxi")
+  spanish = list("spa", "a duele el grande más me quiero la taxi y yo")
+  rows = [
+    row("dog dogs doggy", "perro perros"),
+    row("milk", "leche"),
+    row("ice_cream", "helado"),
+    row("big", "grande"),
+    row("more", "más"),
+    row("want", "quiero"),
+    row("no", "no"),
+    row("foot", "pie"),
+    row("pie", "tarta pastel"),
+    row("cat", "gato"),
+  ]
+  Lexicon(english, spanish, rows + more_rows) catch _ { panic("no word is in two rows") }
 }

@@ -1,16 +1,11 @@
 // Examples of a lab's choice of the sample that's scored.
 
 import ../bilingual { Conventions, Report, score }
-import ../src/lexicon { Lexicon }
-import ../src/samples { list, row }
+import ../src/samples { english_spanish }
 
 // The first of these lines is line 2 of the transcript.
 fn report_of(lines: [Str], conventions: Conventions = Conventions {}) -> Report {
-  english = list("eng", "I want the no")
-  spanish = list("spa", "el quiero no")
-  rows = [row("dog", "perro"), row("milk", "leche"), row("cat", "gato")]
-  lexicon = Lexicon(english, spanish, rows) catch _ { panic("no word is in two rows") }
-  score("@Languages: eng, spa\n" + lines.join("\n"), lexicon, conventions)
+  score("@Languages: eng, spa\n" + lines.join("\n"), english_spanish(), conventions)
 }
 
 // Shows each utterance's line, with its reason if it's excluded.
@@ -127,7 +122,7 @@ test "only the utterances in a chosen section count" {
   report = report_of([frog_story], frog_task)
   expect verdicts(report)
     == "2:outside_sections 4 5:left_out 6:unclear 7 8 9:imitation 11:outside_sections"
-  expect report.lengths.overall.words == 8 and concepts(report) == [4, 4, 7]
+  expect report.lengths.overall.words == 8 and concepts(report) == [4, 4, 6]
   expect switches(report) == "leche>i"
 }
 

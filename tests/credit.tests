@@ -1,19 +1,15 @@
 // Examples of a lab's choice to credit the words that its lists lack.
 
 import ../bilingual { Conventions, Report, score }
-import ../src/lexicon { Lexicon }
-import ../src/samples { english_spanish, list, row }
+import ../src/samples { english_spanish }
 
 const on = Conventions { credit_unlisted: true }
 const off = Conventions {}
 
 // The child's first utterance is on line 2 of the transcript.
 fn report_of(said: [Str], conventions: Conventions, languages: Str = "eng, spa") -> Report {
-  english = list("eng", "the big no")
-  spanish = list("spa", "el la no")
-  lexicon = Lexicon(english, spanish, [row("dog", "perro")]) catch _ { panic("there's one row") }
   lines = said.map(line => "*CHI: {line}\n").join("")
-  score("@Languages: {languages}\n{lines}", lexicon, conventions)
+  score("@Languages: {languages}\n{lines}", english_spanish(), conventions)
 }
 
 // Returns how many concepts there are in English, in Spanish and combined.
@@ -44,11 +40,11 @@ test "an unlisted word adds to its utterance's vocabulary only if the lab choose
 }
 
 test "a spelling is one concept, whether it's credited to both languages or tagged" {
-  report = report_of(["the Taxi .", "[- spa] taxi .", "taxi .", "big taxi@s:eng ."], on)
+  report = report_of(["the Kiwi .", "[- spa] kiwi .", "kiwi .", "big kiwi@s:eng ."], on)
   expect sizes(report) == [3, 1, 3]
-  taxi = report.vocabulary.combined[1]
-  expect taxi.meaning == :word("taxi")
-  expect taxi.words.map(word => report.utterances[word.utterance].line) == [2, 3, 5]
+  kiwi = report.vocabulary.combined[1]
+  expect kiwi.meaning == :word("kiwi")
+  expect kiwi.words.map(word => report.utterances[word.utterance].line) == [2, 3, 5]
   expect report.lengths.undetermined.utterances == [2]
   expect report.vocabulary.unlisted.map(word => report.utterances[word.utterance].line) == [4]
   expect report.switches.within.is_empty() and report.switches.between.is_empty()

@@ -1,31 +1,11 @@
 // Markup and labels that are easy to misread, each of which has to be read rightly or refused.
 
 import ../bilingual { Conventions, Report, score }
-import ../src/lexicon { Lexicon }
-import ../src/samples { list, row }
-
-// These are the small caller's sample lists and table.
-fn sample_lexicon() -> Lexicon {
-  english = list("eng", "I a big is more the want")
-  spanish = list("spa", "a duele el grande más me quiero")
-  rows = [
-    row("dog dogs doggy", "perro perros"),
-    row("milk", "leche"),
-    row("ice_cream", "helado"),
-    row("big", "grande"),
-    row("more", "más"),
-    row("want", "quiero"),
-    row("no", "no"),
-    row("foot", "pie"),
-    row("pie", "tarta"),
-    row("cat", "gato"),
-  ]
-  Lexicon(english, spanish, rows) catch _ { panic("no word is in two rows") }
-}
+import ../src/samples { english_spanish }
 
 // The first of these lines is line 2 of the transcript.
 fn report_of(lines: [Str], conventions: Conventions = Conventions {}) -> Report {
-  score("@Languages:\teng, spa\n" + lines.join("\n"), sample_lexicon(), conventions)
+  score("@Languages:\teng, spa\n" + lines.join("\n"), english_spanish(), conventions)
 }
 
 // Shows the language, words and switches of a child's one line, or why it's excluded.
@@ -53,7 +33,7 @@ test "a bare @s is refused if it gives the language that the rest of its line is
   expect report_of([line], conventions) fails :bad_markup(2, _)
 
   swapped = "@Languages:\tspa, eng\n*CHI:\tthe dog grande@s ."
-  expect score(swapped, sample_lexicon(), conventions) fails :bad_markup(2, _)
+  expect score(swapped, english_spanish(), conventions) fails :bad_markup(2, _)
 }
 
 test "a bare @s is accepted where nothing says that it's wrong, or where it doesn't count" {

@@ -1,17 +1,12 @@
 // A transcriber's slips, none of which may change a child's score with no sign.
 
 import ../bilingual { Conventions, Report, score }
-import ../src/lexicon { Lexicon }
-import ../src/samples { list, row }
+import ../src/samples { english_spanish }
 import ../src/utterance { Spoken }
 
 // The first of these lines is line 2 of the transcript.
 fn report_of(lines: [Str], conventions: Conventions = Conventions {}) -> Report {
-  english = list("eng", "I want the and no")
-  spanish = list("spa", "el y quiero no")
-  rows = [row("dog", "perro"), row("foot", "pie"), row("pie", "tarta")]
-  lexicon = Lexicon(english, spanish, rows) catch _ { panic("no word is in two rows") }
-  score("@Languages: eng, spa\n" + lines.join("\n"), lexicon, conventions)
+  score("@Languages: eng, spa\n" + lines.join("\n"), english_spanish(), conventions)
 }
 
 // Returns the error's message, or none if the lines are scored.
