@@ -1,22 +1,11 @@
 import ./src/length { Length }
 import ./src/lexicon { Membership }
 import ./src/samples { english_spanish }
-import ./src/switching { Switch }
 import ./src/utterance { SetAside, Speech, Verdict, Word }
 import ./src/vocabulary { Concept }
+import ./tests/examples { report_of_speech, speech_of, switches }
 
-// Scores a transcript in which the child says these lines.
-fn report_of(lines: [Str], languages: Str = "eng, spa") -> Report {
-  text = "@Languages: {languages}\n" + lines.map(line => "*CHI: {line}\n").join("")
-  score(text, english_spanish(), Conventions {})
-}
-
-fn verdict_of(line: Str) -> Verdict { report_of([line]).utterances[0].verdict }
-
-fn speech_of(line: Str, languages: Str = "eng, spa") -> Speech {
-  :counted(speech) = report_of([line], languages).utterances[0].verdict else panic("it's excluded")
-  speech
-}
+fn verdict_of(line: Str) -> Verdict { report_of_speech([line]).utterances[0].verdict }
 
 fn membership(line: Str, languages: Str = "eng, spa") -> Membership {
   speech_of(line, languages).words[0].membership
@@ -153,12 +142,12 @@ test creditable {
 }
 
 test "broken markup is refused with its line, but only if it's the child's" {
-  expect report_of(["dog .", "<big dog ."]) fails :bad_markup(3, :unmatched('<'))
+  expect report_of_speech(["dog .", "<big dog ."]) fails :bad_markup(3, :unmatched('<'))
   expect score("*MOT: <big\n*CHI: dog", english_spanish(), Conventions {}).utterances.size == 1
 }
 
 test "length is measured over all counted utterances, and by their language" {
-  lengths = report_of([
+  lengths = report_of_speech([
     "I want the [/] the dog .",
     "yo quiero xxx .",
     "milk .",
@@ -174,18 +163,11 @@ test "length is measured over all counted utterances, and by their language" {
 }
 
 test "there's no mean of no utterances" {
-  expect report_of(["xxx ."]).lengths.overall == Length { utterances: [], words: 0, mean: none }
+  expect report_of_speech(["xxx ."]).lengths.overall
+    == Length { utterances: [], words: 0, mean: none }
 }
 
-// Returns the switches within utterances, and those between them.
-fn switches_of(lines: [Str]) -> (Text, Text) {
-  switches = report_of(lines).switches
-  (show_switches(switches.within), show_switches(switches.between))
-}
-
-fn show_switches(switches: [Switch]) -> Text {
-  switches.map(switch => "{switch.before.spelling}>{switch.after.spelling}").join(" ")
-}
+fn switches_of(said: [Str]) -> (Text, Text) { switches(report_of_speech(said)) }
 
 test "switches within utterances are told from those between them" {
   expect switches_of(["I want leche big", "el perro", "yo"]) == ("want>leche leche>big", "big>el")
@@ -213,7 +195,7 @@ test "what's set aside makes no switch" {
 
 // Returns the combined, English and Spanish vocabularies.
 fn vocabulary_of(lines: [Str]) -> (Text, Text, Text) {
-  found = report_of(lines).vocabulary
+  found = report_of_speech(lines).vocabulary
   (show_concepts(found.combined), show_concepts(found.first), show_concepts(found.second))
 }
 
@@ -249,7 +231,7 @@ test "one spelling with a meaning in each language is two concepts" {
 
 test "a word of uncertain meaning counts only if it has to be a new concept" {
   expect vocabulary_of(["pie", "pie"]) == ("pie=pie", "", "")
-  expect report_of(["pie"]).vocabulary.combined[0].meaning == :uncertain("pie")
+  expect report_of_speech(["pie"]).vocabulary.combined[0].meaning == :uncertain("pie")
   expect vocabulary_of(["pie", "foot"]).0 == "foot"
   expect vocabulary_of(["pie", "the pie"]).0 == "the pie"
 
@@ -258,7 +240,7 @@ test "a word of uncertain meaning counts only if it has to be a new concept" {
 }
 
 test "words that count in neither language are listed" {
-  found = report_of(["Elmo no", "foot", "pie", "no dog"]).vocabulary
+  found = report_of_speech(["Elmo no", "foot", "pie", "no dog"]).vocabulary
   expect found.unlisted.map(word => (word.utterance, word.position)) == [(0, 0)]
   expect found.unsettled.map(word => (word.utterance, word.position)) == [(0, 1), (2, 0)]
   expect show_concepts(found.combined) == "no=no foot dog"

@@ -1,22 +1,7 @@
 // Examples of a lab's choice of the sample that's scored.
 
-import ../bilingual { Conventions, Report, score }
-import ../src/samples { english_spanish }
-
-// The first of these lines is line 2 of the transcript.
-fn report_of(lines: [Str], conventions: Conventions = Conventions {}) -> Report {
-  score("@Languages: eng, spa\n" + lines.join("\n"), english_spanish(), conventions)
-}
-
-// Shows each utterance's line, with its reason if it's excluded.
-fn verdicts(report: Report) -> Text {
-  shown = report.utterances.map(said => match said.verdict {
-    :counted(_) => "{said.line}"
-    :excluded(reason) => "{said.line}:{reason}"
-  })
-
-  shown.join(" ")
-}
+import ../bilingual { Conventions }
+import ./examples { concept_counts, refusal, report_of, switches, verdicts }
 
 const without_bch = Conventions { leave_out_codes: ["bch"] }
 
@@ -107,23 +92,12 @@ test "a slip that's refused in an excluded utterance is refused past the size" {
 
 const frog_task = Conventions { ..without_bch, sections: ["frog story"] }
 
-// Returns how many concepts there are in English, in Spanish and combined.
-fn concepts(report: Report) -> [Int; 3] {
-  found = report.vocabulary
-  [found.first.size, found.second.size, found.combined.size]
-}
-
-fn switches(report: Report) -> Text {
-  all = report.switches.within + report.switches.between
-  all.map(switch => "{switch.before.spelling}>{switch.after.spelling}").join(" ")
-}
-
 test "only the utterances in a chosen section count" {
   report = report_of([frog_story], frog_task)
   expect verdicts(report)
     == "2:outside_sections 4 5:left_out 6:unclear 7 8 9:imitation 11:outside_sections"
-  expect report.lengths.overall.words == 8 and concepts(report) == [4, 4, 6]
-  expect switches(report) == "leche>i"
+  expect report.lengths.overall.words == 8 and concept_counts(report) == [4, 4, 6]
+  expect switches(report) == ("", "leche>i")
 }
 
 test "an excluded utterance takes no place in the sample" {
@@ -131,8 +105,8 @@ test "an excluded utterance takes no place in the sample" {
   expect verdicts(report)
     == "2:outside_sections 4 5:left_out 6:unclear 7 8:past_size 9:past_size 11:outside_sections"
   expect report.fullness == :full
-  expect report.lengths.overall.mean == 2.0 and concepts(report) == [0, 4, 4]
-  expect switches(report) == ""
+  expect report.lengths.overall.mean == 2.0 and concept_counts(report) == [0, 4, 4]
+  expect switches(report) == ("", "")
 }
 
 test "a size that's just met, or isn't met, changes no measure" {
@@ -150,12 +124,6 @@ test "a section with none of the child's lines is scored" {
   expect verdicts(report) == "2:outside_sections" and report.fullness == :short_by(1)
 }
 
-// Returns the error's message, or none if the lines are scored.
-fn refusal(lines: [Str], sections: List<Text>) -> Text? {
-  _ = report_of(lines, Conventions { sections }) catch problem { return "{problem}" }
-  none
-}
-
 test "a faulty section header is refused by its line and not its name, if a section is chosen" {
   (lines, message) = each(
     ("@Bg: Ana\n*CHI: dog .", "line 2 opens a section that no @Eg closes in its session"),
@@ -163,14 +131,14 @@ test "a faulty section header is refused by its line and not its name, if a sect
     ("@G Ana\n*CHI: dog .", "line 2 needs a colon before its section's name"),
     ("@Bg: Ana\n@Bg: Ana\n*CHI: dog .\n@Eg: Ana", "line 3 opens a section that's already open"),
   )
-  expect refusal([lines], ["ana"]) == message
+  expect refusal([lines], Conventions { sections: ["ana"] }) == message
   expect report_of([lines]).lengths.overall.utterances.size == 1
 }
 
 test "a chosen name that never opens is refused by its place in the list" {
   lines = ["@Bg: other", "@G: story", "*CHI: dog ."]
   expect verdicts(report_of(lines, Conventions { sections: ["story"] })) == "4"
-  expect refusal(lines, ["story", each("play", "")])
+  expect refusal(lines, Conventions { sections: ["story", each("play", "")] })
     == "section 2 in the list of chosen sections never opens"
   expect report_of([frog_story], Conventions { sections: ["frog"] }) fails :missing_section(1)
 }
@@ -188,7 +156,7 @@ test "outside the sections, just the slips of an excluded utterance are refused"
 
 test "headers outside the sections still hold" {
   story = Conventions { sections: ["story"] }
-  expect concepts(report_of(["@Languages: spa, eng", "@G: story", "*CHI: no@s ."], story))
+  expect concept_counts(report_of(["@Languages: spa, eng", "@G: story", "*CHI: no@s ."], story))
     == [1, 0, 1]
   expect report_of(
     ["@Participants: MOT", "@G: story", "*CHI: no ."],
@@ -201,14 +169,14 @@ test "going from one opening to another is no switch" {
     "@G: a", "*CHI: dog .", "@G: b", "*CHI: perro .", "@G: a", "*CHI: el gato .", "@End",
     "*CHI: milk .",
   ]
-  expect switches(report_of(lines)) == "dog>perro gato>milk"
+  expect switches(report_of(lines)) == ("", "dog>perro gato>milk")
 
   one = report_of(lines, Conventions { sections: ["a"] })
-  expect verdicts(one) == "3 5:outside_sections 7 9:outside_sections" and switches(one) == ""
+  expect verdicts(one) == "3 5:outside_sections 7 9:outside_sections" and switches(one) == ("", "")
 
   both = report_of(lines, Conventions { sections: ["a", "b"] })
-  expect verdicts(both) == "3 5 7 9:outside_sections" and switches(both) == ""
-  expect concepts(both) == [1, 3, 3]
+  expect verdicts(both) == "3 5 7 9:outside_sections" and switches(both) == ("", "")
+  expect concept_counts(both) == [1, 3, 3]
 }
 
 test "a switch is found between two openings if a chosen section holds both" {
@@ -224,14 +192,14 @@ test "a switch is found between two openings if a chosen section holds both" {
     @Eg: story
     """
   inner = report_of([pages], Conventions { sections: ["page"] })
-  expect verdicts(inner) == "4 6:outside_sections 8" and switches(inner) == ""
+  expect verdicts(inner) == "4 6:outside_sections 8" and switches(inner) == ("", "")
 
   both = report_of([pages], Conventions { sections: ["story", "page"] })
-  expect verdicts(both) == "4 6:unclear 8" and switches(both) == "dog>perro"
+  expect verdicts(both) == "4 6:unclear 8" and switches(both) == ("", "dog>perro")
   expect both.lengths.overall.words == 2
 }
 
 test "two openings that overlap aren't one" {
   lines = ["@Bg: a", "*CHI: dog .", "@Bg: b", "*CHI: no .", "@Eg: a", "*CHI: el cat .", "@Eg: b"]
-  expect switches(report_of(lines, Conventions { sections: ["a", "b"] })) == "el>cat"
+  expect switches(report_of(lines, Conventions { sections: ["a", "b"] })) == ("el>cat", "")
 }

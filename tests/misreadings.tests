@@ -1,39 +1,14 @@
 // Markup and labels that are easy to misread, each of which has to be read rightly or refused.
 
-import ../bilingual { Conventions, Report, score }
-import ../src/samples { english_spanish }
-
-// The first of these lines is line 2 of the transcript.
-fn report_of(lines: [Str], conventions: Conventions = Conventions {}) -> Report {
-  score("@Languages:\teng, spa\n" + lines.join("\n"), english_spanish(), conventions)
-}
-
-// Shows the language, words and switches of a child's one line, or why it's excluded.
-fn reading(said: Str) -> Text {
-  report = report_of(["*CHI:\t{said}"])
-  match report.utterances[0].verdict {
-    :excluded(reason) => "{reason}"
-    :counted(speech) => {
-      language = match speech.language {
-        :only(:first) => "English"
-        :only(:second) => "Spanish"
-        else => "{speech.language}"
-      }
-
-      words = speech.words.map(word => word.spelling)
-      switches = report.switches.within.map(at => "({at.before.spelling}>{at.after.spelling})")
-      "{language}: {(words + switches).join(" ")}"
-    }
-  }
-}
+import ../bilingual { Conventions }
+import ./examples { reading, refusal, report_of, switches }
 
 test "a bare @s is refused if it gives the language that the rest of its line is in" {
   line = "*CHI:\t{each("el perro big@s .", "el sapo frog@s .", "el no@s .", "el perro@s big@s .")}"
   conventions = Conventions { credit_unlisted: each(false, true) }
   expect report_of([line], conventions) fails :bad_markup(2, _)
 
-  swapped = "@Languages:\tspa, eng\n*CHI:\tthe dog grande@s ."
-  expect score(swapped, english_spanish(), conventions) fails :bad_markup(2, _)
+  expect report_of(["*CHI:\tthe dog grande@s ."], conventions, "spa, eng") fails :bad_markup(2, _)
 }
 
 test "a bare @s is accepted where nothing says that it's wrong, or where it doesn't count" {
@@ -75,12 +50,6 @@ test "wrapped speech may begin with a word and a colon, if no tab follows them" 
   report =
     report_of([with_aunt, each("*CHI:\tI want\n\tno: milk .", "*CHI:\tI\n\twant no:\tmilk .")])
   expect report.utterances.map(said => said.words().size) == [4]
-}
-
-// Returns the error's message, or none if the lines are scored.
-fn refusal(lines: [Str]) -> Text? {
-  _ = report_of(lines) catch problem { return "{problem}" }
-  none
 }
 
 test "the child's label is refused with another mark or an indent for its star" {
@@ -148,7 +117,7 @@ test "a link to a recording is no part of a section's name" {
   report = report_of(lines, story)
   expect report.utterances.map(said => (said.line, said.words().size)) == [(3, 1), (5, 0), (7, 2)]
   expect report.utterances[1].verdict == :excluded(:outside_sections)
-  expect report.switches.within.is_empty() and report.switches.between.is_empty()
+  expect switches(report) == ("", "")
 
   paired = report_of(["@Bg:\tstory", "*CHI:\tdog .", "@Eg:\tstory {link}", "*CHI:\tmilk ."], story)
   expect paired.lengths.overall.utterances == [0]

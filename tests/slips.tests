@@ -1,19 +1,8 @@
 // A transcriber's slips, none of which may change a child's score with no sign.
 
-import ../bilingual { Conventions, Report, score }
-import ../src/samples { english_spanish }
+import ../bilingual { Conventions }
 import ../src/utterance { Spoken }
-
-// The first of these lines is line 2 of the transcript.
-fn report_of(lines: [Str], conventions: Conventions = Conventions {}) -> Report {
-  score("@Languages: eng, spa\n" + lines.join("\n"), english_spanish(), conventions)
-}
-
-// Returns the error's message, or none if the lines are scored.
-fn refusal(lines: [Str], conventions: Conventions = Conventions {}) -> Text? {
-  _ = report_of(lines, conventions) catch problem { return "{problem}" }
-  none
-}
+import ./examples { concept_counts, refusal, report_of, report_of_speech, speech_of, unlisted }
 
 // Returns how many utterances count, and how many words they have.
 fn counts(lines: [Str]) -> (Int, Int) {
@@ -165,17 +154,14 @@ test "a postcode is refused for its parts just if it's listed whole as neither k
 // Returns the language, words and switches of a child's one line, and then its concepts in English,
 // in Spanish and combined.
 fn measures(said: Str) -> (Spoken, Int, Int, [Int; 3]) {
-  report = report_of(["*CHI: {said}"])
-  :counted(speech) = report.utterances[0].verdict else panic("it's excluded")
-  found = report.vocabulary
-  concepts = [found.first.size, found.second.size, found.combined.size]
-  (speech.language, speech.words.size, report.switches.within.size, concepts)
+  (report, speech) = (report_of_speech([said]), speech_of(said))
+  (speech.language, speech.words.size, report.switches.within.size, concept_counts(report))
 }
 
 test "a letter adds to length, and is unlisted" {
   said = "I want the y@l and the dog ."
   expect measures(said) == (:only(:first), 7, 0, [5, 0, 5])
-  expect report_of(["*CHI: {said}"]).vocabulary.unlisted.map(word => word.spelling) == ["y"]
+  expect unlisted(report_of_speech([said])) == "y"
   expect measures("quiero i@l .") == (:only(:second), 2, 0, [0, 1, 1])
 }
 
