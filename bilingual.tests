@@ -53,18 +53,6 @@ test "a false start is listed, and the rest of its utterance counts" {
   }
 }
 
-test "a lab chooses its own speaker code and imitation codes" {
-  text = "*ANA: dog . [+ echo]\n*CHI: milk .\n*ANA: dog . [+ i]"
-  report = score(text, english_spanish(), Conventions { child: "ANA", imitation_codes: ["echo"] })
-  expect report.utterances.map(said => (said.line, said.words().size)) == [(1, 0), (3, 1)]
-}
-
-test "an imitation code matches whatever its case, and however its accent was typed" {
-  text = "*CHI: perro . [+ {each("IMITACIÓN", "imitacio\u{301}n")}]"
-  report = score(text, english_spanish(), Conventions { imitation_codes: ["imitación"] })
-  expect report.utterances[0].verdict == :excluded(:imitation)
-}
-
 test "an utterance that trails off or is interrupted counts" {
   expect speech_of("big dog {each("+...", "+..?", "+/.", "+/?", `+"/.`, "+.")}").words.size == 2
 }

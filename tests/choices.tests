@@ -1,50 +1,7 @@
-// Examples of a lab's choice of the sample that's scored.
+// Examples of a lab's choice of the sections and the size of its sample.
 
 import ../bilingual { Conventions }
 import ./examples { concept_counts, refusal, report_of, switches, verdicts }
-
-const without_bch = Conventions { leave_out_codes: ["bch"] }
-
-test "a code leaves an utterance out, whatever else would exclude it" {
-  said = each("dog . [+ bch]", "dog . [+ BCH] [+ imit]", "xxx +//. [+ i] [+bch]", "0 . [+ bch]")
-  expect verdicts(report_of(["*CHI: {said}"], without_bch)) == "2:left_out"
-}
-
-test "a code to leave out matches whole, however its accent was typed" {
-  lines = ["*CHI: dog . [+ CANCIO\u{301}N]", "*CHI: dog . [+ canciónes]", "*CHI: dog . [+ bch]"]
-  expect verdicts(report_of(lines, Conventions { leave_out_codes: ["canción"] }))
-    == "2:left_out 3 4"
-}
-
-test "a postcode with a code to leave out among its parts is refused, unless it's one itself" {
-  lines = ["*CHI: dog . [+ bch rote]"]
-  expect report_of(lines, without_bch) fails :bad_markup(2, :partial_leave_out("bch"))
-  expect verdicts(report_of(lines)) == "2"
-  expect verdicts(report_of(lines, Conventions { leave_out_codes: ["bch", "bch rote"] }))
-    == "2:left_out"
-}
-
-test "a code to leave out isn't refused for an imitation code among its parts" {
-  lines = ["*CHI: dog . [+ self imit]"]
-  whole = Conventions { leave_out_codes: ["self imit"], credit_unlisted: each(false, true) }
-  both = Conventions { ..whole, imitation_codes: ["imit", "self imit"] }
-  expect verdicts(report_of(lines, each(whole, both))) == "2:left_out"
-  expect report_of(["*CHI: dog . [+ imit bch]"], whole) fails :bad_markup(
-    2,
-    :partial_imitation("imit"),
-  )
-}
-
-test "an imitation code isn't refused for a code to leave out among its parts" {
-  (whole, part) = each(("imit bch", "bch"), ("self imit", "self"))
-  conventions = Conventions {
-    imitation_codes: [whole],
-    leave_out_codes: [part],
-    credit_unlisted: each(false, true),
-  }
-
-  expect verdicts(report_of(["*CHI: dog . [+ {whole}]"], conventions)) == "2:imitation"
-}
 
 const frog_story = """
   *CHI: no .
@@ -73,7 +30,7 @@ test "each utterance after a full sample is past the size, whatever it holds" {
 }
 
 test "a sample with no utterance that counts is scored, and says that it's short" {
-  report = report_of(["*CHI: dog . [+ bch]"], Conventions { ..without_bch, size: 3 })
+  report = report_of(["*CHI: dog . [+ bch]"], Conventions { leave_out_codes: ["bch"], size: 3 })
   expect report.lengths.overall.mean is none and report.vocabulary.combined.is_empty()
   expect report.fullness == :short_by(3)
 }
@@ -87,10 +44,13 @@ test "a slip that's refused only in counted speech isn't refused past the size" 
 
 test "a slip that's refused in an excluded utterance is refused past the size" {
   lines = ["*CHI: dog .", "*CHI: {each("<dog .", "dog . [+ imit rote]", "dog . [+ bch rote]")}"]
-  expect report_of(lines, Conventions { ..without_bch, size: each(1, 2) }) fails :bad_markup(3, _)
+  expect report_of(lines, Conventions {
+    leave_out_codes: ["bch"],
+    size: each(1, 2),
+  }) fails :bad_markup(3, _)
 }
 
-const frog_task = Conventions { ..without_bch, sections: ["frog story"] }
+const frog_task = Conventions { leave_out_codes: ["bch"], sections: ["frog story"] }
 
 test "only the utterances in a chosen section count" {
   report = report_of([frog_story], frog_task)

@@ -83,3 +83,9 @@ pub fn concept_counts(report: Report) -> [Int; 3] {
 pub fn unlisted(report: Report) -> Text {
   report.vocabulary.unlisted.map(word => word.spelling).join(" ")
 }
+
+// Returns how many utterances count, and how many words they have.
+pub fn counts(lines: [Str]) -> (Int, Int) {
+  overall = report_of(lines).lengths.overall
+  (overall.utterances.size, overall.words)
+}

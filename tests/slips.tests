@@ -2,12 +2,8 @@
 
 import ../bilingual { Conventions }
 import ../src/utterance { Spoken }
-import ./examples { concept_counts, refusal, report_of, report_of_speech, speech_of, unlisted }
-
-// Returns how many utterances count, and how many words they have.
-fn counts(lines: [Str]) -> (Int, Int) {
-  overall = report_of(lines).lengths.overall
-  (overall.utterances.size, overall.words)
+import ./examples {
+  concept_counts, counts, refusal, report_of, report_of_speech, speech_of, unlisted,
 }
 
 const participants = "@Participants: CHI Ana Target_Child,\n\tMOT Mother"
@@ -80,75 +76,6 @@ test "a comment or a header that holds the child's label is refused" {
 
 test "a comment may quote another speaker's label, or name the child" {
   expect counts(["*CHI: dog .", each("%com: answers *MOT: no", "%com: CHI: points")]) == (1, 1)
-}
-
-test "a postcode with an imitation code among its parts is refused" {
-  expect report_of(["*CHI: the dog . [+ {each("imit bch", "bch,IMIT")}]"]) fails :bad_markup(2, _)
-}
-
-test "an imitation code in its own brackets excludes, and one inside a word does nothing" {
-  expect report_of(["*CHI: the dog . [+ bch] [+ imit]"]).utterances[0].verdict
-    == :excluded(:imitation)
-  expect counts(["*CHI: the dog . [+ limit test]"]) == (1, 2)
-}
-
-test "a lab's imitation code may have another among its parts" {
-  conventions = Conventions { imitation_codes: ["imit", "self imit"] }
-  expect report_of(["*CHI: the dog . [+ self imit]"], conventions).utterances[0].verdict
-    == :excluded(:imitation)
-}
-
-type Part = imit | limit | bch | i
-
-data Postcode { first: Part, rest: List<Part> }
-
-fn Postcode.parts(self) -> List<Text> { ([@first] + @rest).map(part => "{part}") }
-
-test "no utterance counts if a postcode, or a part of one, is an imitation code" (
-  postcodes: List<Postcode>,
-  known: List<Postcode>,
-) {
-  gap = each(" ", ",", " , ", "，")
-  codes = known.map(code => code.parts().join(gap))
-  written = postcodes.map(code => "[+ {code.parts().join(gap).upper_ascii()}]").join(" ")
-  line = "*CHI: {each("the dog .", "xxx +//.")} {written}"
-
-  // A blank line in a lab's list of codes mustn't match the gap between two parts.
-  conventions = Conventions {
-    imitation_codes: (codes + [""]).map(code => bilingual.Postcode(code)),
-  }
-
-  others = postcodes.filter(code => not known.has(code))
-  if others.any(code => code.parts().any(part => codes.has(part))) {
-    expect report_of([line], conventions) fails :bad_markup(2, _)
-  } else {
-    verdict = report_of([line], conventions).utterances[0].verdict
-    expect (verdict == :excluded(:imitation)) == (others.size < postcodes.size)
-  }
-}
-
-test "a postcode is refused for its parts just if it's listed whole as neither kind of code" (
-  postcode: Postcode,
-  imitation: List<Part>,
-  leave_out: List<Part>,
-) {
-  whole = postcode.parts().join(" ")
-  conventions = Conventions {
-    imitation_codes: imitation.map(part => "{part}") + [each("echo", whole)],
-    leave_out_codes: leave_out.map(part => "{part}") + [each("rote", whole)],
-  }
-
-  line = "*CHI: dog . [+ {whole.upper_ascii()}]"
-  codes = conventions.imitation_codes + conventions.leave_out_codes
-  if conventions.leave_out_codes.has(whole) {
-    expect report_of([line], conventions).utterances[0].verdict == :excluded(:left_out)
-  } else if conventions.imitation_codes.has(whole) {
-    expect report_of([line], conventions).utterances[0].verdict == :excluded(:imitation)
-  } else if postcode.parts().any(part => codes.has(part)) {
-    expect report_of([line], conventions) fails :bad_markup(2, _)
-  } else {
-    expect report_of([line], conventions).utterances[0].verdict is :counted(_)
-  }
 }
 
 // Returns the language, words and switches of a child's one line, and then its concepts in English,
