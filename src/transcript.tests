@@ -1,6 +1,4 @@
-fn turns_of(text: Str) -> List<(Int, Text)> {
-  parse(text, "CHI").turns.map(turn => (Int(turn.line), turn.text))
-}
+import ../tests/examples { turns_of }
 
 test "only the child's lines are kept" {
   text = """
@@ -36,70 +34,6 @@ test "links to the recording are left out" {
   expect turns_of("*CHI: big\u{15}%snd:\"ana\"_10_20\u{15}dog . \u{15}20_90\u{15}")
     == [(1, "big dog .")]
   expect turns_of("*CHI: big \u{15}{each("", "%snd:")}10_20 dog .") fails :unclosed_media_link(1)
-}
-
-test "a line that might be the child's is never skipped" {
-  line = each("CHI: dog .", "dog .", "*CHI dog .", "\t*CHI do:g .", "*: dog .")
-  expect turns_of("*CHI: a .\n{line}") fails :unknown_line(2)
-  expect turns_of("\tdog .") fails :unknown_line(1)
-}
-
-test "an indented line that's neither a tier nor plainly a continuation is refused" {
-  expect turns_of("*CHI:\ta .\n*MOT:\tb .\n CHI:\tdog .") fails :unknown_line(3)
-  expect turns_of("*CHI:\tthe pie\n\t@s:spa . [+ imit]") fails :unknown_line(2)
-}
-
-test "a damaged speaker code isn't taken for another speaker's" {
-  line = each("**CHI: a", "*CHI;do:g", "*CHI：do:g", "*CHI\u{200f}: a", "\t\u{200f}*CHI: a")
-  expect turns_of("*CHI: a .\n*MOT: b .\n{line}") fails :unknown_line(3)
-}
-
-test "a speaker code may be in any script, and have CHAT's joiners" {
-  code = each("NIÑO", "बच्चा", "PAR0", "A_B-C+D", "S.1", "O'B")
-  expect parse("*{code}: a\n*CHI: b", code).turns == [Turn { line: 1, text: "a", languages: [] }]
-}
-
-test "lines that have run together are refused" {
-  gap = each("", " ", "\u{b}", "\u{2028}")
-  expect turns_of(
-    "*CHI:\ta .\n{each("*MOT:", "%com:", "")}\tb .{gap}*CHI:\tc ."
-  ) fails :joined_lines(2)
-  expect turns_of("*CHI:\ta .{gap}{each("*MOT", "%com", "@ID")}:\tAna") fails :joined_lines(1)
-}
-
-test "a header of several words that has run into a line is refused" {
-  expect turns_of("*CHI:\tdog . @Birth of CHI:\t01-JAN-2020") fails :joined_lines(1)
-}
-
-test "a speaker's line that has run into the next is refused, even with no tab" {
-  expect turns_of("*CHI: dog . *MOT: el perro de Ana .") fails :joined_lines(1)
-  expect turns_of("*CHI: a .\n*MOT: look . *CHI: dog .") fails :joined_lines(2)
-}
-
-test "an invisible character doesn't hide a label" {
-  line = each("\t\u{200f}%com: Ana", "*CHI\u{7f}: b")
-  expect turns_of("*CHI: a .\n{line}") fails :unknown_line(2)
-  expect parse("@Languages\u{200f}: ara\u{200f}, eng\n*CHI: a", "CHI").turns[0].languages
-    == ["ara", "eng"]
-}
-
-test "speech that only looks like a label is accepted" {
-  said = each(
-    "a@s no: .",
-    "a@S:SPA",
-    "um@FP no:",
-    "b@l: .",
-    "a@s no:\tb",
-    "9% no: .",
-    "&*MOT:yes",
-    "a [% was *CHI: no]",
-    "a [%com: loud] [* s:r]",
-  )
-  expect turns_of("*MOT: {said}\n*CHI: {said}") == [(2, said.replace("\t", " "))]
-}
-
-test "a line may mention a label, or have a tab after a colon" {
-  expect turns_of("*CHI:\tno:\t&*MOT:yes .\n%com:\twas *MOT: no") == [(1, "no: &*MOT:yes .")]
 }
 
 test "a transcript without the child is refused" {

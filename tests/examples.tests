@@ -3,6 +3,7 @@
 import ../bilingual { Conventions, Report, score }
 import ../src/samples { english_spanish }
 import ../src/switching { Switch }
+import ../src/transcript
 import ../src/utterance { Speech }
 
 // Scores whole lines below a @Languages header, so the first of them is line 2.
@@ -88,4 +89,9 @@ pub fn unlisted(report: Report) -> Text {
 pub fn counts(lines: [Str]) -> (Int, Int) {
   overall = report_of(lines).lengths.overall
   (overall.utterances.size, overall.words)
+}
+
+// Returns the line and the passage of each of the child's tiers, without reading their markup.
+pub fn turns_of(text: Str) -> List<(Int, Text)> {
+  transcript.parse(text, "CHI").turns.map(turn => (Int(turn.line), turn.text))
 }

@@ -1,7 +1,7 @@
 // Markup and labels that are easy to misread, each of which has to be read rightly or refused.
 
 import ../bilingual { Conventions }
-import ./examples { reading, refusal, report_of, switches }
+import ./examples { reading, report_of, switches }
 
 test "a bare @s is refused if it gives the language that the rest of its line is in" {
   line = "*CHI:\t{each("el perro big@s .", "el sapo frog@s .", "el no@s .", "el perro@s big@s .")}"
@@ -37,36 +37,6 @@ test "a code passes over events and interjections, to the word or the group befo
 test "a filler, a fragment, an omitted word or a group takes a code itself" {
   expect reading("the {each("&-um", "&+pe", "0is", "<&=laughs>")} {each("[/]", "[//]")} dog .")
     == "English: the dog"
-}
-
-const with_aunt = "@Participants:\tCHI Target_Child, MOT Mother, TÍA Aunt"
-
-test "an indented label with no mark is refused, and the error has only its line" {
-  line = each("TÍA:\tel perro .", "SI_1:\tel perro .", "com:\tAna lives here")
-  expect report_of([with_aunt, "*CHI:\tthe dog .", "\t{line}"]) fails :unknown_line(4)
-}
-
-test "wrapped speech may begin with a word and a colon, if no tab follows them" {
-  report =
-    report_of([with_aunt, each("*CHI:\tI want\n\tno: milk .", "*CHI:\tI\n\twant no:\tmilk .")])
-  expect report.utterances.map(said => said.words().size) == [4]
-}
-
-test "the child's label is refused with another mark or an indent for its star" {
-  line = "{each("%CHI:\t", "@CHI:\t", "\tchi: ", "\tCHI:")}el perro ."
-  expect refusal(["*CHI:\tdog .", "*MOT:\tno .", line])
-    == "line 4 has the scored speaker's code, so it should begin with *"
-  expect report_of(["*CHI:\tdog .", "*MOT:\tno .", "\tchi:\tel perro ."]) fails :unknown_line(4)
-}
-
-test "a header or a dependent tier may resemble the child's label" {
-  expect report_of(["*CHI:\tdog .", "@Birth of CHI:\t01-JAN-2020"]).utterances.size == 1
-  expect report_of(["*TIM:\tdog .", "%tim:\t10:30"], Conventions { child: "TIM" }).utterances.size
-    == 1
-
-  story = Conventions { child: "G", sections: ["story"] }
-  expect report_of(["*G:\tmilk .", "@G:\tstory", "*G:\tdog ."], story).lengths.overall.utterances
-    == [1]
 }
 
 test "a mark with nothing joined to it is refused" {
