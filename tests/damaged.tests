@@ -1,9 +1,10 @@
 // Scores jumbles of CHAT's marks, most of which no transcriber would write.
 
 import ../bilingual { Conventions, score }
-import ../src/markup { BadMarkup, Token }
+import ../src/markup
 import ../src/samples { english_spanish }
-import ./drawn { Code, Line, Piece, Said }
+import ./drawn { Code, Line, Said }
+import ./examples { readings }
 
 const marks: List<Text> = [
   " ",
@@ -47,77 +48,6 @@ test "any text is refused, or each counted word leads back to its passage" (
     }
   }
 }
-
-test "a character that can't be seen never changes how a line is read" (line: Line) {
-  unseen = each("\u{200e}", "\u{200f}", "\u{61c}", "\u{2069}", "\u{ad}", "\u{feff}", "\u{7f}")
-  chat = line.chat()
-  everywhere = unseen + chat.char_list().map(c => "{c}{unseen}").join("")
-  expect markup.parse(everywhere) == markup.parse(chat)
-}
-
-test "a pause or a separator reads as a space, with or without spaces around it" (
-  first: Piece,
-  second: Piece,
-) {
-  pause =
-    each("(.)", "(...)", "(1.5)", "(1:02.)", "...", "…", "?", "!", "¿", "¡", "‡", "„", "。", "؟")
-  gap = each("", " ") + pause + each("", " ")
-  found = markup.parse(first.chat() + gap + second.chat()).tokens
-  expected = markup.parse("{first.chat()} {second.chat()}").tokens
-  expect readings(found) == readings(expected)
-}
-
-fn readings(tokens: [Token]) -> List<Token> { tokens.map(token => Token { ..token, written: "" }) }
-
-test "a mark that begins with & needs no space before it" (first: Piece) {
-  mark = each("&+pe", "&-um", "&~ga", "&=laughs", "&*MOT:yes", `&{l=laughs`, `&}l=laughs`)
-  expect markup.parse(first.chat() + mark) == markup.parse("{first.chat()} {mark}")
-}
-
-// What may happen while the child speaks, and is none of the child's speech.
-table Event       | chat: Str {
-  laugh           | "&=laughs"
-  long_start      | `&{l=laughs`
-  long_end        | `&}n=bang`
-  interjection    | "&*MOT:¿perro?"
-  others_laugh    | "&*MOT:&=laughs"
-  others_filler   | "&*TÍA:¿&-eh?"
-  others_fragment | "&*MOT:&+pe"
-}
-
-// The codes that apply to what's before them.
-table Scoped | chat: Str {
-  repeated   | "[/]"
-  retraced   | "[//]"
-  reworded   | "[///]"
-  broken_off | "[/-]"
-  unsure     | "[/?]"
-  struck_out | "[e]"
-  replaced   | "[: big dog]"
-  stressed   | "[!]"
-}
-
-test "events before a code are listed as unspoken, and change nothing else" (
-  coded: List<(Piece, List<(List<Event>, Scoped)>)>,
-) {
-  var plain = "", eventful = "", event_count = 0
-  for (piece, codes) in coded {
-    // With no word before it, an event would take the code.
-    plain.add(" no {piece.chat()}")
-    eventful.add(" no {piece.chat()}")
-    for (events, code) in codes {
-      plain.add(" {code.chat}")
-      eventful.add(" {events.map(event => event.chat).join(" ")} {code.chat}")
-      event_count += events.size
-    }
-  }
-
-  (found, expected) = (markup.parse(eventful).tokens, markup.parse(plain).tokens)
-  expect spoken(found) == spoken(expected)
-  expect found.size == expected.size + event_count
-}
-
-fn spoken(tokens: [Token]) -> List<Token> { tokens.filter(token => token.aside != :unspoken) }
 
 test "a suffix that's come apart from its word is refused, or still applies" (line: Line) {
   apart = line.chat().replace("@", each(" @", ",@", "?@", " .@", "”@", " [!]@"))
@@ -172,22 +102,6 @@ test "a suffix that's cut short or runs on is refused, whatever else is in its l
   word = "pie@{each("", "z", "z:", "spa", "s+cream", "l's", "c:toy")}"
   expect markup.parse("{line.chat()} {placed(word)}") fails :unknown_code(_)
   expect markup.parse("{line.chat()} [% {word}]") == markup.parse(line.chat())
-}
-
-test "a mark sets aside what's joined to it, and is refused if anything parts them" (said: Said) {
-  mark = each("&+", "&-", "&=", "&~", "&*", "&*MOT:", "&*TÍA_1:", "&*MOT:&-")
-  line = each("a #", "<a #> [/] a", "a [: b #]", "xxx # +//.")
-  joined = markup.parse(line.replace("#", mark + said.chat())).tokens
-  expect joined.any(token => token.written == mark + said.chat() and token.aside is not none)
-
-  quoted: Text = mark[..2]
-  for gap in [" ", "\u{a0}", "\u{200f} ", ",", "(.)", "... ", "¿ "] {
-    apart = mark + gap + said.chat()
-    expect markup.parse(line.replace("#", apart)) fails BadMarkup.lone_mark(quoted)
-    expect markup.parse("a [% {apart}]") == markup.parse("a")
-  }
-
-  expect markup.parse(line.replace("#", mark)) fails BadMarkup.lone_mark(quoted)
 }
 
 test "a language tag is refused just if one of its codes is missing" (

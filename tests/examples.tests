@@ -1,6 +1,7 @@
 // How the example tests score a few lines, and show what the report has.
 
 import ../bilingual { Conventions, Report, score }
+import ../src/markup { Token }
 import ../src/samples { english_spanish }
 import ../src/switching { Switch }
 import ../src/transcript
@@ -94,4 +95,9 @@ pub fn counts(lines: [Str]) -> (Int, Int) {
 // Returns the line and the passage of each of the child's tiers, without reading their markup.
 pub fn turns_of(text: Str) -> List<(Int, Text)> {
   transcript.parse(text, "CHI").turns.map(turn => (Int(turn.line), turn.text))
+}
+
+// Leaves out how each token was written, so that two ways to write a line can be compared.
+pub fn readings(tokens: [Token]) -> List<Token> {
+  tokens.map(token => Token { ..token, written: "" })
 }

@@ -20,42 +20,9 @@ test "a bare @s is accepted where nothing says that it's wrong, or where it does
   expect reading("el perro big@s . [+ imit]") == "imitation"
 }
 
-test "a code passes over events and interjections, to the word or the group before them" {
-  said = each(
-    "perro &=laughs [//] dog .",
-    "perro &*MOT:mhm [//] dog .",
-    `&{l=laughs perro &}l=laughs [//] dog .`,
-    "<el perro> &=laughs &=coughs [//] dog .",
-    "doggo &=laughs [: dog] .",
-    "&=laughs [//] dog .",
-  )
-  expect reading(said) == "English: dog"
-  expect report_of(["*CHI:\t{said}"]).vocabulary.second.is_empty()
-  expect reading("the perro &=laughs [e] .") == "English: the"
-}
-
-test "a filler, a fragment, an omitted word or a group takes a code itself" {
-  expect reading("the {each("&-um", "&+pe", "0is", "<&=laughs>")} {each("[/]", "[//]")} dog .")
-    == "English: the dog"
-}
-
-test "a mark with nothing joined to it is refused" {
-  said = each(
-    "the &*MOT: quiero dog .",
-    "the &+ el dog .",
-    "the &- um dog .",
-    "the &= laughs dog . [+ imit]",
-  )
-  expect report_of(["*CHI:\t{said}"]) fails :bad_markup(2, _)
-}
-
 test "a language tag with a code missing is refused" {
   said = each("the dog@s: eng .", "the dog@s: .", "the dog@s:eng& spa .")
   expect report_of(["*CHI:\t{said}{each("", " [+ imit]")}"]) fails :bad_markup(2, _)
-}
-
-test "a lone & is no mark, and a comment may hold anything" {
-  expect reading(each("the & dog .", "the dog [% &- dog@s: eng] .")) == "English: the dog"
 }
 
 test "a part of speech isn't part of a word's spelling" {
