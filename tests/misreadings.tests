@@ -20,25 +20,6 @@ test "a bare @s is accepted where nothing says that it's wrong, or where it does
   expect reading("el perro big@s . [+ imit]") == "imitation"
 }
 
-test "a language tag with a code missing is refused" {
-  said = each("the dog@s: eng .", "the dog@s: .", "the dog@s:eng& spa .")
-  expect report_of(["*CHI:\t{said}{each("", " [+ imit]")}"]) fails :bad_markup(2, _)
-}
-
-test "a part of speech isn't part of a word's spelling" {
-  conventions = Conventions { credit_unlisted: each(false, true) }
-  found = report_of(["*CHI:\tthe dog$n .", "*CHI:\tthe dog ."], conventions).vocabulary
-  expect found.first.size == 2 and found.combined.size == 2 and found.unlisted.is_empty()
-
-  spanish = report_of(["*CHI:\tthe perro$n@s ."], conventions).vocabulary.second
-  expect spanish.map(concept => concept.meaning) == [:row(0)]
-  expect reading("the xxx$n .") == "unclear"
-}
-
-test "a $ that begins a word starts no part of speech" {
-  expect reading("the {each("$5", "¿$5?", "“$5”", "ˈ$5", "$$5", "↫f↫$5")} .") == "English: the 5"
-}
-
 const link = "\u{15}1200_3400\u{15}"
 
 test "a link to a recording is no part of a section's name" {

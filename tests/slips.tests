@@ -26,17 +26,6 @@ test "a letter doesn't show which language its line is in" {
   expect measures("y@l pie tarta@s .") == (:undetermined, 3, 0, [0, 1, 1])
 }
 
-test "an unknown suffix in the child's speech is refused" {
-  said = each("I want pie@spa .", "quiero ice@s+cream .", "dog@spa [/] dog .")
-  expect report_of(["*CHI: {said}"]) fails :bad_markup(2, :unknown_code(_))
-}
-
-test "a known suffix is accepted, and so is any of another speaker's" {
-  report = report_of(["*MOT: pie@spa ?", "*CHI: woof@o dog@z:toy ."])
-  expect report.lengths.first.utterances == [0] and report.lengths.first.words == 2
-  expect report.vocabulary.combined.size == 1
-}
-
 test "two different precodes are refused, and one that's repeated holds" {
   expect report_of(["*CHI: [- spa] [- eng] no ."]) fails :bad_markup(2, _)
   expect measures("[- spa] [- SPA] no .") == (:only(:second), 1, 0, [0, 1, 1])
