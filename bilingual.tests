@@ -1,15 +1,12 @@
+// Examples of which utterances count, and of each measure. The finer points are in tests/.
+
 import ./src/length { Length }
-import ./src/lexicon { Membership }
 import ./src/samples { english_spanish }
 import ./src/utterance { SetAside, Speech, Verdict, Word }
 import ./src/vocabulary { Concept }
 import ./tests/examples { report_of_speech, speech_of, switches }
 
 fn verdict_of(line: Str) -> Verdict { report_of_speech([line]).utterances[0].verdict }
-
-fn membership(line: Str, languages: Str = "eng, spa") -> Membership {
-  speech_of(line, languages).words[0].membership
-}
 
 test verdict_of {
   "big dog . [+ imit]"   => :excluded(:imitation)
@@ -32,7 +29,7 @@ test verdict_of {
 test "an editor's invisible direction mark doesn't hide the markup beside it" {
   expect verdict_of("\u{200f}&+perro .") == :excluded(:false_start)
   expect verdict_of("dog . [+ imit\u{200f}]") == :excluded(:imitation)
-  expect membership("pie@s\u{200f}") == :only(:second)
+  expect speech_of("pie@s\u{200f}").words[0].membership == :only(:second)
 }
 
 test "a word that's partly unclear, or unclear in single quotes, excludes its utterance" {
@@ -57,76 +54,10 @@ test "an utterance that trails off or is interrupted counts" {
   expect speech_of("big dog {each("+...", "+..?", "+/.", "+/?", `+"/.`, "+.")}").words.size == 2
 }
 
-test "an utterance's language is that of its unambiguous words, or else its precode" {
-  expect speech_of(each("no dog Elmo", "[- spa] dog", "[- eng] no")).language == :only(:first)
-  expect speech_of(each("no quiero", "[- spa] no")).language == :only(:second)
-  expect speech_of("quiero milk").language == :mixed
-  expect speech_of("no Elmo").language == :undetermined
-}
-
-test "a word's own tag overrides the lists, and a precode doesn't" {
-  expect membership(each("no@s:spa", "dog@s:spa", "sapo@s:spa")) == :only(:second)
-  expect membership("dog@s:eng&spa") == :either
-  expect membership("[- spa] no") == :either
-}
-
-test "a bare @s is the language that the line isn't in" {
-  expect membership("no@s", each("eng, spa", "eng")) == :only(:second)
-  expect membership("no@s", each("spa, eng", "spa")) == :only(:first)
-  expect membership("[- spa] no@s", each("eng, spa", "")) == :only(:first)
-  expect membership("no@s", "") fails :bad_markup(2, :no_main_language)
-}
-
-test "among three languages, a bare @s is the header's first that the line isn't in" {
-  expect membership("no@s", "eng, ita, spa") == :neither
-  expect membership("no@s", "ita, spa, eng") == :only(:second)
-  expect membership("[- ita] no@s", "spa, eng, ita") == :only(:second)
-  expect membership("no@s", "eng, ita") fails :bad_markup(2, :unknown_language("ita"))
-}
-
 test "a later session's header doesn't change what an earlier @s means" {
   text = "@Languages: eng, spa\n*CHI: perro@s\n@Languages: spa, eng\n*CHI: dog@s"
   found = score(text, english_spanish(), Conventions {}).vocabulary
   expect (show_concepts(found.first), show_concepts(found.second)) == ("dog", "perro")
-}
-
-test "a third language has to be declared beside the other two" {
-  expect membership("no@s:ita", "eng, spa, ita") == :neither
-  expect membership("no@s:esp") fails :bad_markup(2, :unknown_language("esp"))
-  expect membership(
-    "no@s:ita",
-    each("eng, spa, fra", "eng, ita, fra", "fra, ita, spa"),
-  ) fails :bad_markup(2, :unknown_language("ita"))
-  expect membership("no@s:es", "en, es") fails :bad_markup(2, :unknown_language("es"))
-}
-
-test "a line in a third language isn't looked up in the lists of the other two" {
-  expect membership("[- ita] grande", "eng, spa, ita") == :neither
-  expect membership("[- ita] grande@s:spa", "eng, spa, ita") == :only(:second)
-}
-
-fn creditable(line: Str, languages: Str) -> Text {
-  words = speech_of(line, languages).words
-  words.filter(word => word.is_creditable).map(word => word.spelling).join(" ")
-}
-
-test creditable {
-  "the no frog", "eng, spa"              => "frog"
-  "el sapo", "eng, spa"                  => "sapo"
-  "[- spa] rana", "eng, spa"             => "rana"
-  "frog big@s:eng", "eng, spa"           => "frog"
-  "rana el@s:spa", ""                    => "rana"
-  "the woof@o", "eng, spa"               => "woof"
-  "the b@l [: bee]", "eng, spa"          => "bee"
-  "the b@l bs@ls abc@k", "eng, spa"      => ""
-  "frog", "eng, spa"                     => ""
-  "el sapo big", "eng, spa"              => ""
-  "[- spa] the frog", "eng, spa"         => ""
-  "frog el@s:spa", "eng, spa"            => ""
-  "el [/] frog perro@s", "eng, spa"      => ""
-  "the cane@s:ita", "eng, spa, ita"      => ""
-  "[- ita] gatto big@s", "eng, spa, ita" => ""
-  "gatto big@s", "ita, eng, spa"         => ""
 }
 
 test "broken markup is refused with its line, but only if it's the child's" {

@@ -163,3 +163,24 @@ test "two openings that overlap aren't one" {
   lines = ["@Bg: a", "*CHI: dog .", "@Bg: b", "*CHI: no .", "@Eg: a", "*CHI: el cat .", "@Eg: b"]
   expect switches(report_of(lines, Conventions { sections: ["a", "b"] })) == ("el>cat", "")
 }
+
+const link = "\u{15}1200_3400\u{15}"
+
+test "a link to a recording is no part of a section's name" {
+  story = Conventions { sections: ["story"] }
+  lines = [
+    "@G:\tstory",
+    "*CHI:\tdog .",
+    "@G:\tplay",
+    "*CHI:\tmilk .",
+    "@G:\tstory {link}",
+    "*CHI:\tel perro .",
+  ]
+  report = report_of(lines, story)
+  expect report.utterances.map(said => (said.line, said.words().size)) == [(3, 1), (5, 0), (7, 2)]
+  expect report.utterances[1].verdict == :excluded(:outside_sections)
+  expect switches(report) == ("", "")
+
+  paired = report_of(["@Bg:\tstory", "*CHI:\tdog .", "@Eg:\tstory {link}", "*CHI:\tmilk ."], story)
+  expect paired.lengths.overall.utterances == [0]
+}

@@ -2,7 +2,7 @@
 
 import ../bilingual { Conventions, Report, score }
 import ../src/samples { english_spanish }
-import ./examples { concept_counts, report_of_speech, switches, unlisted }
+import ./examples { concept_counts, report_of_speech, speech_of, switches, unlisted }
 
 const on = Conventions { credit_unlisted: true }
 const off = Conventions {}
@@ -69,4 +69,28 @@ test "a word of uncertain meaning stays a concept, even beside an unlisted word 
 test "a name, a misspelling and each form of a word are concepts of their own" {
   expect in_english(report_of_speech(["big Elmo jumps jumped jumpd ."], on))
     == "big elmo jumps jumped jumpd"
+}
+
+fn creditable(line: Str, languages: Str) -> Text {
+  words = speech_of(line, languages).words
+  words.filter(word => word.is_creditable).map(word => word.spelling).join(" ")
+}
+
+test creditable {
+  "the no frog", "eng, spa"              => "frog"
+  "el sapo", "eng, spa"                  => "sapo"
+  "[- spa] rana", "eng, spa"             => "rana"
+  "frog big@s:eng", "eng, spa"           => "frog"
+  "rana el@s:spa", ""                    => "rana"
+  "the woof@o", "eng, spa"               => "woof"
+  "the b@l [: bee]", "eng, spa"          => "bee"
+  "the b@l bs@ls abc@k", "eng, spa"      => ""
+  "frog", "eng, spa"                     => ""
+  "el sapo big", "eng, spa"              => ""
+  "[- spa] the frog", "eng, spa"         => ""
+  "frog el@s:spa", "eng, spa"            => ""
+  "el [/] frog perro@s", "eng, spa"      => ""
+  "the cane@s:ita", "eng, spa, ita"      => ""
+  "[- ita] gatto big@s", "eng, spa, ita" => ""
+  "gatto big@s", "ita, eng, spa"         => ""
 }

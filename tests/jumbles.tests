@@ -1,9 +1,7 @@
 // Scores jumbles of CHAT's marks, most of which no transcriber would write.
 
 import ../bilingual { Conventions, score }
-import ../src/markup
 import ../src/samples { english_spanish }
-import ./drawn { Code, Line }
 
 const marks: List<Text> = [
   " ",
@@ -45,16 +43,5 @@ test "any text is refused, or each counted word leads back to its passage" (
     for position, word in said.words() {
       expect word.utterance == index and word.position == position and not word.spelling.is_empty()
     }
-  }
-}
-
-test "no precode is overruled by another, wherever they stand" (line: Line, later: List<Code>) {
-  chat = line.chat() + later.map(code => " [-{code.name.upper_ascii()} ] no").join("")
-  var codes = Set.of(later)
-  if line.precode() is some(code) { codes.add(code) }
-  if codes.size > 1 {
-    expect markup.parse(chat) fails :different_precodes
-  } else {
-    expect markup.parse(chat).precode == codes.keys().first().map(code => "{code}")
   }
 }
