@@ -79,6 +79,8 @@ test "a size that's just met, or isn't met, changes no measure" {
   expect report_of([frog_story], Conventions { ..frog_task, size: 3 }) == expected
 }
 
+const story = Conventions { sections: ["story"] }
+
 test "a section with none of the child's lines is scored" {
   report = report_of(["*CHI: dog .", "@G: story"], Conventions { sections: ["story"], size: 1 })
   expect verdicts(report) == "2:outside_sections" and report.fullness == :short_by(1)
@@ -97,7 +99,7 @@ test "a faulty section header is refused by its line and not its name, if a sect
 
 test "a chosen name that never opens is refused by its place in the list" {
   lines = ["@Bg: other", "@G: story", "*CHI: dog ."]
-  expect verdicts(report_of(lines, Conventions { sections: ["story"] })) == "4"
+  expect verdicts(report_of(lines, story)) == "4"
   expect refusal(lines, Conventions { sections: ["story", each("play", "")] })
     == "section 2 in the list of chosen sections never opens"
   expect report_of([frog_story], Conventions { sections: ["frog"] }) fails :missing_section(1)
@@ -109,13 +111,11 @@ test "a line that's at fault is given before a name that never opens" {
 }
 
 test "outside the sections, just the slips of an excluded utterance are refused" {
-  story = Conventions { sections: ["story"] }
   expect report_of(["*CHI: <dog .", "@G: story"], story) fails :bad_markup(2, :unmatched('<'))
   expect verdicts(report_of(["*CHI: [- fra] no .", "@G: story"], story)) == "2:outside_sections"
 }
 
 test "headers outside the sections still hold" {
-  story = Conventions { sections: ["story"] }
   expect concept_counts(report_of(["@Languages: spa, eng", "@G: story", "*CHI: no@s ."], story))
     == [1, 0, 1]
   expect report_of(
@@ -167,7 +167,6 @@ test "two openings that overlap aren't one" {
 const link = "\u{15}1200_3400\u{15}"
 
 test "a link to a recording is no part of a section's name" {
-  story = Conventions { sections: ["story"] }
   lines = [
     "@G:\tstory",
     "*CHI:\tdog .",
@@ -183,4 +182,43 @@ test "a link to a recording is no part of a section's name" {
 
   paired = report_of(["@Bg:\tstory", "*CHI:\tdog .", "@Eg:\tstory {link}", "*CHI:\tmilk ."], story)
   expect paired.lengths.overall.utterances == [0]
+}
+
+test "a section, a code to leave out, a size and credit all apply together" {
+  lines = [
+    "@G:\tstory",
+    "*CHI:\tel sapo &=laughs [//] gato$n .",
+    "*CHI:\tno . [+ bch]",
+    "@G:\tplay",
+    "*CHI:\tthe frog .",
+    "@G:\tstory {link}",
+    "*CHI:\tthe frog &*MOT:mhm .",
+    "*CHI:\tel perro big@s .",
+  ]
+  choices = Conventions { ..story, leave_out_codes: ["bch"], size: 2, credit_unlisted: true }
+  report = report_of(lines, choices)
+  expect verdicts(report) == "3 4:left_out 6:outside_sections 8 9:past_size"
+  expect report.lengths.overall.words == 4 and switches(report) == ("", "")
+  expect concept_counts(report) == [2, 2, 4] and report.fullness == :full
+  expect report_of(lines, Conventions { ..choices, size: 3 }) fails :bad_markup(9, :doubtful_tag)
+}
+
+test "a faulty section header is given before a fault in the child's markup" {
+  lines = ["*CHI:\t<dog .", "@Bg:\tstory", "*CHI:\tmilk ."]
+  expect report_of(lines, story) fails :unclosed_section(3)
+  expect report_of(lines + ["@Eg:\tstory"], story) fails :bad_markup(2, :unmatched('<'))
+}
+
+test "@End ends a section if punctuation follows it, and not if a word does" {
+  ended = report_of(["@G:\tstory", "*CHI:\tdog .", "@End-of-tape", "*CHI:\tel perro ."], story)
+  expect verdicts(ended) == "3 5:outside_sections"
+
+  open = report_of(["@G:\tstory", "*CHI:\tdog .", "@End of tape", "*CHI:\tel perro ."], story)
+  expect verdicts(open) == "3 5" and switches(open) == ("", "dog>el")
+}
+
+test "a stray period is part of a section's name, and ß matches ss" {
+  expect report_of(["@G:\tstory .", "*CHI:\tdog ."], story) fails :missing_section(1)
+  expect verdicts(report_of(["@G:\tMaße", "*CHI:\tdog ."], Conventions { sections: ["Masse"] }))
+    == "3"
 }

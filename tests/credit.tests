@@ -71,6 +71,10 @@ test "a name, a misspelling and each form of a word are concepts of their own" {
     == "big elmo jumps jumped jumpd"
 }
 
+test "an untagged word from the other language is credited to its utterance's" {
+  expect concept_counts(report_of_speech(["el frog ."], on)) == [0, 2, 2]
+}
+
 fn creditable(line: Str, languages: Str) -> Text {
   words = speech_of(line, languages).words
   words.filter(word => word.is_creditable).map(word => word.spelling).join(" ")

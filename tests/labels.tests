@@ -67,6 +67,11 @@ test "wrapped speech may begin with a word and a colon, if no tab follows them" 
   expect report.utterances.map(said => said.words().size) == [4]
 }
 
+test "an indented header of several words joins the line above if it has lost its @" {
+  report = report_of(["*CHI:\tI want", "\tBirth of CHI:\t01-JAN-2020"])
+  expect report.utterances.map(said => said.passage) == ["I want Birth of CHI: 01-JAN-2020"]
+}
+
 test "a speaker's line that has lost its star never joins the tier above" (above: Tier) {
   line = "{each("", " ", "\t")}{each("CHI", "MOT", "CHI2")}:\tAna"
   expect outcome("*CHI:\tmilk\n{above.chat("Ana")}{line}") is :refused(:unknown_line(_))
@@ -229,4 +234,11 @@ test "speech that only looks like a label is accepted" {
 
 test "a line may mention a label, or have a tab after a colon" {
   expect turns_of("*CHI:\tno:\t&*MOT:yes .\n%com:\twas *MOT: no") == [(1, "no: &*MOT:yes .")]
+}
+
+test "a faulty line is given before a faulty tier, and faulty tiers are given in order" {
+  (unclosed, joined) = ("*CHI: dog \u{15}1_2", "*MOT: no . *CHI: dog .")
+  expect report_of([unclosed, joined, "milk ."]) fails :unknown_line(4)
+  expect report_of([unclosed, joined]) fails :unclosed_media_link(2)
+  expect report_of([joined, unclosed]) fails :joined_lines(2)
 }

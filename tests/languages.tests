@@ -1,11 +1,14 @@
 // Which language a word and an utterance are in, by the lists, tags, precodes and @Languages.
 
-import ../bilingual { Conventions }
+import ../bilingual { Conventions, score }
 import ../src/lexicon { Membership }
 import ../src/markup
+import ../src/samples { english_spanish, row }
 import ../src/utterance { Spoken }
 import ./drawn { Code, Line }
-import ./examples { concept_counts, reading, report_of, report_of_speech, speech_of, unlisted }
+import ./examples {
+  concept_counts, reading, report_of, report_of_speech, speech_of, switches, unlisted,
+}
 
 fn membership(line: Str, languages: Str = "eng, spa") -> Membership {
   speech_of(line, languages).words[0].membership
@@ -61,6 +64,10 @@ test "among three languages, a bare @s is the header's first that the line isn't
   expect membership("no@s", "eng, ita") fails :bad_markup(2, :unknown_language("ita"))
 }
 
+test "a @Languages header with no colon is passed over" {
+  expect concept_counts(report_of(["@Languages spa, eng", "*CHI:\tno@s ."])) == [0, 1, 1]
+}
+
 test "a bare @s is refused if it gives the language that the rest of its line is in" {
   line = "*CHI:\t{each("el perro big@s .", "el sapo frog@s .", "el no@s .", "el perro@s big@s .")}"
   conventions = Conventions { credit_unlisted: each(false, true) }
@@ -106,4 +113,20 @@ test "a letter's language tag or replacement applies" {
 
 test "a letter doesn't show which language its line is in" {
   expect measures("y@l pie tarta@s .") == (:undetermined, 3, 0, [0, 1, 1])
+}
+
+test "a name is looked up like any word, and may be two concepts if it's tagged as either" {
+  lexicon = english_spanish([row("pink", "rosa")])
+  untagged = score("@Languages:\teng, spa\n*CHI:\tthe Rosa .", lexicon, Conventions {})
+  expect untagged.lengths.mixed.utterances == [0] and switches(untagged) == ("the>rosa", "")
+
+  text = "@Languages:\teng, spa\n*CHI:\tthe Rosa@s:eng&spa .\n*CHI:\tel Rosa@s:eng&spa ."
+  tagged = score(text, lexicon, Conventions {})
+  expect switches(tagged) == ("", "the>el") and concept_counts(tagged) == [2, 2, 4]
+}
+
+test "a name that no list has makes no switch, and is one concept if it's tagged as either" {
+  expect reading("the Rosa .") == "English: the rosa"
+  tagged = report_of_speech(["the Rosa@s:eng&spa .", "el Rosa@s:eng&spa ."])
+  expect switches(tagged) == ("", "the>el") and concept_counts(tagged) == [2, 2, 3]
 }

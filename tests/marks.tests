@@ -2,7 +2,7 @@
 
 import ../src/markup { BadMarkup, Token }
 import ./drawn { Line, Piece, Said }
-import ./examples { reading, readings, report_of }
+import ./examples { reading, readings, report_of, report_of_speech, unlisted }
 
 test "a character that can't be seen never changes how a line is read" (line: Line) {
   unseen = each("\u{200e}", "\u{200f}", "\u{61c}", "\u{2069}", "\u{ad}", "\u{feff}", "\u{7f}")
@@ -121,3 +121,17 @@ test "events before a code are listed as unspoken, and change nothing else" (
 }
 
 fn spoken(tokens: [Token]) -> List<Token> { tokens.filter(token => token.aside != :unspoken) }
+
+test "an interjection ends at a comma" {
+  expect reading("the &*MOT:no,quiero dog .") == "mixed: the quiero dog (the>quiero quiero>dog)"
+}
+
+test "only ASCII brackets are markup" {
+  expect reading("the dog . 【+ imit】") == "English: the dog imit"
+  expect reading("perro ［//］ dog .") == "mixed: perro dog (perro>dog)"
+}
+
+test "unclear speech is a word if a dash joins it to one" {
+  expect reading("the xxx—dog .") == "English: the xxxdog"
+  expect unlisted(report_of_speech(["the xxx—dog ."])) == "xxxdog"
+}

@@ -22,6 +22,10 @@ test "an imitation code in its own brackets excludes, and one inside a word does
   expect counts(["*CHI: the dog . [+ limit test]"]) == (1, 2)
 }
 
+test "a code with a period joined to it does nothing" {
+  expect counts(["*CHI:\tdog . [+ imit.]"]) == (1, 1)
+}
+
 const without_bch = Conventions { leave_out_codes: ["bch"] }
 
 test "a code leaves an utterance out, whatever else would exclude it" {

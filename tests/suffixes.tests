@@ -4,7 +4,7 @@
 import ../bilingual { Conventions }
 import ../src/markup
 import ./drawn { Code, Line, Said }
-import ./examples { reading, readings, report_of }
+import ./examples { reading, readings, report_of, report_of_speech, speech_of, unlisted }
 
 test "an unknown suffix in the child's speech is refused" {
   said = each("I want pie@spa .", "quiero ice@s+cream .", "dog@spa [/] dog .")
@@ -85,6 +85,24 @@ test "a language tag is refused just if one of its codes is missing" (
   }
 }
 
+test "a tag ends at a comma" {
+  expect reading("no@s:eng,spa .") == "English: no spa"
+  expect unlisted(report_of_speech(["no@s:eng,spa ."])) == "spa"
+}
+
+test "of two tags on one word, the first holds" {
+  expect reading("dog@s:eng@s:spa .") == "English: dog"
+}
+
+test "a terminator's stop is quoted with a word only if that has a named language" {
+  expect speech_of("the &+do@s:eng+...").set_aside[0].written == "&+do@s:eng+…"
+  expect speech_of("the &+do@s+...").set_aside[0].written == "&+do@s+"
+}
+
+test "a word that's joined to a tag's terminator is taken for a code" {
+  expect reading("dog@s:eng+/.the") fails :bad_markup(2, :unknown_language("/.the"))
+}
+
 test "a replacement gives no word a tag that it wasn't said with" (first: Said, rest: List<Said>) {
   said = [first] + rest
   meant = each(said, said.reversed())
@@ -109,6 +127,11 @@ test "a part of speech isn't part of a word's spelling" {
 
 test "a $ that begins a word starts no part of speech" {
   expect reading("the {each("$5", "¿$5?", "“$5”", "ˈ$5", "$$5", "↫f↫$5")} .") == "English: the 5"
+}
+
+test "a part of speech may hold anything" {
+  expect reading("ice$n+cream .") == "undetermined: ice"
+  expect reading("US$5 .") == "undetermined: us"
 }
 
 test "a part of speech changes no word, before its suffixes or after them" (said: Said) {

@@ -133,6 +133,7 @@ fn a_code_has_to_be_given_alone() {
     for refused in [
         verdict(said, &["[+ bch]"], &[]),
         verdict(said, &["+bch"], &[]),
+        verdict("<dog .", &["[+ bch]"], &[]), // The code comes before a fault in the transcript.
         verdict(said, &[], &["[+ imit]"]),
     ] {
         assert!(refused.unwrap_err().contains("give the code alone"));
