@@ -1,8 +1,9 @@
 // Reads the headers that mark sections, and finds where a lab's chosen ones open and close.
 
 import unicode
+import ./links
 import ./spelling { visible }
-import ./transcript { BadTranscript, outside_links }
+import ./transcript { BadTranscript }
 
 // What a header does. A name is empty if the header has none.
 pub type Mark =
@@ -22,7 +23,7 @@ pub data Header { line: Size, mark: Mark }
 // Returns none for a tier that has no bearing on sections.
 pub fn mark_of(tier: Str) -> Mark? {
   if not tier.starts_with("@") { return none }
-  seen = visible(outside_links(tier))
+  seen = visible(links.words_outside(tier))
   (label, after) = unicode.split_prefix_where(seen.trim_prefix("@"), is_in_label)
   rest = unicode.trim(after)
   name = rest.trim_prefix(":")
@@ -42,7 +43,7 @@ fn is_in_label(c: Char) -> Bool { unicode.is_letter(c) or c.is_digit() }
 
 // Returns the form by which a section's name is matched.
 fn key(name: Str) -> Text {
-  unicode.name_key(unicode.words(visible(outside_links(name))).join(" "))
+  unicode.name_key(unicode.words(visible(links.words_outside(name))).join(" "))
 }
 
 // The lines between the header that opens a section and the one that closes it.

@@ -4,6 +4,7 @@
 part transcript_labels, transcript_rules
 
 import unicode
+import ./links
 import ./markup { BadMarkup }
 import ./sections
 import ./spacing { is_comma }
@@ -108,8 +109,8 @@ pub fn parse(text: Str, child: Str) -> Transcript {
 
     if tier.speaker is some(code) and unicode.equals_no_case(code, child) {
       rest = content else panic("a speaker's code has a colon after it")
-      speech = without_media_links(rest) else fail BadTranscript.unclosed_media_link(tier.line)
-      turns.push(Turn { line: tier.line, text: speech, languages })
+      if not links.are_closed(rest) { fail BadTranscript.unclosed_media_link(tier.line) }
+      turns.push(Turn { line: tier.line, text: links.words_outside(rest), languages })
     } else if header("@Languages", tier.text) is some(codes) {
       languages = codes.replace(",", " ").words().map(code => code.lower_ascii())
     } else if sections.mark_of(tier.text) is some(mark) {
@@ -203,23 +204,4 @@ fn speaker(tier: Str) -> Str? {
 fn is_in_code(c: Char) -> Bool {
   c is '_' | '-' | '+' | '\'' | '.'
     or not (c.is_space() or unicode.is_punctuation_or_symbol(c) or is_invisible(c))
-}
-
-// CHAT puts the place in a recording, and sometimes its file name, between two of these.
-const media_bullet = "\u{15}"
-
-// Returns none if a link isn't closed.
-fn without_media_links(speech: Str) -> Text? {
-  if speech.count(media_bullet) % 2 == 0 { outside_links(speech) } else { none }
-}
-
-// Returns the other words, with a space between each two. A link that isn't closed runs to the end.
-pub fn outside_links(text: Str) -> Text {
-  var words = List<Str>(), is_outside = false
-  for part in text.split_text(media_bullet) {
-    is_outside = not is_outside
-    if is_outside { words.append(unicode.words(part)) }
-  }
-
-  words.join(" ")
 }

@@ -8,7 +8,7 @@ fn has_tier_mark(content: Str) -> Bool {
   content.starts_with("*") or seen_before_links(content).trim().find_in(tier_marks) == 0
 }
 
-fn seen_before_links(line: Str) -> Text { visible(line.cut_text(media_bullet).0) }
+fn seen_before_links(line: Str) -> Text { visible(links.text_before(line)) }
 
 // A mark with no name may be wrapped speech.
 fn lacks_name(content: Str) -> Bool {
@@ -31,7 +31,7 @@ fn lacks_mark(written: Str) -> Bool {
 // The line has the child's label, with an indent, a % or an @ in place of its star. After a mark,
 // only capitals tell it from a dependent tier, such as the %tim of a child whose code is TIM.
 fn lacks_childs_star(child: Str, content: Str, is_indented: Bool) -> Bool {
-  (written, rest) = content.cut_text(media_bullet).0.cut(':')
+  (written, rest) = links.text_before(content).cut(':')
   if rest is none or content.starts_with("*") { return false }
   seen = visible(written)
   label = unicode.trim(seen)
@@ -59,7 +59,12 @@ fn runs_into_tier(content: Str) -> Bool {
 // In speech, a label needs no tab to be told, as long as it's outside any link or [code].
 fn has_label(speech: Str) -> Bool {
   if speech.find_in(tier_marks) is none or not speech.has(':') { return false }
-  unlinked = without_media_links(speech) else speech.cut_text(media_bullet).0
+  unlinked = if links.are_closed(speech) {
+    links.words_outside(speech)
+  } else {
+    links.text_before(speech)
+  }
+
   said = unlinked.replace("&*", "&")  // The interjection &*MOT:yes is no label.
   for at, part in said.split_text("[") {
     outside = if at == 0 { part } else { part.cut(']').1 else part }

@@ -27,7 +27,8 @@ pub spec fn is_passage(passage: Str, line: Int, lines: [Str]) -> Bool {
   any tier: Text {
     tier.bytes == tier_text(lines, line, lines.size)
       and tier.cut(':').1 is some(speech)
-      and without_media_links(speech) == passage
+      and links.are_closed(speech)
+      and links.words_outside(speech) == passage
   }
 }
 
