@@ -1,31 +1,13 @@
-test mark_of {
-  "@Bg:\tFrog \u{a0}Story "       => :begin("frog story")
-  "@EG : CANCIO\u{301}N"          => :end("canción")
-  "@g\u{200f}:\u{200f} page: one" => :next("page: one")
-  "@G"                            => :next("")
-  "@Bg:"                          => :begin("")
-  "@End"                          => :session_end
-  "@end\u{feff}@UTF8"             => :session_end
-  "@G Ana"                        => :no_colon
-  "@Eg\tAna"                      => :no_colon
-  "@G：Ana"                       => :no_colon
-  "@Bg page: one"                 => :no_colon
-  "@Game: story"                  => none
-  "@End of tape"                  => none
-  "@Comment: @G: story"           => none
-  "%G: story"                     => none
-}
-
 // Returns the lines of each opening's headers, with 99 for the end of the text.
-fn openings_of(headers: [Str], chosen: [Text]) -> List<(Int, Int)> {
-  parsed = transcript.parse(headers.join("\n") + "\n*CHI: dog .", "CHI")
+fn openings_of(lines: [Str], chosen: [Text]) -> List<(Int, Int)> {
+  parsed = transcript.parse(lines.join("\n") + "\n*CHI: dog .", "CHI")
   found = openings(parsed.section_headers, chosen)
   found.map(opening => (Int(opening.after), min(opening.before, 99))).sorted()
 }
 
 test "sections may nest, overlap and open again" {
-  headers = ["@Bg: a", "@Bg: b", "@Eg: b", "@Bg: b", "@Eg: a", "@Eg: b"]
-  expect openings_of(headers, ["a", " B ", "b"]) == [(1, 5), (2, 3), (4, 6)]
+  lines = ["@Bg: a", "@Bg: b", "@Eg: b", "@Bg: b", "@Eg: a", "@Eg: b"]
+  expect openings_of(lines, ["a", " B ", "b"]) == [(1, 5), (2, 3), (4, 6)]
 }
 
 test "a @G lasts until the next, or @End, or the end of the text" {
@@ -59,7 +41,7 @@ test "a chosen name's headers have to pair up, and no other's do" {
 }
 
 test "any name with no colon is refused, but only while a section is chosen" {
-  headers = ["@G: a", each("@Bg b", "@Eg b", "@G b")]
-  expect openings_of(headers, ["a"]) fails :section_without_colon(2)
-  expect openings_of(headers, []) == [(0, 99)]
+  lines = ["@G: a", each("@Bg b", "@Eg b", "@G b")]
+  expect openings_of(lines, ["a"]) fails :section_without_colon(2)
+  expect openings_of(lines, []) == [(0, 99)]
 }

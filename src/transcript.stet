@@ -4,10 +4,9 @@
 part transcript_labels, transcript_rules
 
 import unicode
+import ./headers { SectionHeader }
 import ./links
 import ./markup { BadMarkup }
-import ./sections
-import ./spacing { is_comma }
 import ./spelling { is_invisible, visible }
 
 // Why a transcript couldn't be scored. Lines count from 1.
@@ -66,7 +65,7 @@ pub data Turn {
   languages: List<Text>,
 }
 
-pub data Transcript { turns: List<Turn>, section_headers: List<sections.Header> }
+pub data Transcript { turns: List<Turn>, section_headers: List<SectionHeader> }
 
 pub fn parse(text: Str, child: Str) -> Transcript {
   spec lines = lines_of(text)
@@ -84,7 +83,7 @@ pub fn parse(text: Str, child: Str) -> Transcript {
   plain = text.trim_prefix("\u{feff}").replace("\r\n", "\n").replace("\r", "\n")
   all = tiers(plain.lines(), child)
   var languages = List<Text>(), participants: Set<Text>? = none, turns = List<Turn>()
-  var section_headers = List<sections.Header>()
+  var section_headers = List<SectionHeader>()
   for at, tier in all {
     invariant participants == participants_above(all, at) and are_listed(all, at)
     invariant are_child_lines(
@@ -111,33 +110,18 @@ pub fn parse(text: Str, child: Str) -> Transcript {
       rest = content else panic("a speaker's code has a colon after it")
       if not links.are_closed(rest) { fail BadTranscript.unclosed_media_link(tier.line) }
       turns.push(Turn { line: tier.line, text: links.words_outside(rest), languages })
-    } else if header("@Languages", tier.text) is some(codes) {
-      languages = codes.replace(",", " ").words().map(code => code.lower_ascii())
-    } else if sections.mark_of(tier.text) is some(mark) {
-      section_headers.push(sections.Header { line: tier.line, mark })
+    } else if headers.languages_in(tier.text) is some(codes) {
+      languages = codes
+    } else if headers.boundary_in(tier.text) is some(boundary) {
+      section_headers.push(SectionHeader { line: tier.line, boundary })
     }
 
-    if participants_in(tier.text) is some(listed) { participants = listed }
+    if headers.participants_in(tier.text) is some(listed) { participants = listed }
   }
 
   // An empty report would hide a mistyped speaker code.
   if turns.is_empty() { fail BadTranscript.no_child_speech }
   Transcript { turns, section_headers }
-}
-
-// Returns what follows the label, or none if the tier isn't this header.
-fn header(name: Str, tier: Str) -> Text? {
-  (label, content) = tier.cut(':')
-  if visible(label).trim().equals_no_case_ascii(name) { visible(try content) } else { none }
-}
-
-// Returns the "chi" and "mot" of "@Participants: CHI Ana Target_Child, MOT Mother".
-fn participants_in(tier: Str) -> Set<Text>? {
-  if not tier.starts_with("@") { return none }
-  entries = try header("@Participants", tier)
-  Set.of(unicode.split_where(entries, is_comma).filter_map(entry => {
-    unicode.words(entry).first().map(code => unicode.fold_simple(code))
-  }))
 }
 
 fn is_listed(code: Str, participants: Set<Text>) -> Bool {

@@ -40,22 +40,6 @@ test "a transcript without the child is refused" {
   expect turns_of(each("", "*ANA: dog .")) fails :no_child_speech
 }
 
-test "the header names the languages" {
-  expect parse("@Languages:\tSPA,eng , fra\n*CHI: a", "CHI").turns[0].languages
-    == ["spa", "eng", "fra"]
-  expect parse("@languages : spa,\n\teng\n*CHI: a", "CHI").turns[0].languages == ["spa", "eng"]
-}
-
-test "no other line names the languages" {
-  label = each("@Language of CHI", "@Languages of MOT", "@L1 of CHI", "%Languages", "*Languages")
-  expect parse("@Languages: eng\n{label}: spa\n*CHI: a", "CHI").turns[0].languages == ["eng"]
-}
-
-test "a @Languages header holds from its line until the next" {
-  turns = parse("*CHI: a\n@Languages: eng\n*CHI: b\n*CHI: c\n@Languages: spa\n*CHI: d", "CHI").turns
-  expect turns.map(turn => turn.languages.join(" ")) == ["", "eng", "eng", "spa"]
-}
-
 test "each refusal has a message with its line" {
   expect "{BadTranscript.unknown_line(3)}"
     == "line 3 should begin with @, % or *SPEAKER:, or be indented below one that does"

@@ -38,14 +38,10 @@ fn lacks_childs_star(child: Str, content: Str, is_indented: Bool) -> Bool {
   if (label.strip_prefix("%") else label.strip_prefix("@")) is some(code) {
     unicode.equals_no_case(unicode.trim(code), child)
       and code == unicode.upper(code)
-      and not is_read_header(label)
+      and not headers.is_read(label)
   } else {
     is_indented and unicode.equals_no_case(label, child)
   }
-}
-
-fn is_read_header(label: Str) -> Bool {
-  label.lower_ascii() is "@languages" | "@participants" | "@bg" | "@eg" | "@g" | "@end"
 }
 
 // A lost line break would hide an utterance, or put another tier's text in the child's passage.

@@ -60,7 +60,7 @@ spec fn participants_above(all: [Tier], at: Int) -> Set<Text>? {
   decreases at
 
   above = all.get(at - 1) else return none
-  participants_in(above.text) else participants_above(all, at - 1)
+  headers.participants_in(above.text) else participants_above(all, at - 1)
 }
 
 // Joins a line to its continuations, as far as line number `last`.
