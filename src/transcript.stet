@@ -1,13 +1,13 @@
 // Finds the child's lines and the section headers in a CHAT transcript. The rest of the file goes
 // no further than here.
 
-part transcript_labels, transcript_rules
+part transcript_rules
 
 import unicode
 import ./headers { SectionHeader }
+import ./labels { LineStart }
 import ./links
 import ./markup { BadMarkup }
-import ./spelling { is_invisible, visible }
 
 // Why a transcript couldn't be scored. Lines count from 1.
 pub type BadTranscript =
@@ -93,11 +93,11 @@ pub fn parse(text: Str, child: Str) -> Transcript {
     )
 
     content = tier.text.cut(':').1
-    if tier.speaker is not none and content is some(said) and has_label(said) {
+    if tier.speaker is not none and content is some(said) and labels.speech_holds_label(said) {
       fail BadTranscript.joined_lines(tier.line)
     }
 
-    if tier.speaker is none and has_label_of(child, tier.text) {
+    if tier.speaker is none and labels.tier_holds_childs_label(tier.text, child) {
       fail BadTranscript.joined_lines(tier.line)
     }
 
@@ -150,21 +150,22 @@ fn tiers(lines: [Str], child: Str) -> List<Tier> {
 
     content = unicode.trim(written)
     if content.is_empty() { continue }
-    if runs_into_tier(content) { fail BadTranscript.joined_lines(index + 1) }
-    is_indented = not written.starts_with(content)
-    if is_indented and (lacks_name(content) or lacks_mark(written)) {
+    if labels.line_holds_tabbed_label(content) { fail BadTranscript.joined_lines(index + 1) }
+    start = LineStart(written)
+    if start.is_indented and (start.is_mark_without_name() or start.is_name_without_mark()) {
       fail BadTranscript.unknown_line(index + 1)
     }
 
-    if lacks_childs_star(child, content, is_indented) {
-      fail BadTranscript.child_without_star(index + 1)
-    }
+    if start.is_childs_without_star(child) { fail BadTranscript.child_without_star(index + 1) }
 
     // A stray indent mustn't hide a tier inside the one above it.
-    code = speaker(content)
+    code = labels.speaker(content)
     if content.starts_with("@") or content.starts_with("%") or code is not none {
       found.push(Tier { line: index + 1, speaker: code, text: content })
-    } else if not is_indented or has_tier_mark(content) or found.is_empty() {
+    } else if not start.is_indented
+        or content.starts_with("*")
+        or start.has_mark()
+        or found.is_empty() {
       // This may be the child's speech, so skipping it could lose an utterance.
       fail BadTranscript.unknown_line(index + 1)
     } else {
@@ -173,19 +174,4 @@ fn tiers(lines: [Str], child: Str) -> List<Tier> {
   }
 
   found
-}
-
-// Returns the CHI of "*CHI: more milk".
-fn speaker(tier: Str) -> Str? {
-  (label, rest) = (try tier.strip_prefix("*")).cut(':')
-  code = unicode.trim(label)
-  if rest is none or code.is_empty() { return none }
-
-  // Taking "**CHI:" for another speaker would lose an utterance.
-  if unicode.split_prefix_where(code, is_in_code).1.is_empty() { code } else { none }
-}
-
-fn is_in_code(c: Char) -> Bool {
-  c is '_' | '-' | '+' | '\'' | '.'
-    or not (c.is_space() or unicode.is_punctuation_or_symbol(c) or is_invisible(c))
 }
