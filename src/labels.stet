@@ -1,6 +1,6 @@
 // Recognizes the labels that begin tiers, such as "*CHI:", "%com:" and "@Languages:", even if
 // they're damaged or out of place. A label is a mark, a name and a colon, and CHAT puts a tab after
-// it. The transcript module decides what's refused.
+// it. src/transcript_tiers.stet decides what's refused.
 
 import unicode
 import ./headers

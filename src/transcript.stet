@@ -1,7 +1,7 @@
 // Finds the child's lines and the section headers in a CHAT transcript. The rest of the file goes
 // no further than here.
 
-part transcript_rules
+part transcript_tiers, transcript_rules
 
 import unicode
 import ./headers { SectionHeader }
@@ -81,97 +81,27 @@ pub fn parse(text: Str, child: Str) -> Transcript {
   claim if succeeds { lists_each_speaker(lines) }
 
   plain = text.trim_prefix("\u{feff}").replace("\r\n", "\n").replace("\r", "\n")
-  all = tiers(plain.lines(), child)
-  var languages = List<Text>(), participants: Set<Text>? = none, turns = List<Turn>()
-  var section_headers = List<SectionHeader>()
+  all = join_lines(plain.lines(), child)
+  check_tiers(all, child)
+
+  var languages = List<Text>(), turns = List<Turn>(), section_headers = List<SectionHeader>()
   for at, tier in all {
-    invariant participants == participants_above(all, at) and are_listed(all, at)
     invariant are_child_lines(
       turns.map(turn => turn.line),
       lines[..lines_before(all, at, lines.size)],
       child,
     )
 
-    content = tier.text.cut(':').1
-    if tier.speaker is not none and content is some(said) and labels.speech_holds_label(said) {
-      fail BadTranscript.joined_lines(tier.line)
-    }
-
-    if tier.speaker is none and labels.tier_holds_childs_label(tier.text, child) {
-      fail BadTranscript.joined_lines(tier.line)
-    }
-
-    // A mistyped "*CIH:" would pass for another speaker, and its utterance would be lost.
-    if tier.speaker is some(code) and participants is some(listed) and not is_listed(code, listed) {
-      fail BadTranscript.unlisted_speaker(tier.line)
-    }
-
-    if tier.speaker is some(code) and unicode.equals_no_case(code, child) {
-      rest = content else panic("a speaker's code has a colon after it")
-      if not links.are_closed(rest) { fail BadTranscript.unclosed_media_link(tier.line) }
-      turns.push(Turn { line: tier.line, text: links.words_outside(rest), languages })
+    if tier.is_spoken_by(child) {
+      turns.push(Turn { line: tier.line, text: links.words_outside(tier.speech()), languages })
     } else if headers.languages_in(tier.text) is some(codes) {
       languages = codes
     } else if headers.boundary_in(tier.text) is some(boundary) {
       section_headers.push(SectionHeader { line: tier.line, boundary })
     }
-
-    if headers.participants_in(tier.text) is some(listed) { participants = listed }
   }
 
   // An empty report would hide a mistyped speaker code.
   if turns.is_empty() { fail BadTranscript.no_child_speech }
   Transcript { turns, section_headers }
-}
-
-fn is_listed(code: Str, participants: Set<Text>) -> Bool {
-  participants.has(unicode.fold_simple(code))
-}
-
-// A header, a speaker's line or a dependent tier, joined with its continuations.
-type Tier { line: Size, speaker: Text?, text: Text }
-
-fn tiers(lines: [Str], child: Str) -> List<Tier> {
-  claim if succeeds { has_each_speaker(result, lines) }
-  claim if succeeds { has_each_tier(result, lines) }
-
-  var found = List<Tier>()
-  for index, written in lines {
-    invariant has_each_speaker(found, lines[..index])
-    invariant every tier in found { tier.text.bytes == tier_text(lines, tier.line, index) }
-    invariant every at, tier in found {
-      begins_tier(lines[tier.line - 1])
-        and is_unbroken(lines, tier.line, index) == (at == found.size - 1)
-    }
-
-    invariant every at, line in lines[..index] {
-      not begins_tier(line) or any tier in found { tier.line == at + 1 }
-    }
-
-    content = unicode.trim(written)
-    if content.is_empty() { continue }
-    if labels.line_holds_tabbed_label(content) { fail BadTranscript.joined_lines(index + 1) }
-    start = LineStart(written)
-    if start.is_indented and (start.is_mark_without_name() or start.is_name_without_mark()) {
-      fail BadTranscript.unknown_line(index + 1)
-    }
-
-    if start.is_childs_without_star(child) { fail BadTranscript.child_without_star(index + 1) }
-
-    // A stray indent mustn't hide a tier inside the one above it.
-    code = labels.speaker(content)
-    if content.starts_with("@") or content.starts_with("%") or code is not none {
-      found.push(Tier { line: index + 1, speaker: code, text: content })
-    } else if not start.is_indented
-        or content.starts_with("*")
-        or start.has_mark()
-        or found.is_empty() {
-      // This may be the child's speech, so skipping it could lose an utterance.
-      fail BadTranscript.unknown_line(index + 1)
-    } else {
-      found[found.size - 1].text.add(" {content}")
-    }
-  }
-
-  found
 }
