@@ -1,21 +1,9 @@
 // Reads the CHAT markup within one of the child's lines.
 
 import unicode
+import ./marks { Aside }
 import ./spacing
 import ./spelling
-
-// Why a piece of a line isn't counted as a word.
-pub type Aside =
-  // It was retraced or left unfinished.
-  | false_start
-  // It's xxx, yyy or www.
-  | unclear
-  // It's a sound such as "um", or babbling.
-  | filler
-  // It's an action, an omitted word or another speaker's interjection.
-  | unspoken
-  // The transcriber tagged it with [e].
-  | struck_out
 
 // What's wrong with a line's markup. To guess could count words that were meant to be set aside.
 pub type BadMarkup =
@@ -145,7 +133,7 @@ fn Reader.close_group(edit self) {
 fn Reader.add_word(edit self, written: Str) {
   if written.contains("+//") { @markup.is_abandoned = true }
   token = read_token(written) else return
-  if is_event(written) and @scope is not none {
+  if marks.at_start(written) is some(mark) and mark.is_passed_over and @scope is not none {
     @passed_over.push(token)
   } else {
     @end_scope()
@@ -227,7 +215,7 @@ fn Reader.take_scope(edit self, code: Str) -> List<Token> {
 // Returns none for punctuation.
 fn read_token(written: Str) -> Token? {
   (stem, after_stem) = written.cut('@')
-  if is_lone_mark(stem) { fail BadMarkup.lone_mark(stem.first_bytes(2)) }
+  if marks.left_alone(stem) is some(mark) { fail BadMarkup.lone_mark(mark.written) }
   key = spelling.key(spelling.without_part_of_speech(without_stutter(stem)))
   suffixes = (after_stem else "").split('@').map(plain_suffix)
   if key.is_empty() {
@@ -248,17 +236,6 @@ fn read_token(written: Str) -> Token? {
     is_letter,
     aside: aside_of(stem, key, suffixes),
   }
-}
-
-// Punctuation alone doesn't join a mark to its word, as in "&+... el".
-fn is_lone_mark(stem: Str) -> Bool {
-  joined = match stem.bytes {
-    ['&', '*', ..] => stem.cut(':').1 else stem
-    ['&', '+' | '-' | '=' | '~', ..] => stem
-    else => return false
-  }
-
-  spelling.key(joined).is_empty()
 }
 
 // Turns "↫b-b↫boy" into "boy".
@@ -309,21 +286,10 @@ fn language_tag(suffixes: [Text]) -> LanguageTag? {
 }
 
 fn aside_of(stem: Str, key: Str, suffixes: [Text]) -> Aside? {
-  // An opening quote or a ¿ may come before the mark.
-  marked = unicode.split_prefix_where(stem, c => c != '&' and unicode.is_punctuation_or_symbol(c)).1
-  match marked.bytes {
-    ['&', '+', ..] => :false_start
-    ['0', ..] => :unspoken
-    _ if is_event(marked) => :unspoken
-    ['&', ..] => :filler
-    _ if is_unclear(key) => :unclear
-    _ if suffixes.has("b") or suffixes.has("fp") => :filler
-    else => none
-  }
+  if marks.aside_of(stem) is some(aside) { return aside }
+  if is_unclear(key) { return :unclear }
+  if suffixes.has("b") or suffixes.has("fp") { :filler } else { none }
 }
-
-// It's an event, an edge of a long one, or another speaker's interjection.
-fn is_event(written: Str) -> Bool { written.bytes is ['&', '=' | '{' | '}' | '*', ..] }
 
 // The short forms have to stand alone, since they can be part of a real word, as in "siglo_XX".
 fn is_unclear(key: Str) -> Bool {

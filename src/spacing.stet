@@ -1,16 +1,17 @@
 // Decides where one written word ends and the next begins.
 
 import unicode
+import ./marks
 
 // Splits speech at its spaces, separators and pauses. A piece may be only punctuation.
 pub fn pieces(speech: Str) -> List<Text> {
   spaced = without_pauses(without_overlaps(speech)).replace("..", "…")
   var found = List<Text>(), piece = "", has_word = false, is_interjection = false
   for (at, c) in unicode.char_indices(spaced) {
-    if c == '&' and spaced.get(at + 1) is some(mark) and opening_marks.has(mark) {
-      if not awaits_interjection(piece) { found.push(replace(edit piece, "")) }
+    if c == '&' and marks.at_start(spaced[at..]) is some(mark) {
+      if not marks.awaits_interjection(piece) { found.push(replace(edit piece, "")) }
       has_word = false
-      is_interjection = mark == '*'
+      is_interjection = mark == :interjection
     }
 
     // A stop mustn't part "&-¿eh?" from its mark, or split another speaker's interjection.
@@ -31,15 +32,6 @@ pub fn pieces(speech: Str) -> List<Text> {
 
   found.push(piece)
   found
-}
-
-// An & begins a piece only before one of these, since it may be inside a word, as in "r&b".
-const opening_marks = ascii_set(`+-~=*{}`)
-
-// What's joined to "&*MOT:" is the mother's, even if it has a mark of its own, as "&-um" does.
-fn awaits_interjection(piece: Str) -> Bool {
-  said = (piece.strip_prefix("&*") else return false).cut(':').1 else return false
-  unicode.trim_where(said, c => c != '&' and unicode.is_punctuation_or_symbol(c)).is_empty()
 }
 
 fn is_gap(c: Char) -> Bool { c.is_space() or is_comma(c) or c is ';' | '；' | '؛' }

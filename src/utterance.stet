@@ -2,7 +2,8 @@
 
 import unicode
 import ./lexicon { Language, Lexicon, Membership, membership_of }
-import ./markup { Aside, BadMarkup, Markup, Token }
+import ./marks { Aside }
+import ./markup { BadMarkup, Markup, Token }
 import ./spacing { is_comma }
 import ./tagging { Tagger }
 import ./transcript { Turn }

@@ -78,7 +78,7 @@ test "a filler, a fragment, an omitted word or a group takes a code itself" {
 }
 
 // What may happen while the child speaks, and is none of the child's speech.
-table Event       | chat: Str {
+table PassedOver  | chat: Str {
   laugh           | "&=laughs"
   long_start      | `&{l=laughs`
   long_end        | `&}n=bang`
@@ -100,8 +100,8 @@ table Scoped | chat: Str {
   stressed   | "[!]"
 }
 
-test "events before a code are listed as unspoken, and change nothing else" (
-  coded: List<(Piece, List<(List<Event>, Scoped)>)>,
+test "events and interjections before a code are listed as unspoken, and change nothing else" (
+  coded: List<(Piece, List<(List<PassedOver>, Scoped)>)>,
 ) {
   var plain = "", eventful = "", event_count = 0
   for (piece, codes) in coded {
