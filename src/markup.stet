@@ -1,9 +1,12 @@
 // Reads the CHAT markup within one of the child's lines.
 
+part markup_words
+
 import unicode
 import ./marks { Aside }
-import ./spacing
+import ./spacing { Piece }
 import ./spelling
+import ./suffix { LanguageTag, Suffix }
 
 // What's wrong with a line's markup. To guess could count words that were meant to be set aside.
 pub type BadMarkup =
@@ -49,9 +52,6 @@ pub BadMarkup is Shown {
   }
 }
 
-// A bare @s means the other language. A tag such as @s:eng&spa names more than one.
-pub type LanguageTag = other | named(List<Text>)
-
 pub data Token {
   written: Text,
   key: Text,
@@ -85,7 +85,7 @@ pub fn parse(line: Str) -> Markup {
       reader.apply(code.trim())
     } else if after.strip_prefix("<") is some(inside) {
       // +< marks an overlap with the last speaker, and opens no group.
-      if pieces.last() is not some("+") { reader.open_group() }
+      if pieces.last()?.text != "+" { reader.open_group() }
       rest = inside
     } else if after.strip_prefix(">") is some(outside) {
       reader.close_group()
@@ -130,10 +130,10 @@ fn Reader.close_group(edit self) {
   @scope = some(@open_groups.pop() else fail BadMarkup.unmatched('>'))
 }
 
-fn Reader.add_word(edit self, written: Str) {
-  if written.contains("+//") { @markup.is_abandoned = true }
-  token = read_token(written) else return
-  if marks.at_start(written) is some(mark) and mark.is_passed_over and @scope is not none {
+fn Reader.add_word(edit self, piece: Piece) {
+  if piece.text.contains("+//") { @markup.is_abandoned = true }
+  token = read_token(piece) else return
+  if marks.at_start(piece.text) is some(mark) and mark.is_passed_over and @scope is not none {
     @passed_over.push(token)
   } else {
     @end_scope()
@@ -211,90 +211,3 @@ fn Reader.take_scope(edit self, code: Str) -> List<Token> {
   start = @scope else fail BadMarkup.misplaced_code(code)
   @markup.tokens.split_off(start)
 }
-
-// Returns none for punctuation.
-fn read_token(written: Str) -> Token? {
-  (stem, after_stem) = written.cut('@')
-  if marks.left_alone(stem) is some(mark) { fail BadMarkup.lone_mark(mark.written) }
-  key = spelling.key(spelling.without_part_of_speech(without_stutter(stem)))
-  suffixes = (after_stem else "").split('@').map(plain_suffix)
-  if key.is_empty() {
-    if suffixes.any(suffix => not suffix.is_empty()) { fail BadMarkup.misplaced_code(written) }
-    return none
-  }
-
-  if after_stem is not none and suffixes.first_where(suffix => not is_known(suffix)) is some(slip) {
-    fail BadMarkup.unknown_code("@{slip}")
-  }
-
-  if (after_stem else "").split('@').any(lacks_language) { fail BadMarkup.missing_language }
-  is_letter = suffixes.any(suffix => suffix is "l" | "ls" | "k")
-  Token {
-    written,
-    key,
-    tag: language_tag(suffixes),
-    is_letter,
-    aside: aside_of(stem, key, suffixes),
-  }
-}
-
-// Turns "↫b-b↫boy" into "boy".
-fn without_stutter(stem: Str) -> Text {
-  var kept = "", is_outside = false
-  for part in stem.split_text("↫") {
-    is_outside = not is_outside
-    if is_outside { kept.add(part) }
-  }
-
-  if not is_outside { fail BadMarkup.unmatched('↫') }
-  kept
-}
-
-// Drops the part of speech from "s:spa$n", and the punctuation from "s:spa?".
-fn plain_suffix(suffix: Str) -> Text {
-  unicode.trim_where(suffix.cut('$').0, unicode.is_punctuation_or_symbol).lower_ascii()
-}
-
-fn is_known(suffix: Str) -> Bool {
-  suffix is "a" | "b" | "c" | "d" | "e" | "f" | "fp" | "fs" | "g" | "i" | "k" | "l" | "ls" | "n"
-    or suffix is "nv" | "o" | "p" | "q" | "s" | "sas" | "si" | "sl" | "t" | "u" | "wp" | "x"
-    or suffix.starts_with("s:")
-    or suffix.starts_with("z:")  // A lab's own code follows.
-}
-
-// This takes the suffix as it's written, since the colon of "s:" would pass for punctuation.
-fn lacks_language(suffix: Str) -> Bool {
-  tag = unicode.split_prefix_where(suffix.cut('$').0, unicode.is_punctuation_or_symbol).1
-  var codes = (tag.strip_prefix("s:") else tag.strip_prefix("S:")) else return false
-  for terminator in ["+.", "+…", "+!", "+/", `+".`, `+"/`] { codes = codes.cut_text(terminator).0 }
-  unicode.split_where(codes, is_between_codes).any(code => {
-    unicode.trim_where(code, unicode.is_punctuation_or_symbol).is_empty()
-  })
-}
-
-fn is_between_codes(c: Char) -> Bool { c is '&' | '+' }
-
-fn language_tag(suffixes: [Text]) -> LanguageTag? {
-  for suffix in suffixes {
-    if suffix == "s" { return :other }
-    if suffix.strip_prefix("s:") is some(codes) {
-      return :named(unicode.split_where(codes, is_between_codes).map(code => copy code))
-    }
-  }
-
-  none
-}
-
-fn aside_of(stem: Str, key: Str, suffixes: [Text]) -> Aside? {
-  if marks.aside_of(stem) is some(aside) { return aside }
-  if is_unclear(key) { return :unclear }
-  if suffixes.has("b") or suffixes.has("fp") { :filler } else { none }
-}
-
-// The short forms have to stand alone, since they can be part of a real word, as in "siglo_XX".
-fn is_unclear(key: Str) -> Bool {
-  key.trim_chars("'") is "xx" | "yy"
-    or key.split_in(between_parts).any(part => part is "xxx" | "yyy" | "www")
-}
-
-const between_parts = ascii_set("_'")

@@ -3,35 +3,45 @@
 import unicode
 import ./marks
 
-// Splits speech at its spaces, separators and pauses. A piece may be only punctuation.
-pub fn pieces(speech: Str) -> List<Text> {
+// A word or some punctuation, with the stop that ended it, such as the ? of "dog?".
+pub data Piece { text: Text, stop: Char? = none }
+
+// Splits speech at its spaces, separators and pauses.
+pub fn pieces(speech: Str) -> List<Piece> {
   spaced = without_pauses(without_overlaps(speech)).replace("..", "…")
-  var found = List<Text>(), piece = "", has_word = false, is_interjection = false
+  var found = List<Piece>(), text = "", has_word = false, is_interjection = false
   for (at, c) in unicode.char_indices(spaced) {
     if c == '&' and marks.at_start(spaced[at..]) is some(mark) {
-      if not marks.awaits_interjection(piece) { found.push(replace(edit piece, "")) }
+      if not marks.awaits_interjection(text) { found.push(Piece { text: replace(edit text, "") }) }
       has_word = false
       is_interjection = mark == :interjection
     }
 
     // A stop mustn't part "&-¿eh?" from its mark, or split another speaker's interjection.
-    if is_gap(c) or (is_stop(c) and has_word and not is_interjection) {
-      // Cut at its plus, "dog@s:eng+..." would look as if it had lost a second code.
-      if is_stop(c) and piece.ends_with("+") and piece.lower_ascii().contains("@s:") {
-        piece.push_char(c)
-      }
-
-      found.push(replace(edit piece, ""))
+    is_stopped = is_stop(c) and has_word and not is_interjection
+    if is_stopped or is_gap(c) {
+      found.push(Piece { text: replace(edit text, ""), stop: if is_stopped { c } else { none } })
       has_word = false
       is_interjection = false
     } else {
-      piece.push_char(c)
+      text.push_char(c)
       has_word = has_word or not (c == '0' or unicode.is_punctuation_or_symbol(c))
     }
   }
 
-  found.push(piece)
+  found.push(Piece { text })
   found
+}
+
+// How each of CHAT's terminators with a plus begins, once `pieces` has made ".." an ellipsis.
+const terminators: List<Text> = ["+.", "+…", "+!", "+/", `+".`, `+"/`]
+
+// Turns "eng+/." into "eng".
+pub fn before_terminator(text: Str) -> Str {
+  if not text.has('+') { return text }
+  var before = text
+  for terminator in terminators { before = before.cut_text(terminator).0 }
+  before
 }
 
 fn is_gap(c: Char) -> Bool { c.is_space() or is_comma(c) or c is ';' | '；' | '؛' }

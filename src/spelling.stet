@@ -14,11 +14,9 @@ pub fn key(written: Str) -> Text {
   unicode.nfc(folded.replace("i\u{307}", "i"))  // The Turkish İ folds to an i with a second dot.
 }
 
-// Turns "dog$n" into "dog". The $ of "$5" or "¿$5?" begins its word, so it starts no part of
-// speech.
-pub fn without_part_of_speech(written: Str) -> Text {
-  (marks, word) = unicode.split_prefix_where(written, c => is_mark(c) or is_apostrophe(c))
-  marks + word.cut('$').0
+// Splits "¿$5?" into "¿$" and "5?".
+pub fn split_opening_marks(written: Str) -> (Str, Str) {
+  unicode.split_prefix_where(written, c => is_mark(c) or is_apostrophe(c))
 }
 
 fn is_joiner(c: Char) -> Bool { c.is_space() or c is '_' | '+' or is_hyphen(c) }
