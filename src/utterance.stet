@@ -1,6 +1,6 @@
 // Decides whether each of the child's utterances counts, and which of its words do.
 
-part utterance_rules
+part utterance_language, utterance_rules
 
 import unicode
 import ./lexicon { Language, Lexicon, Membership, membership_of }
@@ -120,9 +120,7 @@ fn verdict_of(marked: Markup, index: Size, place: Place, tagger: Tagger, codes: 
   for postcode in marked.postcodes { check_parts(postcode, codes) }
 
   if exclusion(marked, place, codes) is some(reason) { return :excluded(reason) }
-  found = speech(marked, index, tagger)
-  if marked.precode is none { check_bare_tags(marked, tagger) }
-  :counted(found)
+  :counted(speech(marked, index, tagger))
 }
 
 // Refuses a postcode with a code among its parts, unless the lab has listed the whole of it.
@@ -165,6 +163,7 @@ fn speech(marked: Markup, utterance: Size, tagger: Tagger) -> Speech {
 
   claim if succeeds { has_languages(:counted(result), marked, tagger) }
   claim if succeeds { heeds_transcriber(:counted(result), marked, tagger) }
+  claim if succeeds { guesses_no_tag(:counted(result), marked, tagger.lexicon) }
   claim if succeeds { marks_creditable(:counted(result), marked, tagger) }
   claim if succeeds {
     every position, word in result.words {
@@ -172,91 +171,44 @@ fn speech(marked: Markup, utterance: Size, tagger: Tagger) -> Speech {
     }
   }
 
+  memberships = memberships_of(marked, tagger)
+  line = LineLanguage(marked, memberships, tagger)
+  language = spoken(memberships, line)
+
+  // An unlisted word takes its language from the utterance only where a shared word would.
+  is_in_lines_language = language is :only(its) and line.may_be(its)
+
   var words = List<Word>(), set_aside = List<SetAside>()
   for at, token in marked.tokens {
     invariant lists_each_token(words, set_aside, marked.tokens[..at])
     invariant are_tagged(words, marked.tokens[..at], marked.precode, tagger)
+    invariant every membership: Membership {
+      membership == :neither
+        or memberships[..at].has(membership) == any word in words { word.membership == membership }
+    }
+
     invariant every position, kept in marked.tokens[..at].filter(each => each.aside is none) {
-      words[position].is_creditable
-        == (words[position].membership == :neither and kept.tag is none and not kept.is_letter)
+      word = words[position]
+      not line.doubts_tag(kept, word.membership, tagger.lexicon)
+        and word.is_creditable
+          == (is_in_lines_language and word.membership == :neither and is_untagged_word(kept))
     }
 
     if token.aside is some(reason) {
       set_aside.push(SetAside { written: token.written, reason })
-    } else {
-      membership = tagger.membership(token, marked.precode)
-      words.push(Word {
-        utterance,
-        position: words.size,
-        spelling: token.key,
-        membership,
-        is_creditable: membership == :neither and token.tag is none and not token.is_letter,
-      })
+      continue
     }
-  }
 
-  precoded = if marked.precode is some(code) { tagger.language(code) } else { none }
-  var language = spoken(words, precoded)
-
-  // The "big" of "[- spa] pie big@s" mustn't make "pie" English. Nor does "pie" make it mixed.
-  has_shared = words.any(word => word.membership == :either)
-  if has_shared and language is :only(its) and is_borrowed(its, marked, tagger) {
-    language = :undetermined
-  }
-
-  // An unlisted word takes its language from the utterance only where a shared word would.
-  has_unlisted = words.any(word => word.is_creditable)
-  if has_unlisted and not is_lines_own(language, marked, tagger) {
-    for edit word in words { word.is_creditable = false }
+    membership = memberships[at]
+    if line.doubts_tag(token, membership, tagger.lexicon) { fail BadMarkup.doubtful_tag }
+    words.push(Word {
+      utterance,
+      position: words.size,
+      spelling: token.key,
+      membership,
+      is_creditable: is_in_lines_language and membership == :neither and is_untagged_word(token),
+    })
   }
 
   Speech { language, words, set_aside }
-}
-
-// In "el perro big@s", the header may say that "big" is Spanish, and the line says that it isn't.
-// Either guess could hide a switch or make one, unless the lexicon agrees with the header.
-fn check_bare_tags(marked: Markup, tagger: Tagger) {
-  tagged = marked.tokens.first_where(counts_with_bare_tag) else return
-  given = tagger.membership(tagged, none)
-  shown = membership_of(shows(:first, marked, tagger), shows(:second, marked, tagger))
-  are_listed = marked.tokens.all(token => {
-    not counts_with_bare_tag(token) or tagger.lexicon.membership(token.key) == given
-  })
-
-  if given is :only(_) and given == shown and not are_listed { fail BadMarkup.doubtful_tag }
-}
-
-fn counts_with_bare_tag(token: Token) -> Bool { token.aside is none and token.tag is some(:other) }
-
-fn is_lines_own(language: Spoken, marked: Markup, tagger: Tagger) -> Bool {
-  language is :only(its) and not is_borrowed(its, marked, tagger)
-}
-
-// The line's words of this language were put into a line of another, by its precode or their tags.
-fn is_borrowed(language: Language, marked: Markup, tagger: Tagger) -> Bool {
-  code = tagger.lexicon.code(language)
-  if marked.precode is some(precode) { return precode != code }
-  main = tagger.declared.first() else return false
-  main != code and not shows(language, marked, tagger)
-}
-
-// An untagged word that counts belongs to this language alone.
-fn shows(language: Language, marked: Markup, tagger: Tagger) -> Bool {
-  marked.tokens.any(token => {
-    token.aside is none
-      and token.tag is none
-      and not token.is_letter
-      and tagger.lexicon.membership(token.key) == :only(language)
-  })
-}
-
-fn spoken(words: [Word], precoded: Language?) -> Spoken {
-  has_first = words.any(word => word.membership == :only(:first))
-  has_second = words.any(word => word.membership == :only(:second))
-  match (has_first, has_second) {
-    (true, true) => :mixed
-    (true, false) => :only(:first)
-    (false, true) => :only(:second)
-    (false, false) => if precoded is some(language) { :only(language) } else { :undetermined }
-  }
 }

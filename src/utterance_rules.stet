@@ -147,3 +147,9 @@ spec fn are_tagged(words: [Word], tokens: [Token], precode: Text?, tagger: Tagge
 spec fn has_word_in(found: Speech, language: Language) -> Bool {
   any word in found.words { word.membership == :only(language) }
 }
+
+spec fn are_given(all: [Membership], tokens: [Token], precode: Text?, tagger: Tagger) -> Bool {
+  all.size == tokens.size and every at, token in tokens {
+    if token.aside is none { tagger.gives(token, precode, all[at]) } else { all[at] == :neither }
+  }
+}
