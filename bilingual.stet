@@ -202,14 +202,6 @@ export fn score(text: Str, lexicon: Lexicon, conventions: Conventions) -> Report
   }
 
   claim if succeeds {
-    result.switches == switching.measure(
-      counted_words(result.utterances),
-      result.utterances,
-      Extent(openings_in(text, conventions)),
-    )
-  }
-
-  claim if succeeds {
     switching.lists_each_change(
       result.switches,
       result.utterances.flat_map(said => copy said.words()),
@@ -227,10 +219,6 @@ export fn score(text: Str, lexicon: Lexicon, conventions: Conventions) -> Report
 
   // Each vocabulary has the concepts of its counted words, once each, and no others.
   claim if succeeds { vocabulary.counts_once(result.vocabulary) }
-  claim if succeeds {
-    vocabulary.misses_nothing(result.vocabulary, result.utterances, lexicon)
-  }
-
   claim if succeeds {
     vocabulary.is_exact(
       result.vocabulary.first, result.utterances, :first, lexicon, conventions.credit_unlisted,

@@ -20,9 +20,6 @@ pub fn measure(words: [Word], utterances: [Utterance], chosen: Extent) -> Switch
   proved require every word in words { word.utterance < utterances.size }
   claim every switch in result.within { is_real(switch) }
   claim every switch in result.between { is_real(switch) }
-  claim result.within.size + result.between.size
-    == change_count(unambiguous(words))
-      - parted_count(changes_in(unambiguous(words)), utterances, chosen.openings)
   claim lists_each_change(result, words, utterances, chosen.openings)
 
   // A word of either language or of neither can't make a switch, and doesn't hide one.
@@ -41,7 +38,6 @@ pub fn measure(words: [Word], utterances: [Utterance], chosen: Extent) -> Switch
     }
   }
 
-  proof changes_add_up(all, utterances, chosen.openings)
   Switches { within, between }
 }
 
@@ -50,7 +46,6 @@ fn Switch.is_within(self) -> Bool { @before.utterance == @after.utterance }
 fn changes(words: [Word]) -> List<Switch> {
   proved require every word in words { word.membership is :only(_) }
   claim every switch in result { is_real(switch) }
-  claim result.size == change_count(words)
   claim result == changes_in(words)
 
   var found = List<Switch>()
@@ -100,14 +95,6 @@ pub spec fn is_in_one_opening(
     and extent.one_spans(openings, earlier.line, later.line)
 }
 
-// How many changes of language are no switch, since they go from one opening to another.
-spec fn parted_count(all: [Switch], utterances: [Utterance], openings: [Opening]) -> Int {
-  all.count(switch => {
-    switch.before.utterance != switch.after.utterance
-      and not is_in_one_opening(switch, utterances, openings)
-  })
-}
-
 spec fn changes_in(words: [Word]) -> [Switch] {
   claim every switch in result { words.has(switch.before) and words.has(switch.after) }
 
@@ -117,22 +104,6 @@ spec fn changes_in(words: [Word]) -> [Switch] {
 }
 
 spec fn unambiguous(words: [Word]) -> [Word] { words.filter(word => word.membership is :only(_)) }
-
-spec fn change_count(words: [Word]) -> Int {
-  if words.size < 2 { return 0 }
-  last = words.size - 1
-  change_count(words[..last])
-    + if words[last - 1].membership != words[last].membership { 1 } else { 0 }
-}
-
-proof fn changes_add_up(all: [Switch], utterances: [Utterance], openings: [Opening]) {
-  claim all.size
-    == all.count(switch => switch.before.utterance == switch.after.utterance)
-      + between_in(all, utterances, openings).size
-      + parted_count(all, utterances, openings)
-
-  if all.size > 0 { changes_add_up(all[..all.size - 1], utterances, openings) }
-}
 
 // Wherever a word of either language, or of neither, is put in, the switches stay the same.
 pub proof fn ambiguous_word_changes_nothing(

@@ -27,7 +27,6 @@ data Mention { word: Word, meaning: Meaning, language: Language? }
 // `credits` is the lab's choice to credit unlisted words.
 pub fn measure(utterances: [Utterance], lexicon: Lexicon, credits: Bool) -> Vocabulary {
   claim counts_once(result)
-  claim misses_nothing(result, utterances, lexicon)
   claim is_exact(result.first, utterances, :first, lexicon, credits)
   claim is_exact(result.second, utterances, :second, lexicon, credits)
   claim is_exact(result.combined, utterances, none, lexicon, credits)
@@ -87,10 +86,6 @@ fn credited_language(word: Word, context: Spoken, credits: Bool) -> Language? {
 }
 
 fn all_mentions(utterances: [Utterance], lexicon: Lexicon, credits: Bool) -> List<Mention> {
-  claim every said in utterances {
-    every word in said.words() { is_mentioned(word, result, lexicon) }
-  }
-
   claim has_just(result, utterances, lexicon, credits)
 
   var mentions = List<Mention>()

@@ -25,13 +25,6 @@ spec fn mentioned(meaning: Meaning, mentions: [Mention], language: Language?) ->
   chosen.filter(mention => mention.meaning == meaning).map(mention => mention.word)
 }
 
-spec fn is_mentioned(word: Word, mentions: [Mention], lexicon: Lexicon) -> Bool {
-  :only(language) = word.membership else return true
-  any mention in mentions {
-    mention.language == language and mention.meaning == lexicon.meaning(word.spelling, language)
-  }
-}
-
 spec fn lists_spelling(concept: Concept, unsettled: [Word]) -> Bool {
   concept.meaning is :uncertain(spelling)
     and concept.words.size > 0

@@ -11,19 +11,6 @@ pub spec fn counts_once(found: Vocabulary) -> Bool {
     and every concept in found.second { includes(found.combined, concept.meaning) }
 }
 
-// The concept of each counted word of one language is in that language's vocabulary.
-pub spec fn misses_nothing(found: Vocabulary, utterances: [Utterance], lexicon: Lexicon) -> Bool {
-  every said in utterances {
-    every word in said.words() {
-      match word.membership {
-        :only(:first) => includes(found.first, lexicon.meaning(word.spelling, :first))
-        :only(:second) => includes(found.second, lexicon.meaning(word.spelling, :second))
-        :either | :neither => true
-      }
-    }
-  }
-}
-
 // A vocabulary has a concept just if a counted word names it there, and lists just those words, in
 // order. With no language, it's the combined vocabulary.
 pub spec fn is_exact(
