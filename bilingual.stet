@@ -104,7 +104,7 @@ export fn score(text: Str, lexicon: Lexicon, conventions: Conventions) -> Report
         ),
         conventions.codes(),
       )
-        and utterance.has_languages(said.verdict, markup.parse(said.passage), Tagger {
+        and utterance.keeps_language_rules(said.verdict, markup.parse(said.passage), Tagger {
           lexicon,
           declared: transcript.parse(text, conventions.child).turns[index].languages,
         })
@@ -159,33 +159,6 @@ export fn score(text: Str, lexicon: Lexicon, conventions: Conventions) -> Report
       every later in result.utterances {
         extent.one_spans(openings_in(text, conventions), earlier.line, later.line)
       }
-    }
-  }
-
-  // No shared word is credited to a language that its line is said not to be in.
-  claim if succeeds {
-    every index, said in result.utterances {
-      utterance.heeds_transcriber(said.verdict, markup.parse(said.passage), Tagger {
-        lexicon,
-        declared: transcript.parse(text, conventions.child).turns[index].languages,
-      })
-    }
-  }
-
-  // A bare @s never hides a switch by putting its word in the language of the rest of its line.
-  claim if succeeds {
-    every said in result.utterances {
-      utterance.guesses_no_tag(said.verdict, markup.parse(said.passage), lexicon)
-    }
-  }
-
-  // Only an untagged word that the lists lack can be credited, and only to its own line's language.
-  claim if succeeds {
-    every index, said in result.utterances {
-      utterance.marks_creditable(said.verdict, markup.parse(said.passage), Tagger {
-        lexicon,
-        declared: transcript.parse(text, conventions.child).turns[index].languages,
-      })
     }
   }
 
@@ -332,10 +305,7 @@ fn judge_each(
   claim if succeeds {
     every at, said in result {
       tagger = Tagger { lexicon, declared: turns[at].languages }
-      utterance.has_languages(said.verdict, markup.parse(said.passage), tagger)
-        and utterance.heeds_transcriber(said.verdict, markup.parse(said.passage), tagger)
-        and utterance.guesses_no_tag(said.verdict, markup.parse(said.passage), lexicon)
-        and utterance.marks_creditable(said.verdict, markup.parse(said.passage), tagger)
+      utterance.keeps_language_rules(said.verdict, markup.parse(said.passage), tagger)
     }
   }
 

@@ -91,19 +91,7 @@ pub fn judge(turn: Turn, index: Size, place: Place, tagger: Tagger, codes: Codes
   }
 
   claim if succeeds {
-    has_languages(result.verdict, markup.parse(turn.text), tagger)
-  }
-
-  claim if succeeds {
-    heeds_transcriber(result.verdict, markup.parse(turn.text), tagger)
-  }
-
-  claim if succeeds {
-    guesses_no_tag(result.verdict, markup.parse(turn.text), tagger.lexicon)
-  }
-
-  claim if succeeds {
-    marks_creditable(result.verdict, markup.parse(turn.text), tagger)
+    keeps_language_rules(result.verdict, markup.parse(turn.text), tagger)
   }
 
   verdict = verdict_of(markup.parse(turn.text), index, place, tagger, codes)
@@ -112,10 +100,7 @@ pub fn judge(turn: Turn, index: Size, place: Place, tagger: Tagger, codes: Codes
 
 fn verdict_of(marked: Markup, index: Size, place: Place, tagger: Tagger, codes: Codes) -> Verdict {
   claim if succeeds { is_fair(result, marked, place, codes) }
-  claim if succeeds { has_languages(result, marked, tagger) }
-  claim if succeeds { heeds_transcriber(result, marked, tagger) }
-  claim if succeeds { guesses_no_tag(result, marked, tagger.lexicon) }
-  claim if succeeds { marks_creditable(result, marked, tagger) }
+  claim if succeeds { keeps_language_rules(result, marked, tagger) }
 
   for postcode in marked.postcodes { check_parts(postcode, codes) }
 
@@ -161,10 +146,7 @@ fn speech(marked: Markup, utterance: Size, tagger: Tagger) -> Speech {
     lists_each_token(result.words, result.set_aside, marked.tokens)
   }
 
-  claim if succeeds { has_languages(:counted(result), marked, tagger) }
-  claim if succeeds { heeds_transcriber(:counted(result), marked, tagger) }
-  claim if succeeds { guesses_no_tag(:counted(result), marked, tagger.lexicon) }
-  claim if succeeds { marks_creditable(:counted(result), marked, tagger) }
+  claim if succeeds { keeps_language_rules(:counted(result), marked, tagger) }
   claim if succeeds {
     every position, word in result.words {
       word.utterance == utterance and word.position == position

@@ -59,9 +59,17 @@ spec fn lists_each_token(words: [Word], set_aside: [SetAside], tokens: [Token]) 
     and set_aside.map(piece => some(piece.reason)) == others.map(token => token.aside)
 }
 
+// A counted utterance keeps each of the four rules on languages that follow.
+pub spec fn keeps_language_rules(verdict: Verdict, marked: Markup, tagger: Tagger) -> Bool {
+  has_languages(verdict, marked, tagger)
+    and heeds_transcriber(verdict, marked, tagger)
+    and guesses_no_tag(verdict, marked, tagger.lexicon)
+    and marks_creditable(verdict, marked, tagger)
+}
+
 // Each word is in the language that the tagger gives it. The utterance is in that of its words
 // that belong to just one, or else in that of its precode.
-pub spec fn has_languages(verdict: Verdict, marked: Markup, tagger: Tagger) -> Bool {
+spec fn has_languages(verdict: Verdict, marked: Markup, tagger: Tagger) -> Bool {
   :counted(found) = verdict else return true
   are_tagged(found.words, marked.tokens, marked.precode, tagger) and match found.language {
     :mixed => has_word_in(found, :first) and has_word_in(found, :second)
@@ -80,15 +88,15 @@ pub spec fn has_languages(verdict: Verdict, marked: Markup, tagger: Tagger) -> B
 
 // A shared word is credited to its utterance's language, so that's never one that the transcriber
 // said the line isn't in.
-pub spec fn heeds_transcriber(verdict: Verdict, marked: Markup, tagger: Tagger) -> Bool {
+spec fn heeds_transcriber(verdict: Verdict, marked: Markup, tagger: Tagger) -> Bool {
   :counted(found) = verdict else return true
   :only(language) = found.language else return true
   may_be_in(found, language, marked, tagger)
 }
 
-// With no precode, a word with a bare @s is in the one language that the untagged words show only
-// if the lexicon has it in just that language.
-pub spec fn guesses_no_tag(verdict: Verdict, marked: Markup, lexicon: Lexicon) -> Bool {
+// A bare @s never hides a switch. With no precode, its word is in the one language that the
+// untagged words show only if the lexicon has it in just that language.
+spec fn guesses_no_tag(verdict: Verdict, marked: Markup, lexicon: Lexicon) -> Bool {
   :counted(found) = verdict else return true
   kept = marked.tokens.filter(token => token.aside is none)
   shown = membership_of(
@@ -105,7 +113,7 @@ pub spec fn guesses_no_tag(verdict: Verdict, marked: Markup, lexicon: Lexicon) -
 
 // A word can be credited just if it's untagged, isn't a letter and is in no list, and its utterance
 // and its line are in the same one of the two languages.
-pub spec fn marks_creditable(verdict: Verdict, marked: Markup, tagger: Tagger) -> Bool {
+spec fn marks_creditable(verdict: Verdict, marked: Markup, tagger: Tagger) -> Bool {
   :counted(found) = verdict else return true
   kept = marked.tokens.filter(token => token.aside is none)
   is_shown = found.language is :only(language) and line_is_in(language, marked, tagger)
