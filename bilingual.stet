@@ -2,6 +2,8 @@
 
 must only panic explicitly
 
+part src/bilingual_rules
+
 import unicode
 import ./src/extent { Extent }
 import ./src/length { Lengths }
@@ -62,104 +64,42 @@ pub data Report {
 // Scores the child's speech in the text of a CHAT transcript.
 export fn score(text: Str, lexicon: Lexicon, conventions: Conventions) -> Report
     fails BadTranscript {
-  // Each of the child's lines gets one verdict, in order.
+  spec lines = transcript.lines_of(text)
+  spec credits = conventions.credit_unlisted
+
+  // Each of the child's lines is reported once, and none is lost to a mistyped speaker's code.
+  claim if succeeds { quotes_childs_lines(result, lines, conventions.child) }
+  claim if succeeds { transcript.lists_each_speaker(lines) }
+
+  // Each verdict follows from its own passage, the header above it and its place in the sample.
   claim if succeeds {
-    transcript.are_child_lines(
-      result.utterances.map(said => said.line),
-      transcript.lines_of(text),
-      conventions.child,
-    )
+    turns = transcript.parse(text, conventions.child).turns
+    result.utterances.map(said => said.line) == turns.map(turn => turn.line)
+      and every index, said in result.utterances {
+        tagger = Tagger { lexicon, declared: turns[index].languages }
+        utterance.keeps_language_rules(said.verdict, markup.parse(said.passage), tagger)
+      }
   }
 
-  claim if succeeds {
-    result.utterances.map(said => said.line)
-      == transcript.parse(text, conventions.child).turns.map(turn => turn.line)
-  }
-
-  // No line is passed over for having a speaker who isn't among the participants.
-  claim if succeeds { transcript.lists_each_speaker(transcript.lines_of(text)) }
-
-  // A passage is the child's own line, and each counted word says where it is.
-  claim if succeeds {
-    every said in result.utterances {
-      transcript.is_passage(said.passage, said.line, transcript.lines_of(text))
-    }
-  }
-
-  claim if succeeds {
-    every index, said in result.utterances { utterance.is_traceable(said, index) }
-  }
-
-  // Each verdict follows from the markup of its own passage, and its place in the sample.
   claim if succeeds {
     every index, said in result.utterances {
-      utterance.is_fair(
-        said.verdict,
-        markup.parse(said.passage),
-        place_of(
-          said.line,
-          result.utterances[..index],
-          openings_in(text, conventions),
-          conventions.size,
-        ),
-        conventions.codes(),
-      )
-        and utterance.keeps_language_rules(said.verdict, markup.parse(said.passage), Tagger {
-          lexicon,
-          declared: transcript.parse(text, conventions.child).turns[index].languages,
-        })
+      earlier = result.utterances[..index]
+      place = place_of(said.line, earlier, openings_in(text, conventions), conventions.size)
+      utterance.is_fair(said.verdict, markup.parse(said.passage), place, conventions.codes())
     }
   }
 
-  // Nothing counts that the lab didn't want.
+  // The sample is the one that the lab chose.
   claim if succeeds {
     every said in result.utterances {
-      if said.verdict is :counted(_) {
-        extent.one_spans(openings_in(text, conventions), said.line, said.line)
-          and not utterance.has_postcode(markup.parse(said.passage), conventions.leave_out_codes)
-      }
+      said.verdict is :excluded(_)
+        or is_wanted(said, markup.parse(said.passage), openings_in(text, conventions), conventions)
     }
   }
 
-  // No sample is over its size, and one that's under it says by how much.
+  claim if succeeds { fills_in_order(result, conventions.size) }
   claim if succeeds {
-    count = result.lengths.overall.utterances.size
-    match result.fullness {
-      :no_size => conventions.size is none
-      :full => conventions.size is some(size) and count == size
-      :short_by(missing) =>
-        conventions.size is some(size) and missing > 0 and count + missing == size
-    }
-  }
-
-  // No utterance is turned away from a sample that has room, or in favor of a later one.
-  claim if succeeds {
-    every index, said in result.utterances {
-      if said.verdict is :excluded(:past_size) {
-        result.fullness == :full
-          and every later in result.utterances[index..] { later.verdict is :excluded(_) }
-      }
-    }
-  }
-
-  // A choice that the lab didn't make excludes nothing, and parts no two utterances.
-  claim if succeeds {
-    every said in result.utterances {
-      match said.verdict {
-        :excluded(:outside_sections) => conventions.sections.size > 0
-        :excluded(:past_size) => conventions.size is not none
-        :excluded(:left_out) => conventions.leave_out_codes.size > 0
-        else => true
-      }
-    }
-  }
-
-  claim if succeeds and conventions.sections.size == 0 {
-    every earlier in result.utterances {
-      every later in result.utterances {
-        extent.one_spans(openings_in(text, conventions), earlier.line, later.line)
-      }
-    }
+    applies_no_other_choice(result, openings_in(text, conventions), conventions)
   }
 
   // The lengths are those of the counted utterances, overall and in each group.
@@ -168,64 +108,31 @@ export fn score(text: Str, lexicon: Lexicon, conventions: Conventions) -> Report
     length.measures_each_group(result.lengths, result.utterances)
   }
 
-  // The switches are just the changes between words that each belong to one language, in one
-  // opening.
+  // The switches are just the changes between words of one language each, in one opening.
   claim if succeeds {
-    every switch in result.switches.within + result.switches.between { switching.is_real(switch) }
-  }
-
-  claim if succeeds {
+    words = result.utterances.flat_map(said => copy said.words())
     switching.lists_each_change(
       result.switches,
-      result.utterances.flat_map(said => copy said.words()),
+      words,
       result.utterances,
       openings_in(text, conventions),
     )
   }
 
-  // Going from one task to another is never the child's switch.
-  claim if succeeds {
-    every switch in result.switches.between {
-      switching.is_in_one_opening(switch, result.utterances, openings_in(text, conventions))
-    }
-  }
+  claim if succeeds { has_no_false_switch(result, openings_in(text, conventions)) }
 
   // Each vocabulary has the concepts of its counted words, once each, and no others.
   claim if succeeds { vocabulary.counts_once(result.vocabulary) }
+  claim if succeeds { has_exact_vocabularies(result, lexicon, credits) }
   claim if succeeds {
-    vocabulary.is_exact(
-      result.vocabulary.first, result.utterances, :first, lexicon, conventions.credit_unlisted,
-    )
-      and vocabulary.is_exact(
-        result.vocabulary.second, result.utterances, :second, lexicon, conventions.credit_unlisted,
-      )
-      and vocabulary.is_exact(
-        result.vocabulary.combined, result.utterances, none, lexicon, conventions.credit_unlisted,
-      )
-  }
-
-  claim if succeeds {
-    vocabulary.lists_the_rest(result.vocabulary, result.utterances, conventions.credit_unlisted)
+    vocabulary.lists_the_rest(result.vocabulary, result.utterances, credits)
   }
 
   claim if succeeds { vocabulary.gives_no_false_credit(result.vocabulary, lexicon) }
-
-  // A lab that didn't ask for it gets no credit for an unlisted word.
-  claim if succeeds and not conventions.credit_unlisted {
-    vocabulary.has_no_unlisted_word(result.vocabulary)
-  }
+  claim if succeeds and not credits { vocabulary.has_no_unlisted_word(result.vocabulary) }
 
   // Nothing that was excluded or set aside is behind a count.
-  claim if succeeds {
-    vocabulary.cites_counted_words(result.vocabulary, result.utterances)
-  }
-
-  claim if succeeds {
-    every switch in result.switches.within + result.switches.between {
-      utterance.leads_back(switch.before, result.utterances)
-        and utterance.leads_back(switch.after, result.utterances)
-    }
-  }
+  claim if succeeds { cites_counted_words(result) }
 
   parsed = transcript.parse(text, conventions.child)
   chosen = Extent(sections.openings(parsed.section_headers, conventions.sections))
@@ -245,12 +152,8 @@ export fn score(text: Str, lexicon: Lexicon, conventions: Conventions) -> Report
     utterances,
   }
 
-  proof vocabulary.exact_words_lead_back(
-    report.vocabulary, report.utterances, lexicon, conventions.credit_unlisted,
-  )
-  proof vocabulary.no_credit_unasked(
-    report.vocabulary, report.utterances, lexicon, conventions.credit_unlisted,
-  )
+  proof vocabulary.exact_words_lead_back(report.vocabulary, report.utterances, lexicon, credits)
+  proof vocabulary.no_credit_unasked(report.vocabulary, report.utterances, lexicon, credits)
   proof switching.switches_lead_back(report.switches, report.utterances, chosen.openings)
   report
 }
@@ -351,21 +254,6 @@ fn fullness(size: SampleSize?, counted: Size) -> Fullness {
 
 fn openings_in(text: Str, conventions: Conventions) -> List<Opening> {
   sections.openings(transcript.parse(text, conventions.child).section_headers, conventions.sections)
-}
-
-spec fn place_of(
-  line: Size,
-  earlier: [Utterance],
-  openings: [Opening],
-  size: SampleSize?,
-) -> Place {
-  if not extent.one_spans(openings, line, line) { return :outside_sections }
-  wanted = size else return :inside
-  if counted_in(earlier) < wanted { :inside } else { :past_size }
-}
-
-spec fn counted_in(utterances: [Utterance]) -> Int {
-  utterances.count(said => said.verdict is :counted(_))
 }
 
 fn counted_words(utterances: [Utterance]) -> List<Word> {
