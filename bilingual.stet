@@ -128,7 +128,10 @@ export fn score(text: Str, lexicon: Lexicon, conventions: Conventions) -> Report
     vocabulary.lists_the_rest(result.vocabulary, result.utterances, credits)
   }
 
-  claim if succeeds { vocabulary.gives_no_false_credit(result.vocabulary, lexicon) }
+  claim if succeeds {
+    vocabulary.counts_uncertain_just_if_new(result.vocabulary, lexicon)
+  }
+
   claim if succeeds and not credits { vocabulary.has_no_unlisted_word(result.vocabulary) }
 
   // Nothing that was excluded or set aside is behind a count.

@@ -86,8 +86,8 @@ spec fn has_languages(verdict: Verdict, marked: Markup, tagger: Tagger) -> Bool 
   }
 }
 
-// A shared word is credited to its utterance's language, so that's never one that the transcriber
-// said the line isn't in.
+// A shared word adds to the vocabulary of its utterance's language, so that's never one that the
+// transcriber said the line isn't in.
 spec fn heeds_transcriber(verdict: Verdict, marked: Markup, tagger: Tagger) -> Bool {
   :counted(found) = verdict else return true
   :only(language) = found.language else return true

@@ -31,7 +31,7 @@ pub fn measure(utterances: [Utterance], lexicon: Lexicon, credits: Bool) -> Voca
   claim is_exact(result.second, utterances, :second, lexicon, credits)
   claim is_exact(result.combined, utterances, none, lexicon, credits)
   claim lists_the_rest(result, utterances, credits)
-  claim gives_no_false_credit(result, lexicon)
+  claim counts_uncertain_just_if_new(result, lexicon)
 
   var unsettled = List<Word>(), unlisted = List<Word>()
   for index, said in utterances {
@@ -47,7 +47,7 @@ pub fn measure(utterances: [Utterance], lexicon: Lexicon, credits: Bool) -> Voca
         == unlisted_words(utterances[..index], credits)
           + speech.words[..at].filter(each => is_unlisted(each, said, credits))
 
-      if credited_language(word, speech.language, credits) is not none { continue }
+      if vocabulary_language(word, speech.language, credits) is not none { continue }
       if word.membership == :neither { unlisted.push(word) } else { unsettled.push(word) }
     }
   }
@@ -77,7 +77,7 @@ pub fn measure(utterances: [Utterance], lexicon: Lexicon, credits: Bool) -> Voca
 }
 
 // Returns the language whose vocabulary a word adds to. "Pie" is Spanish in "me duele el pie".
-fn credited_language(word: Word, context: Spoken, credits: Bool) -> Language? {
+fn vocabulary_language(word: Word, context: Spoken, credits: Bool) -> Language? {
   match (word.membership, context) {
     (:only(language), _) | (:either, :only(language)) => language
     (:neither, :only(language)) if credits and word.is_creditable => language
@@ -113,7 +113,7 @@ fn all_mentions(utterances: [Utterance], lexicon: Lexicon, credits: Bool) -> Lis
 }
 
 fn mention_of(word: Word, context: Spoken, lexicon: Lexicon, credits: Bool) -> Mention? {
-  if credited_language(word, context, credits) is some(language) {
+  if vocabulary_language(word, context, credits) is some(language) {
     return Mention { word, meaning: lexicon.meaning(word.spelling, language), language }
   }
 

@@ -34,7 +34,7 @@ pub spec fn is_exact(
 
 // A word of uncertain meaning is a concept only if it can't mean the same as any other that's
 // counted. And no unsettled word is left out unless it may mean the same as one that is.
-pub spec fn gives_no_false_credit(found: Vocabulary, lexicon: Lexicon) -> Bool {
+pub spec fn counts_uncertain_just_if_new(found: Vocabulary, lexicon: Lexicon) -> Bool {
   are_apart(found.combined, found.combined, lexicon)
     and every word in found.unsettled { is_covered(word.spelling, found.combined, lexicon) }
 }
@@ -170,7 +170,7 @@ spec fn lead_back(words: [Word], utterances: [Utterance]) -> Bool {
   every word in words { utterance.leads_back(word, utterances) }
 }
 
-// Counting both languages never credits a child with less than counting one would.
+// Counting both languages never gives a child fewer concepts than counting one would.
 pub proof fn combined_is_never_smaller(found: Vocabulary) {
   require counts_once(found)
   claim found.combined.size >= max(found.first.size, found.second.size)

@@ -364,12 +364,12 @@ fn Sample.fewest_ideas(self) -> Int {
   fewest
 }
 
-test "a child is never credited with an idea that may not have been meant" (drawn: Sample) {
+test "no idea is counted that may not have been meant" (drawn: Sample) {
   sample = drawn.mended()
   expect sample.scored().vocabulary.combined.size <= sample.fewest_ideas()
 }
 
-test "with pie and pastel, a child is credited with each idea that must have been meant" (
+test "with pie and pastel, each idea is counted that must have been meant" (
   header: Header,
   lines: List<Line>,
 ) {
