@@ -53,4 +53,7 @@ pub fn is_invisible(c: Char) -> Bool {
   unicode.is_default_ignorable(c) or unicode.category(c) == :control
 }
 
-pub fn visible(written: Str) -> Text { unicode.split_where(written, is_invisible).join("") }
+pub fn visible(written: Str) -> Text {
+  if written.bytes.all(c => c is ' '..='~') { return written }  // Most text needn't be split.
+  unicode.split_where(written, is_invisible).join("")
+}
