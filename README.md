@@ -157,33 +157,48 @@ The choice has limits, which can overstate a vocabulary:
 - Each form of a word is a concept of its own, so "jump" and "jumped" are two. So are "frog" and "rana". Put them in one row of the table to count them once.
 
 ## Limits
+### Those that most labs will meet
 - Only CHAT is read, and length is in words, not morphemes.
-- Only plain ASCII brackets are markup. `the dog . 【+ imit】` counts, with three words, and `perro ［//］ dog .` has a switch.
-- Another speaker's interjection, such as `&*MOT:mhm`, is quoted with the child's line. It ends at a space, a comma or a pause, so the "quiero" of `&*MOT:no,quiero` counts as the child's.
-- A tag ends there too, so `no@s:eng,spa` is an English "no" and the word "spa".
-- Unclear speech counts as a word if a dash or a slash joins it to one, as in `xxx—dog`.
-- A third language is known only by a tag or a precode, even if it's the first in `@Languages`.
+- A word that one list lacks is taken for the other language's. With the sample lists, `I want me .` has a switch.
+- A name is looked up like any word, so "Rosa" is Spanish if only that list has "rosa". Write `Rosa@s:eng&spa` to keep it from making a switch. If the table has "rosa", that name is still two concepts once it's said in both an English utterance and a Spanish one.
+- A word in two rows of one column is refused, so choose either "finger" or "toe" for "dedo".
+- A shared word whose row has it in only one column has two meanings. If "taxi" has just one, put it in both columns.
 - Only a tag makes an imitation. An untagged repeat of an adult's words counts.
 - The clear words of a partly unclear utterance add nothing, even to the vocabulary.
-- A word in two rows of one column is refused, so choose either "finger" or "toe" for "dedo".
-- A name is looked up like any word, so "Rosa" is Spanish if only that list has "rosa". Write `Rosa@s:eng&spa` to keep it from making a switch. If the table has "rosa", that name is still two concepts once it's said in both an English utterance and a Spanish one.
-- A precode doesn't settle the shared words of a mixed line. `[- spa] pie big@s` is undetermined, and its "pie" is in neither language's vocabulary unless you tag it.
-- A shared word whose row has it in only one column has two meanings. If "taxi" has just one, put it in both columns.
+- Words such as `dog@x`, `dog@e`, `a@fs` and `me@o` count, and are looked up like any other.
 - One text is one sample, however many sessions it holds. They share a vocabulary, and unless you choose sections, a switch is found from the end of one to the start of the next.
-- A code of several words isn't found inside a longer postcode. If your codes have "self imit" but not "imit", `[+ self imit bch]` does nothing, and its utterance counts. So does `[+ imit.]`.
-- A code that you give with two spaces in a row matches no postcode.
-- An indented label with no mark joins the line above if it has no tab after its colon and isn't the child's, or if it has several words. Below the child's line, it's counted and quoted.
-- A speaker's code matches only if its accents are stored in the same way. With no `@Participants` header, a `*NIÑ:` whose Ñ is an N and a tilde can pass for another speaker.
-- A `@Participants` header that has lost its colon, or run into the header above with no tab, isn't seen as that header. So a `*CIH:` below it can pass for another speaker.
-- A section header that has run into a header or dependent tier above it, with no tab after its colon, isn't seen. A `@G`, an `@End` or a lower-case `@g: play` with no tab can be missed in a speaker's line too. In the child's line, its name may be counted and quoted.
-- `@End-of-tape` and `@End (side A)` are read as `@End`.
-- A stray period is part of a section's name, so `@G: story .` doesn't open "story". "Maße" and "Masse" are one name.
+- One listed word overrules a precode, so `[- spa] rana saltó big .` is an English utterance.
+- A precode doesn't settle the shared words of a mixed line. `[- spa] pie big@s` is undetermined, and its "pie" is in neither language's vocabulary unless you tag it.
+- A replacement in the other language changes the score. `el dog [: perro] .` has no switch, and `[- spa] el dog@s [: perro] .` has an English "perro".
+- A third language is known only by a tag or a precode, even if it's the first in `@Languages`.
+
+### Mistakes in your lists and choices that aren't noticed
+- The lists may be for other languages than the transcript's, or in the other order from the table's columns.
+- The small caller splits a table's cell only at commas, so `dog; dogs` is one word.
+- A code such as "bch,rote" is one code, and one with two spaces in a row matches no postcode.
+
+### Slips in speech that aren't noticed
+- A group that has lost its code counts, as in `<el perro> the dog .`. So does `the dog + //.`, and `the dog . el perro .` is one utterance.
+- `[+ imit.]` and `[+ imit;bch]` do nothing. Nor does `[+ self imit bch]`, if your codes have "self imit" but not "imit".
+- Only plain ASCII brackets are markup. `the dog . 【+ imit】` counts, with three words, and `perro ［//］ dog .` has a switch.
+- A link that's pasted with visible bullets, as `•1200_3400•`, is a word.
+- An interjection ends at a space, a comma or a pause, so the "quiero" of `&*MOT:no,quiero` counts as the child's. A tag ends there too, so `no@s:eng,spa` is an English "no" and the word "spa".
+- Unclear speech counts as a word if a dash or a slash joins it to one, as in `xxx—dog`.
 - A lab's own code or a part of speech may hold anything, so `ice@z:toy+cream` and `ice$n+cream` are read as "ice".
+
+### Slips in labels and headers that aren't noticed
+- A text that's cut short is scored, even with no `@End`.
+- An indented label with no mark joins the line above if it has no tab after its colon and isn't the child's, or if it has several words, as `Birth of CHI:` does. Below the child's line, it's counted and quoted.
+- A mistyped `*CIH:` passes for another speaker if there's no `@Participants` header, or if that has lost its colon or run into the header above with no tab. So can a `*NIÑ:` whose Ñ is stored as an N and a tilde.
+- A `@Languages` header that has lost its colon is passed over.
+- A section header that has run into a header or dependent tier above it, with no tab after its colon, isn't seen. A `@G`, an `@End` or a lower-case `@g: play` with no tab can be missed in a speaker's line too. In the child's line, its name may be counted and quoted.
+- `@End-of-tape` and `@End (side A)` are read as `@End`, though `@End of tape` isn't.
+- A stray period is part of a section's name, so `@G: story .` doesn't open "story". "Maße" and "Masse" are one name.
 
 ## What's proved
 These hold for every report that `score` returns, and every lexicon that `Lexicon::new` returns.
 
-They share one gap: they take the transcript as the library has read it, and most of that reading is only tested. That covers splitting a line into words, reading its marks, tags and codes, telling which words a code applies to and which written forms are the same word, reading headers, and finding where sections open and close. [REVIEWS.md](REVIEWS.md) has inputs that were misread. Its bugs 4, 5, 6 and 10 remain, as [limits](#limits).
+They share one gap: they take the transcript as the library has read it, and most of that reading is only tested. That covers splitting a line into words, reading its marks, tags and codes, telling which words a code applies to and which written forms are the same word, reading headers, and finding where sections open and close. The [limits](#limits) give the inputs that are known to be misread.
 
 **The child's lines**
 - Each line that begins with the child's label, such as `*CHI:`, is in the report once, in order, and no other line is. Refusing a line whose label is missing or damaged is only tested, and some, such as `%chi:`, are passed over.
