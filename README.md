@@ -1,9 +1,13 @@
 # Bilingual Speech Sample Scorer
 
-A library for Rust programs that measures a child's utterance length, vocabulary and language switching from a tagged transcript, and lists the words behind every count. It reads no files, and a report quotes only the child's own lines, without their links to recordings. Those are quoted with any names, comments or interjections in them, and with any other line that [a slip](#limits) has joined to them.
+Counting only one language understates what a bilingual child can say. This library scores a transcript of the child's speech in both languages, for a lab's analysis job in Rust. It sets aside false starts, imitations and unclear speech. Then it measures how long the utterances are, where the child switches language, and how many concepts the child names. "Dog" and "perro" are one concept, which counts once in each language and once in the combined vocabulary.
 
-## Try it
-Build the crate, and run the small caller in hosts/rust on its sample:
+A report lists the words behind every count, and gives a reason for each utterance that doesn't count. The library reads no files. It quotes only the child's own lines, without their links to recordings, but with any names, comments or interjections in them, and with any other line that [a slip](#slips-in-labels-and-headers-that-arent-noticed) has joined to them.
+
+## Score a transcript
+You need a transcript in CHAT, the format of CHILDES, a word list for each language, and a table of the words that mean the same. A row of the table is one concept. Nothing is stemmed, so put all of a word's forms in its row.
+
+First build the crate, from the top of this project. You can then run the small caller in hosts/rust on its sample, which prints [snack.report](hosts/rust/sample/snack.report).
 
 ```sh
 stet release bilingual.stet --lib rust -o dist/rust
@@ -11,10 +15,7 @@ cd hosts/rust/sample
 cargo run -- eng.txt spa.txt meanings.tsv snack.cha
 ```
 
-That prints [snack.report](hosts/rust/sample/snack.report).
-
-## Call it
-Add `stet_bilingual = { path = "dist/rust" }` to your dependencies, with the path from your own crate.
+To call the library yourself, add `stet_bilingual = { path = "dist/rust" }` to your dependencies, with the path from your own crate. Make a lexicon from your lists and table, and pass it to `score`. One lexicon can score any number of transcripts, from any thread.
 
 ```rust
 use stet_bilingual::{score, Conventions, Lexicon, SameMeaning, WordList};
@@ -25,6 +26,8 @@ fn main() -> Result<(), Box<dyn std::error::Error>> {
         &WordList { code: "spa".into(), words: vec!["el".into()] },
         &[SameMeaning { first: vec!["dog".into(), "dogs".into()], second: vec!["perro".into()] }],
     )?;
+
+    // The first "big" is a false start, and the last utterance is unclear.
     let transcript = "*CHI: big [/] big dog .\n*CHI: el perro .\n*CHI: el xxx .";
     let report = score(transcript, &lexicon, &Conventions::with_defaults())?;
 
@@ -39,22 +42,46 @@ fn main() -> Result<(), Box<dyn std::error::Error>> {
 }
 ```
 
-A row of the table is one concept. Nothing is stemmed, so put a word's forms in its row. One lexicon can score any number of transcripts, from any thread.
-
 | In a report | What it lists |
 |-|-|
 | `utterances` | Each child utterance's line and passage, with its counted words or the reason that it's excluded |
-| `fullness` | Whether the sample is `Full`, is `ShortBy` some utterances, or has `NoSize` |
 | `lengths` | Mean words per utterance: overall, in each language, and for mixed and undetermined utterances |
 | `switches` | The two words of each switch, within utterances and between them |
-| `vocabulary` | The concepts in each language and in both combined, with every mention. Look at `unlisted` for words that your lists lack and that aren't [credited](#credit-unlisted-words), since they count in no vocabulary |
+| `vocabulary` | The concepts in each language and in both combined, with every mention |
+| `fullness` | Whether the sample is `Full`, is `ShortBy` some utterances, or has `NoSize` |
 
-## Transcripts
-They're in CHAT, the format of CHILDES, with one utterance on each `*CHI:` line. `Conventions` sets another speaker code, or other codes for an imitation.
+Look at `vocabulary.unlisted` first. It has the words that your lists lack, which add to length but to no switch or vocabulary. A word that both languages have, such as "no", is *shared*. It adds to the vocabulary of its utterance's language, and if that can't be told, it's listed as `unsettled`.
+
+You can also [choose which utterances are scored](#choose-the-sample), and [credit the unlisted words](#credit-unlisted-words) to a language. If a slip leaves a line in doubt, `score` [refuses the transcript](#whats-refused) and names that line.
+
+## What's proved
+Stet, the language that the library is written in, proves these rules for every report that `score` returns. They take the transcript as the library has read it, and most of that reading is [only tested](#whats-only-tested).
+
+- **No line of the child's is lost.** Each line that begins with the child's label, such as `*CHI:`, is in the report once, in order, and no other line is. Its passage comes from that line and its continuations alone. Each speaker's code is in the nearest `@Participants` header above it, if there is one.
+- **Each utterance counts, or has a reason.** It counts unless it's outside the chosen sections, past the chosen size, left out by a code, an imitation, unclear or a false start, or has no word that counts. An excluded one has the first of those reasons that applies. Each piece of a counted one is listed, as a word or as set aside.
+- **The sample is the one that you chose.** With a size, the first that many utterances that could count do, and a report with fewer says exactly how many it's short by. A choice that you didn't make excludes no utterance.
+- **The lengths add up.** Each lists just its counted utterances, with their total and their mean. Those of the two languages, the mixed ones and the undetermined ones add up to the whole.
+- **A shared word never makes a switch, or hides one.** The switches are just the changes from a word of one language to a word of the other, passing over words that are shared or in neither. Each is rightly listed as within an utterance or between two. With sections chosen, both utterances have to be in one opening of a chosen section.
+- **No concept counts twice in a vocabulary.** Each vocabulary has the concepts that its counted words name, once each, and no others. The combined one has all of either language's concepts, so it's never the smaller.
+- **Every count leads back to the transcript.** Each concept lists just the words that name it, in order, and the unlisted words are all reported. Each word behind a concept or a switch is a counted word, at the place that it gives.
+
+The rules for [a word's language](#how-a-language-is-decided) and for [credit](#credit-unlisted-words) are proved too, as those sections say.
+
+## What's only tested
+- **Reading the transcript is only tested.** That covers splitting a line into words, reading its marks, tags and codes, telling which words a code applies to and which written forms are the same word, taking out links, evening spaces, reading headers, and finding where sections open and close. It isn't proved that reading a line's markup ends. The [limits](#limits) give the inputs that are known to be misread.
+- **Most refusals are only tested,** such as that of a damaged label. So is accepting a good transcript or table, since the proofs would let it be refused.
+- **What an error holds is only tested.** It may quote a code, a mark or a suffix from the child's line, or a language code from `@Languages`. On generated transcripts, no report or error changes with a link, another speaker's line or a comment tier, or with a header, apart from what the library reads there.
+- **The order of the concepts is only tested.**
+- **The Rust caller is only tested.** Its tests have threads that share a lexicon, and corpora of 100,000 utterances, section openings and credited words.
+
+The tests also compare whole reports with plain models, on generated lexicons, transcripts and choices. Three things are checked at run time, and only a bug could fail them: that a speaker's line has its colon, that a total of words fits, and that a spelling which was grouped has its group. Rust would get the panic as an error.
+
+## How a transcript is read
+Each `*CHI:` line is one utterance. `Conventions` sets another speaker code, or other codes for an imitation.
 
 | Markup | What it does |
 |-|-|
-| `[+ imit]`, `[+ imi]`, `[+ i]` | Excludes the utterance as an imitation |
+| `[+ imit]`, `[+ imi]`, `[+ i]` | Is a *postcode* that excludes the utterance as an imitation |
 | `xxx`, `yyy`, `www` | Excludes it as unclear, even if an apostrophe, a hyphen, `+` or `_` joins it to a word, as in `l'xxx`, unless that part is retraced or struck out |
 | `+//.`, `+//?` | Excludes it as a false start |
 | `[/]`, `[//]`, `[///]`, `[/-]`, `[/?]`, `[e]` | Sets aside the word or the `<group of words>` before it |
@@ -64,20 +91,22 @@ They're in CHAT, the format of CHILDES, with one utterance on each `*CHI:` line.
 | `dog$n`, `dog@c$n` | Is "dog", without its part of speech. A `$` that begins a word starts none |
 | `pie@s:spa`, `pie@s`, `pie@s:eng&spa` | Puts the word in that language, in the one that the line isn't in, or in either |
 | `y@l`, `ys@ls`, `abc@k` | Is a letter or letters. With no language tag or replacement, it adds to length and is `unlisted`, whatever the lists have |
-| `[- spa]` | Gives the line's language, in place of the first in `@Languages` |
+| `[- spa]` | Is a *precode*, which gives the line's language in place of the first in `@Languages` |
 
-Besides the language tags, the known suffixes after an `@` are a, b, c, d, e, f, fp, fs, g, i, k, l, ls, n, nv, o, p, q, sas, si, sl, t, u, wp, x, and `z:` with a lab's own code.
+Besides the language tags, the known suffixes after an `@` are a, b, c, d, e, f, fp, fs, g, i, k, l, ls, n, nv, o, p, q, sas, si, sl, t, u, wp, x, and `z:` with a lab's own code. Pauses, overlaps, comments and error codes are passed over.
 
-A code that sets aside or replaces passes over events (`&=laughs`), the edges of long events (`&}l=laughs`) and other speakers' interjections (`&*MOT:mhm`). So `perro &=laughs [//] dog .` is the one word "dog". A filler, a fragment or an omitted word takes the code itself.
+A code that sets aside or replaces passes over events (`&=laughs`), the edges of long events (`&}l=laughs`) and other speakers' interjections (`&*MOT:mhm`). So `perro &=laughs [//] dog .` is the one word "dog". A filler, a fragment or an omitted word takes the code itself. [NOTES.md](NOTES.md) has the finest rules.
 
-Pauses, overlaps, comments and error codes are passed over. An unknown code or suffix, an unmatched bracket, an `@s` that's on no word, two different precodes or a postcode such as `[+ imit bch]` in a child's line is an error that names the line. So is a speaker who isn't in the nearest `@Participants` header above, and a header or dependent tier that holds the child's label. But a postcode that you list whole and with single spaces, as an imitation code or a code to leave out, is never refused for its parts. [NOTES.md](NOTES.md) has the finer rules.
+## How a language is decided
+A *line's* language is that of its precode. With no precode, it's the first in `@Languages`, unless even one untagged word belongs only to another. With no header either, it's that of its words. These rules are proved:
 
-These are refused by their line too, since a guess could change the score:
-- A bare `@s` in a counted utterance with no precode, if the untagged words show the language that it gives, and none shows the other. Under `@Languages: eng, spa`, write `el perro big@s .` as `[- spa] el perro big@s .` or `el perro big@s:eng .`. It's accepted if your lists or table have each such tagged word in just that language, as in `el perro@s .`.
-- An indented line that begins with any speaker's code or tier's name, with no mark before it, and then a colon and a tab, such as `TÍA:` or `com:`. The error quotes none of it.
-- The child's code and a colon after an indent, in any case, or after a leading `%` or `@`, in capitals. A header that the library reads, such as `@G:`, is still that header.
-- `&+`, `&-`, `&=`, `&~`, `&*` or the like of `&*MOT:` with nothing joined to it, as in `&- um`. Like an unknown suffix, it's refused even in an excluded utterance, but not in a comment.
-- A language tag with a code missing, as in `dog@s: eng` or `dog@s:eng& spa`, in those same places.
+- A lexicon puts a word in just the languages whose list or column has it, and gives it the meaning of its row.
+- An untagged word is in the languages that the lexicon gives it. But it's in neither if it's a letter, or if its line's precode names a third language.
+- A tagged word is in the language of its tag, and is shared if that names both. A bare `@s` means a language other than the precode's, or with no precode, other than the first in `@Languages`.
+- With no precode, if an utterance's untagged words show just one language, a bare `@s` puts a word in that language only where the lexicon has it in that one alone.
+- An *utterance's* language is that of its words that belong to just one, or with no such word, that of its precode. But one with a shared word is undetermined if that language isn't its line's.
+- A shared word adds to its utterance's language. In a mixed or undetermined utterance, it's listed as unsettled.
+- An unsettled word with two meanings, such as a lone "pie", adds a combined concept unless it could mean the same as one that's counted. Which of two such words is counted is only tested.
 
 ## Choose the sample
 To compare children on the same task and the same number of utterances, set any of these in `Conventions`. Every utterance of the child's is still listed, with its line and passage.
@@ -90,7 +119,7 @@ To compare children on the same task and the same number of utterances, set any 
 
 Give a code to leave out, or an imitation code, alone, as "bch". One that has a square bracket or begins with a plus is refused as an invalid argument.
 
-The table's reasons come before the others, in that order. A sample with too few utterances is still scored, and the report's `fullness` says how many it's short by.
+A sample with too few utterances is still scored, and the report's `fullness` says how many it's short by.
 
 [story.cha](hosts/rust/sample/story.cha) has warm-up talk, a story and free play. To score the story's first two utterances, without backchannels:
 
@@ -130,11 +159,10 @@ let conventions = Conventions {
 - `@G: story` opens one that lasts until the next `@G`, named or not, the next `@End`, or the end of the text.
 - A name may open many times. Names match whole, whatever their case, with outer spaces ignored and a run of spaces as one. A link to a recording is no part of a name. A header with no name is never chosen.
 - A switch between utterances is found only if both are in the same opening of some chosen section.
-
-A chosen name's `@Bg` and `@Eg` have to pair up before the next `@End`, and it can't have a second `@Bg` while one is open. While any section is chosen, every `@Bg`, `@Eg` or `@G` with a name needs its colon. These errors give the header's line. If no line is at fault, a chosen name that never opens is refused by its place in your list, counting from 1. No report or error quotes a section's name, unless its header has run into the child's line unseen.
+- No report or error quotes a section's name, unless its header has run into the child's line unseen.
 
 ## Credit unlisted words
-No word list is complete. Set `credit_unlisted: true` in `Conventions`, and an untagged word that's in neither list adds to the vocabulary of its utterance's language, and to the combined one. It's then no longer `unlisted`. No length, switch or utterance changes.
+No word list is complete. Set `credit_unlisted: true` in `Conventions`, and an untagged word that's in neither list adds to the vocabulary of its utterance's language, and to the combined one. It's then no longer `unlisted`.
 
 ```sh
 cargo run -- --credit-unlisted eng.txt spa.txt meanings.tsv snack.cha
@@ -151,10 +179,30 @@ The "Elmo" of `more milk , Elmo .` is now English, so there are 7 concepts in En
 
 A word's `is_creditable` says whether the choice credits it, even in a report with the choice off. Its `membership` stays `Neither`.
 
+It's proved that a word in no list is credited exactly when the choice is on, it's untagged and isn't a letter, and its utterance and its line are in the same one of the two languages. It's also proved that turning the choice on changes no utterance, length or switch, and takes no concept out of any vocabulary. For an unsettled word with two meanings, that last part is only tested.
+
 The choice has limits, which can overstate a vocabulary:
 - Names and misspellings are credited too, and so are slips such as `xxxx` or a listed word in single quotes.
-- An untagged borrowed word goes to the wrong language, so the "frog" of `el frog .` is a Spanish concept. Tag it, or add it to your lists.
+- An untagged borrowed word goes to the wrong language. The "frog" of `el frog .` is a Spanish concept, and so is each word of `frog jumped over perro .`. Tag such a word, or add it to your lists.
 - Each form of a word is a concept of its own, so "jump" and "jumped" are two. So are "frog" and "rana". Put them in one row of the table to count them once.
+
+## What's refused
+Where a guess could change the score, `score` returns an error that names the line.
+
+**In the child's speech,** it refuses these:
+- An unknown code or suffix, an unmatched bracket, an `@s` that's on no word, or two different precodes.
+- A postcode such as `[+ imit bch]`, which has an imitation code or a code to leave out among its parts. One that you list whole and with single spaces, as either kind of code, is never refused for its parts.
+- `&+`, `&-`, `&=`, `&~`, `&*` or the like of `&*MOT:` with nothing joined to it, as in `&- um`.
+- A language tag with a code missing, as in `dog@s: eng` or `dog@s:eng& spa`.
+- A bare `@s` in a counted utterance with no precode, if the untagged words show the language that it gives, and none shows the other. Under `@Languages: eng, spa`, write `el perro big@s .` as `[- spa] el perro big@s .` or `el perro big@s:eng .`. It's accepted if your lists or table have each such tagged word in just that language, as in `el perro@s .`.
+
+**In labels,** it refuses these:
+- A speaker who isn't in the nearest `@Participants` header above.
+- A header or dependent tier that holds the child's label.
+- An indented line that begins with any speaker's code or tier's name, with no mark before it, and then a colon and a tab, such as `TÍA:` or `com:`.
+- The child's code and a colon after an indent, in any case, or after a leading `%` or `@`, in capitals. So `%chi:` is passed over, and a header that the library reads, such as `@G:`, is still that header.
+
+**Section headers** are checked only if you choose a section. A chosen name's `@Bg` and `@Eg` have to pair up before the next `@End`, and it can't have a second `@Bg` while one is open. Every `@Bg`, `@Eg` or `@G` with a name needs its colon. If no line is at fault, a chosen name that never opens is refused by its place in your list, counting from 1.
 
 ## Limits
 ### Those that most labs will meet
@@ -195,60 +243,15 @@ The choice has limits, which can overstate a vocabulary:
 - `@End-of-tape` and `@End (side A)` are read as `@End`, though `@End of tape` isn't.
 - A stray period is part of a section's name, so `@G: story .` doesn't open "story". "Maße" and "Masse" are one name.
 
-## What's proved
-These hold for every report that `score` returns, and every lexicon that `Lexicon::new` returns.
+## Where the code is
+`score` is in bilingual.stet, with its claims, and it calls the modules in src/ in the order below. A file whose name ends in `_rules.stet` says what its module's claims mean, and is never run.
 
-They share one gap: they take the transcript as the library has read it, and most of that reading is only tested. That covers splitting a line into words, reading its marks, tags and codes, telling which words a code applies to and which written forms are the same word, reading headers, and finding where sections open and close. The [limits](#limits) give the inputs that are known to be misread.
+| Modules | What they do |
+|-|-|
+| transcript, labels, headers, links | Find the child's lines and the headers, and refuse damaged labels |
+| sections, extent | Find which lines are in the chosen sections |
+| markup, spacing, marks, suffix, spelling | Read the words and codes of one line |
+| utterance, tagging, lexicon | Decide whether an utterance counts, and the languages of its words |
+| length, switching, vocabulary | Take the three measures |
 
-**The child's lines**
-- Each line that begins with the child's label, such as `*CHI:`, is in the report once, in order, and no other line is. Refusing a line whose label is missing or damaged is only tested, and some, such as `%chi:`, are passed over.
-- Each speaker's code is in the nearest `@Participants` header above it. With no such header, a mistyped `*CIH:` passes for another speaker.
-- A passage comes from the child's line and its continuations alone. Taking out its links to a recording, and evening its spaces, are only tested.
-
-**Which utterances count**
-- An utterance counts unless it's outside the sections, past the size, left out by a code, an imitation, unclear or a false start, or has no word that counts. An excluded one has the first of those reasons that applies.
-- Each piece of a counted utterance is listed, as a word or as set aside.
-- With a size, the first that many utterances that could count do, and no more. A report with fewer says exactly how many it's short by.
-- A choice that the lab didn't make excludes no utterance.
-
-**Languages**
-- A lexicon puts a word in just the languages whose list or column has it, and gives it the meaning of its row.
-- A tagged word is in the language of its tag. A bare `@s` means a language other than the precode's, or with no precode, other than the first in `@Languages`.
-- With no precode, if an utterance's untagged words show just one language, a bare `@s` puts a word in that language only where the lexicon has it in that one alone.
-- An untagged word is in the languages that the lexicon gives it. But it's in neither if it's a letter, or if its line's precode names a third language. A word that the lexicon or its tag puts in both is *shared*.
-- An utterance's language is that of its words that belong to just one, or with no such word, that of its precode. But one with a shared word is undetermined if that language isn't its line's.
-
-Here and below, a line's language is that of its precode. With no precode, it's the first in `@Languages`, unless even one untagged word belongs only to another. With no header either, it's that of its words.
-
-**Length**
-- Each length, overall and by language, lists just its counted utterances, with their total and their mean.
-- The utterances and words of the two languages, the mixed ones and the undetermined ones add up to the whole.
-
-**Switches**
-- The switches are just the changes from a word of one language to a word of the other, passing over words that are shared or in neither. So such a word never makes a switch, or hides one.
-- With sections chosen, a change between utterances is a switch only if both are in one opening of a chosen section.
-- Each switch is rightly listed as within an utterance or between two.
-
-**Vocabulary**
-- Each vocabulary has the concepts that its counted words name, once each, and no others. So a concept named in both languages counts once in the combined vocabulary, and once in each language. The order of the concepts is only tested.
-- The combined vocabulary has all of either language's concepts, so it's never the smaller.
-- A shared word adds to its utterance's language. In a mixed or undetermined utterance, it's listed as unsettled.
-- An unsettled word with two meanings, such as a lone "pie", adds a combined concept unless it could mean the same as one that's counted. Which of two such words is counted is only tested.
-- Each concept lists just the words that name it, in order, and the unlisted words are all reported.
-- Each word behind a concept or a switch is a counted word, at the place that it gives. So none was excluded or set aside.
-
-**Credit for unlisted words**
-- Without `credit_unlisted`, no unlisted word is behind any concept.
-- With it, a word in no list is credited exactly when it's untagged and isn't a letter, and its utterance and its line are in the same one of the two languages. That may not be the word's real language: all of `frog jumped over perro .` goes to Spanish.
-- Turning it on changes no utterance, length or switch.
-- Turning it on takes no concept out of any vocabulary. For an unsettled word with two meanings, that's only tested.
-
-## What's only tested
-- **Which inputs are accepted.** The proofs above would let a good transcript or table be refused. Refusing a size of zero, a code that isn't given alone, a mark with nothing joined to it, a tag with a code missing, a faulty section header, a name that never opens or a postcode with a code among its parts is only tested too. Tests also check that section headers cause no refusal unless a section is chosen, and that `credit_unlisted` causes none.
-- **That reading a line's markup ends.** The proofs are about the calls that return.
-- **What an error holds.** It may quote a code, a mark or a suffix from the child's line, or a language code from `@Languages`. On generated transcripts, no report or error changes with a link, another speaker's line, a comment tier or another header, apart from which codes `@Participants` lists and the headers that bear on chosen sections. Examples check that no section's name is quoted.
-- **The Rust caller,** with threads that share a lexicon, a corpus of 100,000 utterances, one with as many openings, and one with as many credited words.
-
-tests/model.tests compares each part of a report with a plain model, on generated lexicons, headers, precodes, tags, letters and replacements, with and without credit for unlisted words. tests/credit.tests has examples of that credit. tests/choices_model.tests has a model for generated sections, codes to leave out and sizes, and tests/choices.tests has examples of them. tests/layout.tests varies the tiers, their wrapping and their line endings, and damages their labels. tests/damaged.tests adds invisible characters, suffixes, parts of speech, events and precodes to lines, and moves their spaces. tests/slips.tests has examples of a transcriber's slips, and generates speakers and postcodes. tests/misreadings.tests has examples of markup and labels that are easy to misread. src/markup.tests has an example of each mark.
-
-Three things are checked at run time, and only a bug could fail them: that a speaker's line has its colon, that a total of words fits, and that a spelling which was grouped has its group. Rust would get the panic as an error.
+A module's own tests are beside it. Those in tests/ are named for their subjects, and share the helpers in tests/examples.tests. The models are tests/model.tests and tests/choices_model.tests. To check a change, run `stet prove --thorough` and `stet test --thorough --scripts`.
