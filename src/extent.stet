@@ -15,6 +15,7 @@ pub fn Extent.new(take openings: List<Opening>) -> Extent {
   var outermost = List<Opening>()
   sorted = openings.sorted_by(opening => opening.after)
   for at, opening in sorted {
+    // The ends stay in order because an opening is kept only if it ends after the last one.
     invariant are_in_order(outermost)
     invariant are_within(sorted[..at], outermost)
     invariant every kept in outermost { sorted[..at].has(kept) }
