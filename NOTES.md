@@ -21,7 +21,6 @@ These are the ones that neither SPEC.md nor README.md gives.
 ### What counts
 - An utterance with no words but false starts is excluded as a false start. One that trails off (`+...`) or that someone else interrupts (`+/.`) is counted.
 - A best guess (`[?]`) counts, and a word with `[x 3]` counts once.
-- A postcode's parts are split at spaces and commas. One that has no listed code, whole or among its parts, does nothing.
 - A replacement takes the language tag of what it replaces, unless it has its own. If a group's tags differ, only a word that keeps its spelling keeps its tag. A replacement doesn't replace what's set aside, so `<xxx dog> [: big dog]` is unclear.
 - An event or an interjection that a code passes over is still listed as unspoken. With no word before it in its line or group, the first one takes the code.
 
@@ -47,25 +46,27 @@ These are the ones that neither SPEC.md nor README.md gives.
 
 ### Refusals in speech
 - Faulty markup and postcodes are refused even in a replacement, in what's set aside, in an excluded utterance or outside the sample, but not in a `[% comment]`.
-- A language is refused only in counted speech, and a bare `@s` only on a word that counts. A third language's code is refused unless `@Languages` names it beside the other two, and so is a bare `@s` with no precode or header.
-- The empty suffix of `pie@` is unknown. A terminator that's joined to a tag, as in `dog@s:eng+...` or `dog@s:eng+.`, is no missing code.
-- A mark with only punctuation or symbols after it, as in `&+... el`, has nothing joined to it. The error quotes just the `&*` of `&*MOT:`.
+- A postcode that's listed whole and with single spaces, as an imitation code or a code to leave out, is never refused for its parts. Any other is refused if it has a code of either kind among its parts, split at spaces and commas. Otherwise it does nothing.
+- In counted speech alone, a third language's code is refused unless `@Languages` names it beside the other two. So is a bare `@s` with no precode or header.
+- With no precode, a bare `@s` on a word that counts is refused if the untagged words show the language that it gives, and none shows the other. It's accepted if the lexicon has each such tagged word in just that language, as in `el perro@s .`.
+- The empty suffix of `pie@` is unknown. A tag is refused if any of its codes is missing, as in `dog@s:eng& spa`. A terminator that's joined to it, as in `dog@s:eng+...` or `dog@s:eng+.`, is no missing code.
+- `&+`, `&-`, `&=`, `&~`, `&*` or the like of `&*MOT:` is refused with nothing joined to it, or only punctuation or symbols, as in `&+... el`. The error quotes just the `&*` of `&*MOT:`.
 
 ### Refusals in labels and headers
 - A transcript with no line of the child's is refused, since the speaker code is probably wrong.
 - The codes in `@Participants` are the first word of each entry between commas of any script, in any case. The child's has to be there too. A speaker's code matches only if its accents are stored in the same way.
 - A speaker code with an invisible character, or with punctuation other than `_ - + ' .`, is refused, since it may be the child's mistyped.
-- An indented line is refused if it begins with a mark and no name, such as `@s` or a lone `%`. Invisible characters, and spaces before the colon, don't hide a name that has lost its mark.
-- The headers that the library reads are `@Languages`, `@Participants`, `@Bg`, `@Eg`, `@G` and `@End`. Any other that's the child's code in capitals is refused, as `@ID:` is for a child whose code is ID.
+- An indented line is refused if it begins with a mark and no name, such as `@s` or a lone `%`. So is one that begins with any speaker's code or tier's name, with no mark, and then a colon and a tab, such as `TÍA:` or `com:`. Invisible characters, and spaces before the colon, don't hide that name.
+- The child's code and a colon are refused after an indent, in any case, or after a leading `%` or `@`, in capitals. So `%chi:` is passed over, and `@ID:` is refused for a child whose code is ID. But `@Languages`, `@Participants`, `@Bg`, `@Eg`, `@G` and `@End` are always those headers.
 - Two lines that have run together are refused if the second's label has a colon and CHAT's tab after it. After a speaker's line the colon is enough, unless the label could be a word's suffix, as `@g:` could. Speech may mention a label only in square brackets.
 - A header or a dependent tier may quote another speaker's label. It's refused by its first line if it holds the child's, even as the interjection `&*CHI:no`.
 - A byte order mark may only begin the text, so two files that each have one are refused if they're joined.
-- A section header's colon has to come before its name, so `@Bg story: one` has none.
+- A chosen name's `@Bg` and `@Eg` have to pair up before the next `@End`, and it can't have a second `@Bg` while one is open. While any section is chosen, every `@Bg`, `@Eg` or `@G` with a name needs a colon before it, which `@Bg story: one` lacks.
 
 ### Which error is given
 - A lab's code that isn't given alone comes before any fault in the transcript. Spaces or invisible characters don't hide its leading plus.
 - A fault in the section headers comes before any in the child's markup. Of several `@Bg` that are left open, the first is given.
-- Of several chosen names that never open, the first is given. A transcript with no line of the child's is refused for that instead.
+- A chosen name that never opens is given only if no line is at fault. Of several, the first is given, by its place from 1. A transcript with no line of the child's is refused for that instead.
 
 ### The small caller
 - It takes its options before, between or after the files. Whatever follows `--section` or `--leave-out` is its value, even another option. A second `--size` gets the usage message, and a second `--credit-unlisted` does nothing.

@@ -52,7 +52,7 @@ fn main() -> Result<(), Box<dyn std::error::Error>> {
 
 Look at `vocabulary.unlisted` first. It has the words that your lists lack, which add to length but to no switch or vocabulary. A word that both languages have, such as "no", is *shared*. It adds to the vocabulary of its utterance's language, and if that can't be told, it's listed as `unsettled`.
 
-You can also [choose which utterances are scored](#choose-the-sample), and [credit the unlisted words](#credit-unlisted-words) to a language. If a slip leaves a line in doubt, `score` [refuses the transcript](#whats-refused) and names that line.
+You can also [choose which utterances are scored](#choose-the-sample), and [credit the unlisted words](#credit-unlisted-words) to a language. If a slip leaves a line in doubt, `score` [refuses the transcript](#whats-refused) and names that line. To work on the library itself, start with [AGENTS.md](AGENTS.md), which has a map of the code.
 
 ## What's proved
 Stet, the language that the library is written in, proves these rules for every report that `score` returns. They take the transcript as the library has read it, and most of that reading is [only tested](#whats-only-tested).
@@ -95,7 +95,7 @@ Each `*CHI:` line is one utterance. `Conventions` sets another speaker code, or 
 
 Besides the language tags, the known suffixes after an `@` are a, b, c, d, e, f, fp, fs, g, i, k, l, ls, n, nv, o, p, q, sas, si, sl, t, u, wp, x, and `z:` with a lab's own code. Pauses, overlaps, comments and error codes are passed over.
 
-A code that sets aside or replaces passes over events (`&=laughs`), the edges of long events (`&}l=laughs`) and other speakers' interjections (`&*MOT:mhm`). So `perro &=laughs [//] dog .` is the one word "dog". A filler, a fragment or an omitted word takes the code itself. [NOTES.md](NOTES.md) has the finest rules.
+A code that sets aside or replaces passes over events (`&=laughs`), the edges of long events (`&}l=laughs`) and other speakers' interjections (`&*MOT:mhm`). So `perro &=laughs [//] dog .` is the one word "dog". A filler, a fragment or an omitted word takes the code itself. [NOTES.md](NOTES.md) has the finer rules.
 
 ## How a language is decided
 A *line's* language is that of its precode. With no precode, it's the first in `@Languages`, unless even one untagged word belongs only to another. With no header either, it's that of its words. These rules are proved:
@@ -105,11 +105,11 @@ A *line's* language is that of its precode. With no precode, it's the first in `
 - A tagged word is in the language of its tag, and is shared if that names both. A bare `@s` means a language other than the precode's, or with no precode, other than the first in `@Languages`.
 - With no precode, if an utterance's untagged words show just one language, a bare `@s` puts a word in that language only where the lexicon has it in that one alone.
 - An *utterance's* language is that of its words that belong to just one, or with no such word, that of its precode. But one with a shared word is undetermined if that language isn't its line's.
-- A shared word adds to its utterance's language. In a mixed or undetermined utterance, it's listed as unsettled.
+- A shared word adds to its utterance's language. In a mixed or undetermined utterance, it's listed as unsettled, and can add only to the combined vocabulary.
 - An unsettled word with two meanings, such as a lone "pie", adds a combined concept unless it could mean the same as one that's counted. Which of two such words is counted is only tested.
 
 ## Choose the sample
-To compare children on the same task and the same number of utterances, set any of these in `Conventions`. Every utterance of the child's is still listed, with its line and passage.
+To compare children on the same task and the same number of utterances, set any of these in `Conventions`. Every utterance of the child's is still listed, and a sample with too few is still scored.
 
 | Field | Caller's option | What it does | Reason for an utterance that it excludes |
 |-|-|-|-|
@@ -119,32 +119,13 @@ To compare children on the same task and the same number of utterances, set any 
 
 Give a code to leave out, or an imitation code, alone, as "bch". One that has a square bracket or begins with a plus is refused as an invalid argument.
 
-A sample with too few utterances is still scored, and the report's `fullness` says how many it's short by.
-
 [story.cha](hosts/rust/sample/story.cha) has warm-up talk, a story and free play. To score the story's first two utterances, without backchannels:
 
 ```sh
 cargo run -- --section story --leave-out bch --size 2 eng.txt spa.txt meanings.tsv story.cha
 ```
 
-```text
-Utterances: 8
-  line 6    excluded: outside the sections more milk .
-  line 8    length 2                       el perro .
-  line 9    excluded: left out by a code   no . [+ bch]
-  line 10   excluded: unclear              xxx .
-  line 11   length 3                       el gato grande .
-  line 12   excluded: past the size        the dog is big .
-  line 15   excluded: outside the sections quiero más .
-  line 16   excluded: outside the sections uno dos tres . [+ rote]
-
-Sample: full (2 counted)
-
-Mean length of utterance, in words
-  overall: 2.50 (5 in 2)
-```
-
-With `--size 5`, line 12 counts too, and it prints `Sample: 2 short (3 counted)`. In Rust, the example's choices are:
+Lines 8 and 11 count, and it prints `Sample: full (2 counted)`. With `--size 5`, line 12 counts too, and it prints `Sample: 2 short (3 counted)`. In Rust, the example's choices are:
 
 ```rust
 let conventions = Conventions {
@@ -158,7 +139,6 @@ let conventions = Conventions {
 - `@Bg: story` opens a section, and `@Eg: story` closes it. These may nest or overlap.
 - `@G: story` opens one that lasts until the next `@G`, named or not, the next `@End`, or the end of the text.
 - A name may open many times. Names match whole, whatever their case, with outer spaces ignored and a run of spaces as one. A link to a recording is no part of a name. A header with no name is never chosen.
-- A switch between utterances is found only if both are in the same opening of some chosen section.
 - No report or error quotes a section's name, unless its header has run into the child's line unseen.
 
 ## Credit unlisted words
@@ -187,22 +167,14 @@ The choice has limits, which can overstate a vocabulary:
 - Each form of a word is a concept of its own, so "jump" and "jumped" are two. So are "frog" and "rana". Put them in one row of the table to count them once.
 
 ## What's refused
-Where a guess could change the score, `score` returns an error that names the line.
+Where a guess could change the score, `score` returns an error that names the line. These are the usual causes, and [NOTES.md](NOTES.md) has the exact rules.
 
-**In the child's speech,** it refuses these:
-- An unknown code or suffix, an unmatched bracket, an `@s` that's on no word, or two different precodes.
-- A postcode such as `[+ imit bch]`, which has an imitation code or a code to leave out among its parts. One that you list whole and with single spaces, as either kind of code, is never refused for its parts.
-- `&+`, `&-`, `&=`, `&~`, `&*` or the like of `&*MOT:` with nothing joined to it, as in `&- um`.
-- A language tag with a code missing, as in `dog@s: eng` or `dog@s:eng& spa`.
-- A bare `@s` in a counted utterance with no precode, if the untagged words show the language that it gives, and none shows the other. Under `@Languages: eng, spa`, write `el perro big@s .` as `[- spa] el perro big@s .` or `el perro big@s:eng .`. It's accepted if your lists or table have each such tagged word in just that language, as in `el perro@s .`.
-
-**In labels,** it refuses these:
-- A speaker who isn't in the nearest `@Participants` header above.
-- A header or dependent tier that holds the child's label.
-- An indented line that begins with any speaker's code or tier's name, with no mark before it, and then a colon and a tab, such as `TÍA:` or `com:`.
-- The child's code and a colon after an indent, in any case, or after a leading `%` or `@`, in capitals. So `%chi:` is passed over, and a header that the library reads, such as `@G:`, is still that header.
-
-**Section headers** are checked only if you choose a section. A chosen name's `@Bg` and `@Eg` have to pair up before the next `@End`, and it can't have a second `@Bg` while one is open. Every `@Bg`, `@Eg` or `@G` with a name needs its colon. If no line is at fault, a chosen name that never opens is refused by its place in your list, counting from 1.
+- The child's speech has an unknown code or suffix, an unmatched bracket, an `@s` that's on no word, or two different precodes.
+- A space has parted a mark from its word, as in `&- um`, or a tag from its code, as in `dog@s: eng`.
+- Two codes share one pair of brackets, as in `[+ imit bch]`.
+- A bare `@s` gives the very language that the rest of its line is in. Under `@Languages: eng, spa`, write `el perro big@s .` as `[- spa] el perro big@s .` or `el perro big@s:eng .`.
+- A speaker isn't in `@Participants`, a label is damaged, or two lines have run together.
+- A chosen section's `@Bg` and `@Eg` don't pair up. A name that never opens is refused too, by its place in your list.
 
 ## Limits
 ### Those that most labs will meet
@@ -242,16 +214,3 @@ Where a guess could change the score, `score` returns an error that names the li
 - A section header that has run into a header or dependent tier above it, with no tab after its colon, isn't seen. A `@G`, an `@End` or a lower-case `@g: play` with no tab can be missed in a speaker's line too. In the child's line, its name may be counted and quoted.
 - `@End-of-tape` and `@End (side A)` are read as `@End`, though `@End of tape` isn't.
 - A stray period is part of a section's name, so `@G: story .` doesn't open "story". "Maße" and "Masse" are one name.
-
-## Where the code is
-`score` is in bilingual.stet, with its claims, and it calls the modules in src/ in the order below. A file whose name ends in `_rules.stet` says what its module's claims mean, and is never run.
-
-| Modules | What they do |
-|-|-|
-| transcript, labels, headers, links | Find the child's lines and the headers, and refuse damaged labels |
-| sections, extent | Find which lines are in the chosen sections |
-| markup, spacing, marks, suffix, spelling | Read the words and codes of one line |
-| utterance, tagging, lexicon | Decide whether an utterance counts, and the languages of its words |
-| length, switching, vocabulary | Take the three measures |
-
-A module's own tests are beside it. Those in tests/ are named for their subjects, and share the helpers in tests/examples.tests. The models are tests/model.tests and tests/choices_model.tests. To check a change, run `stet prove --thorough` and `stet test --thorough --scripts`.
